@@ -1,0 +1,109 @@
+// Exact fractions of any size, for chances and averages.
+import big { Nat }
+
+// A fraction that's 0 or more. It needn't be in lowest terms, so compare two with `is_at_most`.
+pub data Fraction { numerator: Nat, denominator: Nat } where not denominator.is_zero()
+
+// A fraction from 0 to 1.
+pub type Chance = Fraction where it.numerator.compare(it.denominator) <= 0
+
+pub fn whole(n: u64) -> Fraction {
+  Fraction { numerator: Nat.from_u64(n), denominator: Nat.from_u64(1) }
+}
+
+pub fn Fraction.is_zero(self) -> Bool { @numerator.is_zero() }
+
+pub fn Fraction.is_at_most(self, other: Fraction) -> Bool {
+  @numerator.mul(other.denominator).compare(other.numerator.mul(@denominator)) <= 0
+}
+
+pub fn Fraction.add(self, other: Fraction) -> Fraction {
+  Fraction {
+    numerator: @numerator.mul(other.denominator).add(other.numerator.mul(@denominator)),
+    denominator: @denominator.mul(other.denominator),
+  }
+}
+
+pub fn Fraction.mul(self, other: Fraction) -> Fraction {
+  Fraction {
+    numerator: @numerator.mul(other.numerator),
+    denominator: @denominator.mul(other.denominator),
+  }
+}
+
+pub fn Fraction.divided_by(self, n: u64) -> Fraction {
+  require n > 0
+
+  Fraction { numerator: @numerator, denominator: @denominator.mul(Nat.from_u64(n)) }
+}
+
+// Returns the chance that something doesn't happen.
+pub fn opposite(chance: Chance) -> Fraction {
+  numerator = chance.denominator.checked_sub(chance.numerator) else panic("a chance is at most 1")
+  Fraction { numerator, denominator: chance.denominator }
+}
+
+pub fn exact_quotient(dividend: Nat, divisor: Nat) -> Nat {
+  division = dividend.div_rem(divisor) else panic("the divisor isn't zero")
+  if not division.remainder.is_zero() { panic("the divisor is a factor of the dividend") }
+  division.quotient
+}
+
+pub fn Fraction.in_lowest_terms(self) -> Fraction {
+  common = @numerator.gcd(@denominator)
+  Fraction {
+    numerator: exact_quotient(@numerator, common),
+    denominator: exact_quotient(@denominator, common),
+  }
+}
+
+fn power_of_ten(exponent: Size) -> Nat { Nat.from_u64(10).pow(exponent) }
+
+fn read_decimal(text: Str) -> Fraction? {
+  (units, after_point) = text.cut('.')
+  if after_point == "" { return none }
+  places = after_point else ""
+  Fraction {
+    numerator: try Nat.parse_decimal("{units}{places}"),
+    denominator: power_of_ten(places.size),
+  }
+}
+
+// Reads a decimal such as 0.05, a percentage such as 5%, or a ratio such as 1/20.
+pub fn read(text: Str) -> Fraction? {
+  if text.strip_suffix("%") is some(percent) {
+    return (try read_decimal(percent.trim_end())).divided_by(100)
+  }
+
+  (above, some(below)) = text.cut('/') else return read_decimal(text)
+  denominator = try Nat.parse_decimal(below.trim_start())
+  if denominator.is_zero() { return none }
+  Fraction { numerator: try Nat.parse_decimal(above.trim_end()), denominator }
+}
+
+// Returns the fraction in lowest terms, such as 1/20, or as a whole number if it is one.
+pub fn Fraction.exact_text(self) -> Text {
+  lowest = @in_lowest_terms()
+  if lowest.denominator == Nat.from_u64(1) { return "{lowest.numerator}" }
+  "{lowest.numerator}/{lowest.denominator}"
+}
+
+// Rounds to the nearest value with this many decimal places. A tie goes up.
+pub fn Fraction.rounded_text(self, places: Size) -> Text {
+  require places > 0
+
+  scaled = @numerator.mul(power_of_ten(places)).to_integer()
+  rounded =
+    scaled.div_rounded(@denominator.to_integer(), :half_up) else panic("a denominator isn't zero")
+  digits = rounded.decimal().pad_start(places + 1, '0')
+  point = digits.size - places
+  "{digits[..point]}.{digits[point..]}"
+}
+
+// Returns a rounded percentage, which is only 0 or 100 if the fraction is exactly that.
+pub fn Fraction.percent_text(self) -> Text {
+  percent = @mul(whole(100)).rounded_text(3)
+  if percent == "0.000" and not @is_zero() { return "<0.001%" }
+  if percent == "100.000" and @numerator.compare(@denominator) < 0 { return ">99.999%" }
+  "{percent}%"
+}
