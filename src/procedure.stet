@@ -1,0 +1,120 @@
+// The rules of a stepwise hearing test: which tone comes next, when to stop, and who passes.
+
+// A loudness in dB.
+pub type Level = i32
+
+// A step in dB, or a number of tones or responses.
+pub type Count = i32 where it > 0
+
+pub data Procedure {
+  name: Text,
+  quietest: Level,
+  loudest: Level,
+  start: Level,
+  step_down: Count,
+  step_up: Count,
+  rule: StoppingRule,
+  // This many responses in a row at the quietest level, or misses at the loudest, end the test.
+  edge_tones: Count,
+  cap: Count,
+  // The highest threshold that passes.
+  pass_level: Level,
+} where quietest <= start <= loudest
+
+pub type StoppingRule = ascending(AscendingRule)
+
+// Stops at a level once it has had this many responses among its last `window` ascending tones, or
+// among all of them if there's no window. A tone is ascending if it follows a miss.
+pub data AscendingRule { responses: Count, window: Count? }
+
+pub type Reply = response | miss
+
+// `no_response` is a threshold above the loudest level.
+pub type Outcome = threshold(Level) | no_response | inconclusive
+
+pub type Decision = pass | refer | inconclusive
+
+pub type Test = running(Progress) | ended(Outcome)
+
+// What a test remembers of its history. Histories with equal Progress are merged, so it keeps only
+// what the rules look at, and in one fixed order.
+pub data Progress {
+  // The level of the next tone.
+  level: Level,
+  last_reply: Reply? = none,
+  // The responses in a row at the quietest level, or the misses in a row at the loudest.
+  edge_run: i32 = 0,
+  // In order of level, and then of age.
+  marks: List<Mark> = [],
+}
+
+// A response to an ascending tone that's still in its level's window. `age` counts the ascending
+// tones at that level since, and stays 0 if there's no window.
+pub data Mark { level: Level, age: i32 }
+
+pub fn Procedure.begin(self) -> Progress { Progress { level: @start } }
+
+pub fn Procedure.decision(self, outcome: Outcome) -> Decision {
+  match outcome {
+    :threshold(level) => if level <= @pass_level { :pass } else { :refer }
+    :no_response => :refer
+    :inconclusive => :inconclusive
+  }
+}
+
+// A step that would leave the range stops at its edge.
+fn Procedure.next_level(self, level: Level, reply: Reply) -> Level {
+  match reply {
+    :response => Level(max(Int(level) - @step_down, Int(@quietest)))
+    :miss => Level(min(Int(level) + @step_up, Int(@loudest)))
+  }
+}
+
+fn Procedure.is_against_edge(self, level: Level, reply: Reply) -> Bool {
+  match reply {
+    :response => level == @quietest
+    :miss => level == @loudest
+  }
+}
+
+// Records the reply to an ascending tone, and returns true if that makes its level the threshold.
+fn AscendingRule.record(self, edit marks: List<Mark>, level: Level, reply: Reply) -> Bool {
+  if reply is :response and marks.count(mark => mark.level == level) + 1 >= @responses {
+    return true
+  }
+
+  if @window is not none {
+    for edit mark in marks {
+      if mark.level == level { mark.age += 1 }
+    }
+  }
+
+  if reply is :response {
+    marks.insert(marks.partition_point(mark => mark.level < level), Mark { level, age: 0 })
+  }
+
+  // The next ascending tone takes one place in the window itself.
+  if @window is some(window) { marks.retain(mark => mark.age < window - 1) }
+  false
+}
+
+// Returns where a test stands after one more tone. The cap is left to whoever counts the tones.
+pub fn Procedure.after(self, progress: Progress, reply: Reply) -> Test {
+  level = progress.level
+  var next = Progress { ..progress, level: @next_level(level, reply), last_reply: reply }
+
+  match @rule {
+    :ascending(rule) => if progress.last_reply == :miss
+        and rule.record(edit next.marks, level, reply) {
+      return :ended(:threshold(level))
+    }
+  }
+
+  earlier_run = if progress.last_reply == reply { progress.edge_run } else { 0 }
+  next.edge_run = if @is_against_edge(level, reply) { earlier_run + 1 } else { 0 }
+  if next.edge_run >= @edge_tones {
+    return :ended(if reply is :response { :threshold(level) } else { :no_response })
+  }
+
+  :running(next)
+}

@@ -1,0 +1,89 @@
+import ./samples { standard }
+
+// Plays a test in which "+" is a response and "-" is a miss.
+fn played(procedure: Procedure, replies: Str) -> Test {
+  var test: Test = :running(procedure.begin())
+  for sign in replies.bytes {
+    :running(progress) = test else panic("the test ended early")
+    test = procedure.after(progress, if sign == '+' { :response } else { :miss })
+  }
+
+  test
+}
+
+fn level_after(procedure: Procedure, replies: Str) -> Level? {
+  if played(procedure, replies) is :running(progress) { progress.level } else { none }
+}
+
+fn stopping_at(responses: Count, window: Count?) -> Procedure {
+  Procedure { ..standard(), rule: :ascending(AscendingRule { responses, window }) }
+}
+
+test "a response lowers the tone and a miss raises it" {
+  expect level_after(standard(), "") == 30
+  expect level_after(standard(), "+") == 20
+  expect level_after(standard(), "+-") == 25
+}
+
+test "a step stops at the edge of the range" {
+  expect level_after(Procedure { ..standard(), start: 5 }, "+") == 0
+  expect level_after(Procedure { ..standard(), start: 58 }, "-") == 60
+}
+
+test "two ascending responses at one level make it the threshold" {
+  expect played(standard(), "+-+--+") == :ended(:threshold(25))
+}
+
+test "a response on the way down doesn't count" {
+  // The tones are 30, 20, 10, 15 and 20.
+  expect level_after(standard(), "++--+") == 10
+}
+
+test "a response counts for as long as it's in the window" {
+  // The ascending tones at 25 get a response, a miss and a response.
+  expect played(standard(), "+-+---+-+") == :ended(:threshold(25))
+
+  // With 2 of 2, that miss pushes the first response out.
+  expect level_after(stopping_at(2, 2), "+-+---+-+") == 15
+}
+
+test "without a window, a response counts for good" {
+  // The ascending tones at 25 get a response, two misses and a response. Those at 30 and 35 get one
+  // response each.
+  replies = "+-+---+---++--+"
+  expect played(stopping_at(2, none), replies) == :ended(:threshold(25))
+  expect level_after(standard(), replies) == 15
+}
+
+test "responses in a row at the quietest level make it the threshold" {
+  expect level_after(standard(), "++++") == 0
+  expect played(standard(), "+++++") == :ended(:threshold(0))
+  expect level_after(standard(), "++++-++") == 0
+}
+
+test "misses in a row at the loudest level are no response" {
+  expect level_after(standard(), "-------") == 60
+  expect played(standard(), "--------") == :ended(:no_response)
+}
+
+test "with only one level, a miss and a response don't make one run" {
+  screen = Procedure { ..standard(), quietest: 20, start: 20, loudest: 20 }
+  expect level_after(screen, "+-") == 20
+  expect played(screen, "+--") == :ended(:no_response)
+  expect played(screen, "+-++") == :ended(:threshold(20))
+}
+
+test "the order of responses at different levels is forgotten" {
+  rule = AscendingRule { responses: 2, window: 3 }
+  var rising = List<Mark>(), falling = List<Mark>()
+  for level in [Level(10), 20] { expect not rule.record(edit rising, level, :response) }
+  for level in [Level(20), 10] { expect not rule.record(edit falling, level, :response) }
+  expect rising == falling
+}
+
+test "only a threshold at or below the pass level passes" {
+  expect standard().decision(:threshold(20)) == :pass
+  expect standard().decision(:threshold(21)) == :refer
+  expect standard().decision(:no_response) == :refer
+  expect standard().decision(:inconclusive) == :inconclusive
+}
