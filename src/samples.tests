@@ -1,5 +1,24 @@
 // Values that the tests of several modules start from.
-import ./procedure { AscendingRule, Procedure }
+import ./fraction { Chance }
+import ./listener { Band, Levels, Listener }
+import ./procedure { AscendingRule, Level, Procedure }
+
+pub fn chance(text: Str) -> Chance { fraction.read(text) else panic("that's a chance") }
+
+pub fn band(low: Level, high: Level, hears: Str) -> Band {
+  Band { levels: Levels { low, high }, chance: chance(hears) }
+}
+
+// A child who hears every tone from `threshold` up, and none below it.
+pub fn child(threshold: Level, guess: Str = "0", lapse: Str = "0") -> Listener {
+  Listener {
+    name: "Hears {threshold}",
+    truth: if threshold <= 20 { :should_pass } else { :should_be_referred },
+    guess: chance(guess),
+    lapse: chance(lapse),
+    bands: [band(-200, threshold - 1, "0"), band(threshold, 200, "1")],
+  }
+}
 
 // Down 10, up 5, until two of three ascending tones at one level get a response.
 pub fn standard() -> Procedure {

@@ -1,0 +1,38 @@
+import ./samples { band, child }
+
+// Returns the chances of a response and of a miss.
+fn chances_at(listener: Listener, level: Level) -> Text? {
+  responder = Responder.new(listener)
+  split = try responder.split_at(level)
+  response = Fraction { numerator: split.response, denominator: responder.scale }
+  miss = Fraction { numerator: split.miss, denominator: responder.scale }
+  "{response.exact_text()} {miss.exact_text()}"
+}
+
+test "a reliable child responds to just what they hear" {
+  expect chances_at(child(20), 19) == "0 1"
+  expect chances_at(child(20), 20) == "1 0"
+}
+
+test "a guess only matters for a tone that isn't heard" {
+  expect chances_at(child(20, guess: "10%"), 15) == "1/10 9/10"
+  expect chances_at(child(20, guess: "10%"), 25) == "1 0"
+}
+
+test "a lapse silences both hearing and guessing" {
+  restless = child(20, guess: "10%", lapse: "20%")
+  expect chances_at(restless, 15) == "2/25 23/25"
+  expect chances_at(restless, 25) == "4/5 1/5"
+
+  // 4/5 * (1/3 + 2/3 * 1/10)
+  expect chances_at(Listener { ..restless, bands: [band(0, 0, "1/3")] }, 0) == "8/25 17/25"
+}
+
+test "the scale is the least denominator that all the chances share" {
+  bands = [band(0, 0, "1/4"), band(5, 5, "10/60"), band(10, 10, "1")]
+  expect Responder.new(Listener { ..child(0), bands }).scale == Nat.from_u64(12)
+}
+
+test "a level between two bands has no chance" {
+  expect chances_at(Listener { ..child(0), bands: [band(0, 4, "0"), band(6, 9, "1")] }, 5) is none
+}
