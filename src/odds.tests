@@ -1,0 +1,60 @@
+import ./listener { Listener }
+import ./procedure { AscendingRule }
+import ./samples { band, child, standard }
+
+fn odds_for(procedure: Procedure, listener: Listener) -> Odds {
+  follow(procedure, Responder.new(listener))
+}
+
+fn Odds.exact(self, wanted: Outcome) -> Text {
+  @chance_of(outcome => outcome == wanted).exact_text()
+}
+
+test "a reliable child has one history" {
+  // The tones are 30, 20, 25, 15, 20 and 25.
+  odds = odds_for(standard(), child(25))
+  expect odds.weights.keys() == [Outcome.threshold(25)]
+  expect odds.exact(:threshold(25)) == "1"
+  expect odds.expected_tones().exact_text() == "6"
+}
+
+test "a threshold on the last allowed tone counts" {
+  expect odds_for(Procedure { ..standard(), cap: 6 }, child(25)).exact(:threshold(25)) == "1"
+}
+
+test "a test that needs one more tone is inconclusive, however well it was going" {
+  odds = odds_for(Procedure { ..standard(), cap: 4 }, child(0))
+  expect odds.exact(:inconclusive) == "1"
+  expect odds.expected_tones().exact_text() == "4"
+}
+
+test "three coin tosses, worked by hand" {
+  // Any response after a miss ends the test. Of the 8 histories, -++ and -+- end at 35 after two
+  // tones, +-+ ends at 25, --+ ends at 40, and the other four reach the cap.
+  rule = AscendingRule { responses: 1, window: none }
+  odds =
+    odds_for(Procedure { ..standard(), rule: :ascending(rule), cap: 3 }, child(99, guess: "1/2"))
+  expect odds.exact(:threshold(25)) == "1/8"
+  expect odds.exact(:threshold(35)) == "1/4"
+  expect odds.exact(:threshold(40)) == "1/8"
+  expect odds.exact(:inconclusive) == "1/2"
+  expect odds.expected_tones().exact_text() == "11/4"
+}
+
+test "a huge cap costs nothing once every test has ended" {
+  odds = odds_for(Procedure { ..standard(), cap: i32.max_value() }, child(99))
+  expect odds.exact(:no_response) == "1"
+}
+
+test "a level needs a chance only if this listener can be played it" {
+  sparse = Listener { ..child(25), bands: [band(15, 20, "0"), band(25, 30, "1")] }
+  expect odds_for(standard(), sparse).exact(:threshold(25)) == "1"
+  expect odds_for(Procedure { ..standard(), step_down: 20 }, sparse) fails UncoveredLevel {
+    level: 10,
+  }
+}
+
+test "far more histories than could be listed still total exactly one" {
+  odds = odds_for(Procedure { ..standard(), cap: 24 }, child(25, guess: "1/7", lapse: "11%"))
+  expect odds.chance_of(_ => true).exact_text() == "1"
+}
