@@ -1,4 +1,5 @@
 import ./listener { Listener }
+import ./model { SmallChild, SmallProcedure }
 import ./procedure { AscendingRule }
 import ./samples { band, child, standard }
 
@@ -57,4 +58,26 @@ test "a level needs a chance only if this listener can be played it" {
 test "far more histories than could be listed still total exactly one" {
   odds = odds_for(Procedure { ..standard(), cap: 24 }, child(25, guess: "1/7", lapse: "11%"))
   expect odds.chance_of(_ => true).exact_text() == "1"
+}
+
+// The model's counts fit in an Int up to this cap.
+type ShortCap = Int where 1 <= it <= 11
+
+test "the odds are those of listing every history" (
+  small: SmallProcedure,
+  cap: ShortCap,
+  small_child: SmallChild,
+) {
+  procedure = small.with_cap(cap)
+  expected = model.count_histories(procedure, small_child)
+  share = fraction.whole(1).divided_by(u64(27.pow(cap)))
+  odds = odds_for(procedure, small_child.listener())
+
+  expect odds.weights.size == expected.outcomes.size
+  for outcome, ways in expected.outcomes {
+    expect odds.exact(outcome) == share.mul(fraction.whole(u64(ways))).exact_text()
+  }
+
+  expect odds.expected_tones().exact_text()
+    == share.mul(fraction.whole(u64(expected.tones))).exact_text()
 }
