@@ -53,14 +53,19 @@ fn Histories.running_weight(self) -> Nat {
   total
 }
 
-fn Histories.after_tone(self, procedure: Procedure, responder: Responder) -> Histories {
+fn Histories.after_tone(
+  self,
+  procedure: Procedure,
+  responder: Responder,
+  tones_left: Int,
+) -> Histories {
   var next = Histories { running: Map(), ended: Map() }
   for outcome, weight in @ended { next.add(:ended(outcome), weight.mul(responder.scale)) }
 
   for progress, weight in @running {
     split = responder.split_at(progress.level) else fail UncoveredLevel { level: progress.level }
-    next.add(procedure.after(progress, :response), weight.mul(split.response))
-    next.add(procedure.after(progress, :miss), weight.mul(split.miss))
+    next.add(procedure.after(progress, :response, tones_left), weight.mul(split.response))
+    next.add(procedure.after(progress, :miss, tones_left), weight.mul(split.miss))
   }
 
   next
@@ -75,8 +80,8 @@ pub fn follow(procedure: Procedure, responder: Responder) -> Odds {
     // Each test that's still running gets one tone longer.
     tones = tones.add(histories.running_weight()).mul(responder.scale)
     denominator = denominator.mul(responder.scale)
-    histories = histories.after_tone(procedure, responder)
     tones_left -= 1
+    histories = histories.after_tone(procedure, responder, tones_left)
   }
 
   histories.add(:ended(:inconclusive), histories.running_weight())

@@ -98,8 +98,19 @@ fn AscendingRule.record(self, edit marks: List<Mark>, level: Level, reply: Reply
   false
 }
 
-// Returns where a test stands after one more tone. The cap is left to whoever counts the tones.
-pub fn Procedure.after(self, progress: Progress, reply: Reply) -> Test {
+// Returns a lower bound on the tones that it takes to play an ascending tone at `target`, starting
+// with one at `level`.
+fn Procedure.tones_to_ascend(self, level: Level, target: Level) -> Int {
+  rise = Int(target) - level
+  if rise >= 0 { return rise.ceil_div(@step_up) + 1 }
+
+  // The child has to get a step below the target, miss there, and be played the target.
+  (@step_up - rise).ceil_div(@step_down) + 2
+}
+
+// Returns where a test stands after one more tone, if at most `tones_left` may follow that one.
+// Enforcing the cap is left to the caller, who counts the tones.
+pub fn Procedure.after(self, progress: Progress, reply: Reply, tones_left: Int) -> Test {
   level = progress.level
   var next = Progress { ..progress, level: @next_level(level, reply), last_reply: reply }
 
@@ -116,5 +127,8 @@ pub fn Procedure.after(self, progress: Progress, reply: Reply) -> Test {
     return :ended(if reply is :response { :threshold(level) } else { :no_response })
   }
 
+  // A response at a level that's now out of reach can't matter. Forgetting it lets many more
+  // histories merge: about 40 times as many, with the usual rule and a cap of 25.
+  next.marks.retain(mark => @tones_to_ascend(next.level, mark.level) <= tones_left)
   :running(next)
 }

@@ -1,11 +1,14 @@
+import random
+import ./model { SmallProcedure, Tone }
 import ./samples { standard }
 
 // Plays a test in which "+" is a response and "-" is a miss.
 fn played(procedure: Procedure, replies: Str) -> Test {
   var test: Test = :running(procedure.begin())
-  for sign in replies.bytes {
+  for at, sign in replies.bytes {
     :running(progress) = test else panic("the test ended early")
-    test = procedure.after(progress, if sign == '+' { :response } else { :miss })
+    reply: Reply = if sign == '+' { :response } else { :miss }
+    test = procedure.after(progress, reply, procedure.cap - at - 1)
   }
 
   test
@@ -86,4 +89,37 @@ test "only a threshold at or below the pass level passes" {
   expect standard().decision(:threshold(21)) == :refer
   expect standard().decision(:no_response) == :refer
   expect standard().decision(:inconclusive) == :inconclusive
+}
+
+test "a response is forgotten just when its level is out of reach" {
+  // After an ascending response at 25, it takes three tones to get another: 15, 20 and 25.
+  expect played(Procedure { ..standard(), cap: 6 }, "+-+") is :running(kept)
+    and kept.marks.size == 1
+  expect played(Procedure { ..standard(), cap: 5 }, "+-+") is :running(lost)
+    and lost.marks.is_empty()
+}
+
+// These histories are longer than those that the test of the odds can list.
+test "a history goes as the model says, even with no tone to spare" (
+  small: SmallProcedure,
+  seed: u64,
+) {
+  roomy = small.with_cap(60)
+  var rng = random.new(seed)
+  for _ in 0..100 {
+    var history = List<Tone>(), replies = ""
+    while model.outcome_after(roomy, history) is none {
+      tone = Tone { level: model.level_after(roomy, history), responded: rng.below(2) == 0 }
+      expect level_after(roomy, replies) == Level(tone.level)
+      history.push(tone)
+      replies.add(if tone.responded { "+" } else { "-" })
+    }
+
+    outcome = match played(small.with_cap(history.size), replies) {
+      :ended(ending) => ending
+      :running(_) => Outcome.inconclusive
+    }
+
+    expect model.outcome_after(roomy, history) == outcome
+  }
 }
