@@ -3,7 +3,7 @@
 import big { Nat }
 import ./fraction { Fraction }
 import ./listener { Band, Levels, Listener }
-import ./procedure { AscendingRule, Level, Outcome, Procedure }
+import ./procedure { AscendingRule, Level, Outcome, Procedure, ReversalRule, StoppingRule }
 
 pub data Tone { level: Int, responded: Bool }
 
@@ -31,10 +31,31 @@ fn ascending_threshold(rule: AscendingRule, history: [Tone]) -> Int? {
   if counted.count(responded => responded) >= rule.responses { level } else { none }
 }
 
+fn reversal_levels(history: [Tone]) -> List<Int> {
+  var levels = List<Int>()
+  for at in 1..history.size {
+    if history[at].responded != history[at - 1].responded { levels.push(history[at].level) }
+  }
+
+  levels
+}
+
+fn reversal_threshold(rule: ReversalRule, history: [Tone]) -> Int? {
+  levels = reversal_levels(history)
+  if levels.size < rule.reversals { return none }
+
+  // The lowest whole level that's not below the average.
+  averaged = levels.last_items(rule.averaged)
+  var level = try averaged.min()
+  while level * averaged.size < averaged.sum() { level += 1 }
+  level
+}
+
 // Returns none if the test goes on.
 pub fn outcome_after(procedure: Procedure, history: [Tone]) -> Outcome? {
   threshold = match procedure.rule {
     :ascending(rule) => ascending_threshold(rule, history)
+    :reversals(rule) => reversal_threshold(rule, history)
   }
 
   if threshold is some(level) { return :threshold(Level(level)) }
@@ -64,12 +85,19 @@ pub data SmallProcedure {
   room_above: Distance,
   step_down: Step,
   step_up: Step,
+  counts_reversals: Bool,
   needed: Few,
   spare: Spare?,
   edge_tones: Few,
 }
 
 pub fn SmallProcedure.with_cap(self, cap: Int) -> Procedure {
+  rule: StoppingRule = if @counts_reversals {
+    :reversals(ReversalRule { reversals: @needed + (@spare else 0), averaged: @needed })
+  } else {
+    :ascending(AscendingRule { responses: @needed, window: @spare.map(n => @needed + n) })
+  }
+
   Procedure {
     name: "Small",
     quietest: -@room_below,
@@ -77,7 +105,7 @@ pub fn SmallProcedure.with_cap(self, cap: Int) -> Procedure {
     start: 0,
     step_down: @step_down,
     step_up: @step_up,
-    rule: :ascending(AscendingRule { responses: @needed, window: @spare.map(n => @needed + n) }),
+    rule,
     edge_tones: @edge_tones,
     cap: i32(cap),
     pass_level: 0,

@@ -21,11 +21,15 @@ pub data Procedure {
   pass_level: Level,
 } where quietest <= start <= loudest
 
-pub type StoppingRule = ascending(AscendingRule)
+pub type StoppingRule = ascending(AscendingRule) | reversals(ReversalRule)
 
 // Stops at a level once it has had this many responses among its last `window` ascending tones, or
 // among all of them if there's no window. A tone is ascending if it follows a miss.
 pub data AscendingRule { responses: Count, window: Count? }
+
+// Stops at this many reversals, and averages the levels of the last few. A tone is a reversal if
+// its reply differs from the one before.
+pub data ReversalRule { reversals: Count, averaged: Count } where averaged <= reversals
 
 pub type Reply = response | miss
 
@@ -44,9 +48,14 @@ pub data Progress {
   last_reply: Reply? = none,
   // The responses in a row at the quietest level, or the misses in a row at the loudest.
   edge_run: i32 = 0,
-  // In order of level, and then of age.
+  // For an ascending rule. They're in order of level, and then of age.
   marks: List<Mark> = [],
+  // For a reversal rule.
+  reversals: Reversals = Reversals {},
 }
+
+// `level_total` only covers the reversals that will be averaged.
+pub data Reversals { count: i32 = 0, level_total: Int = 0 }
 
 // A response to an ascending tone that's still in its level's window. `age` counts the ascending
 // tones at that level since, and stays 0 if there's no window.
@@ -98,6 +107,15 @@ fn AscendingRule.record(self, edit marks: List<Mark>, level: Level, reply: Reply
   false
 }
 
+// Records a reversal, and returns the threshold if it was the last. The average is rounded up, so
+// that one just above the pass level doesn't pass.
+fn ReversalRule.record(self, edit seen: Reversals, level: Level) -> Level? {
+  seen.count += 1
+  if seen.count > @reversals - @averaged { seen.level_total += level }
+  if seen.count < @reversals { return none }
+  Level(seen.level_total.ceil_div(@averaged))
+}
+
 // Returns a lower bound on the tones that it takes to play an ascending tone at `target`, starting
 // with one at `level`.
 fn Procedure.tones_to_ascend(self, level: Level, target: Level) -> Int {
@@ -112,12 +130,17 @@ fn Procedure.tones_to_ascend(self, level: Level, target: Level) -> Int {
 // Enforcing the cap is left to the caller, who counts the tones.
 pub fn Procedure.after(self, progress: Progress, reply: Reply, tones_left: Int) -> Test {
   level = progress.level
+  is_ascending = progress.last_reply == :miss
+  is_reversal = progress.last_reply is some(last) and last != reply
   var next = Progress { ..progress, level: @next_level(level, reply), last_reply: reply }
 
   match @rule {
-    :ascending(rule) => if progress.last_reply == :miss
-        and rule.record(edit next.marks, level, reply) {
+    :ascending(rule) => if is_ascending and rule.record(edit next.marks, level, reply) {
       return :ended(:threshold(level))
+    }
+    :reversals(rule) => if is_reversal
+        and rule.record(edit next.reversals, level) is some(average) {
+      return :ended(:threshold(average))
     }
   }
 

@@ -58,6 +58,25 @@ test "without a window, a response counts for good" {
   expect level_after(standard(), replies) == 15
 }
 
+fn averaging(reversals: Count, averaged: Count) -> Procedure {
+  Procedure { ..standard(), rule: :reversals(ReversalRule { reversals, averaged }) }
+}
+
+test "the last reversals are averaged, and rounded up" {
+  // The reversals are at 20, 25, 15 and 30.
+  replies = "+-+---+"
+  expect played(averaging(4, 1), replies) == :ended(:threshold(30))
+  expect played(averaging(4, 2), replies) == :ended(:threshold(23))
+  expect played(averaging(4, 3), replies) == :ended(:threshold(24))
+  expect level_after(averaging(5, 2), replies) == 20
+}
+
+test "a negative average is rounded up too" {
+  // The reversals are at -10 and -5.
+  quiet = Procedure { ..averaging(2, 2), quietest: -20, start: 0 }
+  expect played(quiet, "+-+") == :ended(:threshold(-7))
+}
+
 test "responses in a row at the quietest level make it the threshold" {
   expect level_after(standard(), "++++") == 0
   expect played(standard(), "+++++") == :ended(:threshold(0))
