@@ -9,12 +9,9 @@ pub data Tone { level: Int, responded: Bool }
 
 pub fn level_after(procedure: Procedure, history: [Tone]) -> Int {
   last = history.last() else return procedure.start
-  moved = if last.responded {
-    last.level - procedure.step_down
-  } else {
-    last.level + procedure.step_up
-  }
-
+  var step = if last.responded { procedure.step_down } else { procedure.step_up }
+  if procedure.search_step is some(search) and reversal_levels(history).is_empty() { step = search }
+  moved = if last.responded { last.level - step } else { last.level + step }
   moved.clamp(procedure.quietest, procedure.loudest)
 }
 
@@ -85,6 +82,7 @@ pub data SmallProcedure {
   room_above: Distance,
   step_down: Step,
   step_up: Step,
+  search_step: Step?,
   counts_reversals: Bool,
   needed: Few,
   spare: Spare?,
@@ -105,6 +103,7 @@ pub fn SmallProcedure.with_cap(self, cap: Int) -> Procedure {
     start: 0,
     step_down: @step_down,
     step_up: @step_up,
+    search_step: @search_step,
     rule,
     edge_tones: @edge_tones,
     cap: i32(cap),

@@ -13,6 +13,8 @@ pub data Procedure {
   start: Level,
   step_down: Count,
   step_up: Count,
+  // The step in both directions until the first reversal, if the test begins with a coarse search.
+  search_step: Count? = none,
   rule: StoppingRule,
   // This many responses in a row at the quietest level, or misses at the loudest, end the test.
   edge_tones: Count,
@@ -46,6 +48,8 @@ pub data Progress {
   // The level of the next tone.
   level: Level,
   last_reply: Reply? = none,
+  // The procedure's search step, until the first reversal.
+  search_step: Count?,
   // The responses in a row at the quietest level, or the misses in a row at the loudest.
   edge_run: i32 = 0,
   // For an ascending rule. They're in order of level, and then of age.
@@ -61,7 +65,7 @@ pub data Reversals { count: i32 = 0, level_total: Int = 0 }
 // tones at that level since, and stays 0 if there's no window.
 pub data Mark { level: Level, age: i32 }
 
-pub fn Procedure.begin(self) -> Progress { Progress { level: @start } }
+pub fn Procedure.begin(self) -> Progress { Progress { level: @start, search_step: @search_step } }
 
 pub fn Procedure.decision(self, outcome: Outcome) -> Decision {
   match outcome {
@@ -72,10 +76,10 @@ pub fn Procedure.decision(self, outcome: Outcome) -> Decision {
 }
 
 // A step that would leave the range stops at its edge.
-fn Procedure.next_level(self, level: Level, reply: Reply) -> Level {
+fn Procedure.next_level(self, level: Level, reply: Reply, search_step: Count?) -> Level {
   match reply {
-    :response => Level(max(Int(level) - @step_down, Int(@quietest)))
-    :miss => Level(min(Int(level) + @step_up, Int(@loudest)))
+    :response => Level(max(Int(level) - (search_step else @step_down), Int(@quietest)))
+    :miss => Level(min(Int(level) + (search_step else @step_up), Int(@loudest)))
   }
 }
 
@@ -117,7 +121,7 @@ fn ReversalRule.record(self, edit seen: Reversals, level: Level) -> Level? {
 }
 
 // Returns a lower bound on the tones that it takes to play an ascending tone at `target`, starting
-// with one at `level`.
+// with one at `level`. It's only asked about a Mark, and by then any search is over.
 fn Procedure.tones_to_ascend(self, level: Level, target: Level) -> Int {
   rise = Int(target) - level
   if rise >= 0 { return rise.ceil_div(@step_up) + 1 }
@@ -132,7 +136,10 @@ pub fn Procedure.after(self, progress: Progress, reply: Reply, tones_left: Int) 
   level = progress.level
   is_ascending = progress.last_reply == :miss
   is_reversal = progress.last_reply is some(last) and last != reply
-  var next = Progress { ..progress, level: @next_level(level, reply), last_reply: reply }
+
+  var next = Progress { ..progress, last_reply: reply }
+  if is_reversal { next.search_step = none }
+  next.level = @next_level(level, reply, next.search_step)
 
   match @rule {
     :ascending(rule) => if is_ascending and rule.record(edit next.marks, level, reply) {

@@ -28,6 +28,15 @@ test "a response lowers the tone and a miss raises it" {
   expect level_after(standard(), "+-") == 25
 }
 
+test "the search step is used in both directions, until the first reversal" {
+  searching = Procedure { ..standard(), search_step: 15 }
+  expect level_after(searching, "++") == 0
+  expect level_after(searching, "--") == 60
+  expect level_after(searching, "+-") == 20
+  expect level_after(searching, "-+") == 35
+  expect level_after(searching, "-++") == 25
+}
+
 test "a step stops at the edge of the range" {
   expect level_after(Procedure { ..standard(), start: 5 }, "+") == 0
   expect level_after(Procedure { ..standard(), start: 58 }, "-") == 60
