@@ -1,0 +1,97 @@
+// Tries each procedure on each listener, holds the results to the limits, and recommends one.
+import parallel
+import ./fraction { Chance, Fraction }
+import ./listener { Listener, Responder, Truth }
+import ./odds { Odds }
+import ./procedure { Decision, Level, Procedure }
+
+pub data Study { limits: Limits, procedures: List<Procedure>, listeners: List<Listener> }
+  where listeners.size > 0
+
+// The ways that a test can let a child down.
+pub table Fault  | label: Str {
+  wrong_referral | "wrong referral"
+  wrong_pass     | "wrong pass"
+  inconclusive   | "inconclusive"
+}
+
+pub table fault_of(truth: Truth, decision: Decision) -> Fault? {
+  _                   | :inconclusive => :inconclusive
+  :should_pass        | :refer        => :wrong_referral
+  :should_be_referred | :pass         => :wrong_pass
+  _                   | _             => none
+}
+
+// The highest chance of each fault that's acceptable for any one listener.
+pub data Limits { wrong_referral: Chance, wrong_pass: Chance, inconclusive: Chance }
+
+pub fn Limits.on(self, fault: Fault) -> Fraction {
+  match fault {
+    :wrong_referral => @wrong_referral
+    :wrong_pass => @wrong_pass
+    :inconclusive => @inconclusive
+  }
+}
+
+// How one listener fares under one procedure.
+pub data Trial { listener: Listener, odds: Odds }
+
+// A procedure, with a trial for each listener.
+pub data Assessment { procedure: Procedure, trials: List<Trial> } where trials.size > 0
+
+// The procedure can play the listener a level that they have no chance for.
+pub data MissingChance { procedure: Text, listener: Text, level: Level }
+
+fn run_trial(procedure: Procedure, listener: Listener) -> Trial {
+  found = odds.follow(procedure, Responder.new(listener)) catch uncovered {
+    fail MissingChance {
+      procedure: procedure.name,
+      listener: listener.name,
+      level: uncovered.level,
+    }
+  }
+
+  Trial { listener, odds: found }
+}
+
+pub fn Study.assess(self) -> List<Assessment> {
+  parallel.map(@procedures, procedure => {
+    trials = parallel.map(@listeners, listener => run_trial(procedure, listener))
+    Assessment { procedure, trials }
+  })
+}
+
+pub fn Trial.rate(self, procedure: Procedure, fault: Fault) -> Fraction {
+  @odds.chance_of(outcome => fault_of(@listener.truth, procedure.decision(outcome)) == fault)
+}
+
+pub fn Trial.is_within(self, procedure: Procedure, limits: Limits, fault: Fault) -> Bool {
+  @rate(procedure, fault).is_at_most(limits.on(fault))
+}
+
+pub fn Assessment.meets(self, limits: Limits) -> Bool {
+  @trials.all(trial => Fault.all.all(fault => trial.is_within(@procedure, limits, fault)))
+}
+
+// The mean of the listeners' expected numbers of tones.
+pub fn Assessment.average_tones(self) -> Fraction {
+  var total = fraction.whole(0)
+  for trial in @trials { total = total.add(trial.odds.expected_tones()) }
+  total.divided_by(u64(@trials.size))
+}
+
+// Returns the position of the shortest procedure that meets the limits. A tie goes to the first.
+pub fn recommend(assessments: [Assessment], limits: Limits) -> Size? {
+  var best: Size? = none
+  for at, assessment in assessments {
+    if not assessment.meets(limits) { continue }
+    if best is some(leader)
+        and assessments[leader].average_tones().is_at_most(assessment.average_tones()) {
+      continue
+    }
+
+    best = at
+  }
+
+  best
+}

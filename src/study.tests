@@ -1,0 +1,78 @@
+import ./procedure { AscendingRule }
+import ./samples { band, chance, child, standard }
+
+fn limits_of(wrong_referral: Str, wrong_pass: Str, inconclusive: Str) -> Limits {
+  Limits {
+    wrong_referral: chance(wrong_referral),
+    wrong_pass: chance(wrong_pass),
+    inconclusive: chance(inconclusive),
+  }
+}
+
+fn assessed(procedures: [Procedure], listeners: [Listener]) -> List<Assessment> {
+  Study { limits: limits_of("0", "0", "0"), procedures, listeners }.assess()
+}
+
+// Stops at the first ascending response.
+fn quick() -> Procedure {
+  Procedure { ..standard(), rule: :ascending(AscendingRule { responses: 1, window: none }) }
+}
+
+// Plays one tone at 20 dB, and passes a child who responds.
+fn one_tone() -> Procedure {
+  Procedure { ..standard(), quietest: 20, start: 20, loudest: 20, edge_tones: 1 }
+}
+
+fn rates(procedure: Procedure, listener: Listener) -> Text {
+  trial = run_trial(procedure, listener)
+  Fault.all.map(fault => trial.rate(procedure, fault).exact_text()).join(" ")
+}
+
+test "a lapse can refer wrongly, and a guess can pass wrongly" {
+  expect rates(one_tone(), child(10, lapse: "1/10")) == "1/10 0 0"
+  expect rates(one_tone(), child(40, guess: "1/20")) == "0 1/20 0"
+}
+
+test "an inconclusive test is neither a pass nor a referral" {
+  expect rates(Procedure { ..standard(), cap: 2 }, child(each(10, 40))) == "0 0 1"
+}
+
+test "the average gives each listener the same weight" {
+  // The first child takes 3 tones and the second takes 4.
+  expect assessed([quick()], [child(25), child(45)])[0].average_tones().exact_text() == "7/2"
+}
+
+test "the shortest procedure is recommended, and the first of equals" {
+  assessments = assessed([standard(), quick(), quick(), standard()], [child(10), child(40)])
+  expect recommend(assessments, limits_of("0", "0", "0")) == 1
+}
+
+test "a rate may equal its limit, but not pass it by a hair" {
+  assessments = assessed([one_tone()], [child(10, lapse: "1/10"), child(40, guess: "1/20")])
+  expect recommend(assessments, limits_of("10%", "5%", "0")) == 0
+  expect recommend(assessments, limits_of("0.099999999999999999999999", "5%", "0")) is none
+  expect recommend(assessments, limits_of("10%", "0.049999999999999999999999", "0")) is none
+}
+
+test "one listener over a limit rules a procedure out, even if the mean is under it" {
+  listeners = [child(40), child(40, guess: "8%"), child(40)]
+  expect recommend(assessed([one_tone(), standard()], listeners), limits_of("1", "5%", "1")) == 1
+}
+
+test "a procedure can't win by giving up early" {
+  assessments = assessed([Procedure { ..standard(), cap: 1 }, standard()], [child(10)])
+  expect recommend(assessments, limits_of("0", "0", "99%")) == 1
+}
+
+test "with no procedures, none is recommended" {
+  expect recommend(assessed([], [child(10)]), limits_of("1", "1", "1")) is none
+}
+
+test "a missing chance names its procedure, listener and level" {
+  patchy = Listener { ..child(10), bands: [band(25, 60, "1")] }
+  expect assessed([standard()], [child(40), patchy]) fails MissingChance {
+    procedure: "Standard",
+    listener: "Hears 10",
+    level: 20,
+  }
+}
