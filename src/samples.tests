@@ -35,3 +35,28 @@ pub fn standard() -> Procedure {
     pass_level: 20,
   }
 }
+
+// A study file with `standard()` as its procedure.
+pub const study_text = """
+  [limits]
+  wrong referral: 5%
+  wrong pass: 1/100
+  inconclusive: 0.1
+
+  [procedure Standard]
+  levels: 0 to 60
+  start: 30
+  down: 10
+  up: 5
+  stop: 2 of 3 ascending
+  cap: 20
+  pass: 20
+
+  [listener Ann]
+  should: be referred
+  lapse: 10%
+  hears up to 10: 0%
+  hears 15: 25%
+  hears 20 to 25: 50%
+  hears from 30: 100%
+  """

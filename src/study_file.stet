@@ -1,0 +1,188 @@
+// Reads a study from its file, and checks every value. README.md describes the format.
+import ./fraction { Chance }
+import ./listener { Band, Levels, Listener, Truth }
+import ./procedure { AscendingRule, Count, Level, Procedure, ReversalRule, StoppingRule }
+import ./sections { Mistake, Section, Setting }
+import ./study { Fault, Limits, Study }
+
+const default_edge_tones: Count = 2
+
+const procedure_keys: List<Text> = [
+  "levels", "start", "down", "up", "search", "stop", "edge", "cap", "pass",
+]
+
+fn parse_level(text: Str) -> Level? { Level.of(try text.to_int()) }
+
+fn parse_count(text: Str) -> Count? { Count.of(try text.to_int()) }
+
+fn parse_range(low: Str, high: Str) -> Levels? {
+  (from, to) = (try parse_level(low), try parse_level(high))
+  if from <= to { Levels { low: from, high: to } } else { none }
+}
+
+fn parse_rule(text: Str) -> StoppingRule? {
+  words = text.lower_ascii()
+  match words.words().list() {
+    [responses, "ascending"] => parse_ascending(responses, none)
+    [responses, "of", window, "ascending"] => parse_ascending(responses, try parse_count(window))
+    [count, "reversals" | "reversal"] => parse_reversals(count, count)
+    [count, "reversals,", "average", "last", averaged] => parse_reversals(count, averaged)
+    else => none
+  }
+}
+
+fn parse_ascending(text: Str, window: Count?) -> StoppingRule? {
+  responses = try parse_count(text)
+  if window is some(size) and size < responses { return none }
+  :ascending(AscendingRule { responses, window })
+}
+
+fn parse_reversals(count: Str, last: Str) -> StoppingRule? {
+  (reversals, averaged) = (try parse_count(count), try parse_count(last))
+  if averaged > reversals { return none }
+  :reversals(ReversalRule { reversals, averaged })
+}
+
+// Reads a key such as "hears 20 to 30".
+fn parse_band_levels(key: Str) -> Levels? {
+  match key.words().list() {
+    ["hears", "up", "to", high] => Levels { low: i32.min_value(), high: try parse_level(high) }
+    ["hears", "from", low] => Levels { low: try parse_level(low), high: i32.max_value() }
+    ["hears", low, "to", high] => parse_range(low, high)
+    ["hears", level] => parse_range(level, level)
+    else => none
+  }
+}
+
+fn read_level(setting: Setting) -> Level {
+  parse_level(setting.value) else fail setting.mistake("has to be a whole number of dB, such as 20")
+}
+
+fn read_count(setting: Setting) -> Count {
+  parse_count(setting.value)
+    else fail setting.mistake("has to be a whole number from 1 to {i32.max_value()}")
+}
+
+fn read_range(setting: Setting) -> Levels {
+  if setting.value.words().list() is [low, "to", high] and parse_range(low, high) is some(levels) {
+    return levels
+  }
+
+  fail setting.mistake("has to go from quiet to loud in whole dB, such as -10 to 80")
+}
+
+fn read_rule(setting: Setting) -> StoppingRule {
+  parse_rule(setting.value) else fail setting.mistake(
+    `has to be a rule that can be met, such as "2 ascending", "2 of 3 ascending", "6 reversals" `
+      + `or "6 reversals, average last 4"`
+  )
+}
+
+fn read_chance(setting: Setting) -> Chance {
+  if fraction.read(setting.value) is some(value) and Chance.of(value) is some(chance) {
+    return chance
+  }
+
+  fail setting.mistake("has to be a chance from 0% to 100%, such as 5%, 0.05 or 1/20")
+}
+
+fn read_truth(setting: Setting) -> Truth {
+  match setting.value.lower_ascii() {
+    "pass" => :should_pass
+    "be referred" => :should_be_referred
+    else => fail setting.mistake(`has to be "pass" or "be referred"`)
+  }
+}
+
+fn read_limits(section: Section) -> Limits {
+  if not section.name.is_empty() { fail section.mistake("can't have a name") }
+  section.check_keys(key => Fault.all.any(fault => fault.label == key))
+  Limits {
+    wrong_referral: read_chance(section.required(Fault.wrong_referral.label)),
+    wrong_pass: read_chance(section.required(Fault.wrong_pass.label)),
+    inconclusive: read_chance(section.required(Fault.inconclusive.label)),
+  }
+}
+
+fn read_procedure(section: Section) -> Procedure {
+  section.check_keys(key => procedure_keys.has(key))
+  levels = read_range(section.required("levels"))
+  start = read_level(section.required("start"))
+  if not levels.has(start) {
+    fail section.required("start").mistake("has to be from {levels.low} to {levels.high}")
+  }
+
+  Procedure {
+    name: section.name,
+    quietest: levels.low,
+    loudest: levels.high,
+    start,
+    step_down: read_count(section.required("down")),
+    step_up: read_count(section.required("up")),
+    search_step: section.optional("search").map(setting => read_count(setting)),
+    rule: read_rule(section.required("stop")),
+    edge_tones: section.optional("edge").map(setting => read_count(setting))
+      else default_edge_tones,
+    cap: read_count(section.required("cap")),
+    pass_level: read_level(section.required("pass")),
+  }
+}
+
+fn is_band_key(key: Str) -> Bool { key.words().first() == "hears" }
+
+fn read_bands(section: Section) -> List<Band> {
+  var bands = List<Band>()
+  for setting in section.settings {
+    if not is_band_key(setting.key) { continue }
+    levels = parse_band_levels(setting.key) else fail setting.mistake(
+      `has to be like "hears 20", "hears 20 to 30", "hears up to 20" or "hears from 20"`
+    )
+
+    if bands.any(band => band.levels.overlaps(levels)) {
+      fail setting.mistake("overlaps the levels of an earlier line")
+    }
+
+    bands.push(Band { levels, chance: read_chance(setting) })
+  }
+
+  bands
+}
+
+fn read_chance_or_zero(section: Section, key: Str) -> Chance {
+  if section.optional(key) is some(setting) { read_chance(setting) } else { fraction.whole(0) }
+}
+
+fn read_listener(section: Section) -> Listener {
+  section.check_keys(key => key is "should" | "guess" | "lapse" or is_band_key(key))
+  Listener {
+    name: section.name,
+    truth: read_truth(section.required("should")),
+    guess: read_chance_or_zero(section, "guess"),
+    lapse: read_chance_or_zero(section, "lapse"),
+    bands: read_bands(section),
+  }
+}
+
+fn lacks(heading: Str) -> Mistake {
+  Mistake { line: none, message: "there's no {heading} section" }
+}
+
+pub fn read(text: Str) -> Study {
+  var limits: Limits? = none, procedures = List<Procedure>(), listeners = List<Listener>()
+  var headings = Set<(Text, Text)>()
+  for section in sections.read(text) {
+    if not headings.add((section.kind, section.name)) { fail section.mistake("appears twice") }
+    match section.kind {
+      "limits" => limits = read_limits(section)
+      "procedure" | "listener" if section.name.is_empty() => fail section.mistake("needs a name")
+      "procedure" => procedures.push(read_procedure(section))
+      "listener" => listeners.push(read_listener(section))
+      else => fail section.mistake("has to be [limits], [procedure NAME] or [listener NAME]")
+    }
+  }
+
+  given_limits = limits else fail lacks("[limits]")
+  if procedures.is_empty() { fail lacks("[procedure NAME]") }
+  if listeners.is_empty() { fail lacks("[listener NAME]") }
+  Study { limits: given_limits, procedures, listeners }
+}

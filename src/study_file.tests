@@ -1,0 +1,105 @@
+import ./samples { band, chance, standard, study_text }
+
+fn read_with(old_text: Str, new_text: Str) -> Study {
+  expect study_text.contains(old_text)
+  read(study_text.replace(old_text, new_text))
+}
+
+fn mistake_with(old_text: Str, new_text: Str) -> Text {
+  _ = read_with(old_text, new_text) catch mistake {
+    return "{mistake.line else 0}: {mistake.message}"
+  }
+
+  "no mistake"
+}
+
+test "every setting lands in its field" {
+  limits = Limits {
+    wrong_referral: chance("5%"),
+    wrong_pass: chance("1/100"),
+    inconclusive: chance("0.1"),
+  }
+
+  ann = Listener {
+    name: "Ann",
+    truth: :should_be_referred,
+    guess: chance("0"),
+    lapse: chance("10%"),
+    bands: [
+      band(i32.min_value(), 10, "0%"),
+      band(15, 15, "25%"),
+      band(20, 25, "50%"),
+      band(30, i32.max_value(), "100%"),
+    ],
+  }
+
+  expect read(study_text) == Study { limits, procedures: [standard()], listeners: [ann] }
+  expect read_with("be referred", "Pass\nguess: 2%").listeners
+    == [Listener { ..ann, truth: :should_pass, guess: chance("2%") }]
+  expect read_with("0 to 60", "-10 to 60\nsearch: 15\nedge: 3").procedures
+    == [Procedure { ..standard(), quietest: -10, search_step: 15, edge_tones: 3 }]
+}
+
+test "each form of stopping rule is read" {
+  expect parse_rule("2 Ascending") == :ascending(AscendingRule { responses: 2, window: none })
+  expect parse_rule("3 of 3 ascending") == :ascending(AscendingRule { responses: 3, window: 3 })
+  expect parse_rule("6 reversals") == :reversals(ReversalRule { reversals: 6, averaged: 6 })
+  expect parse_rule("6 reversals, average last 4")
+    == :reversals(ReversalRule { reversals: 6, averaged: 4 })
+}
+
+test "a rule that can't be met is refused" {
+  rule = each("", "0 ascending", "3 of 2 ascending", "2 of 3", "2 reversals, average last 3")
+  expect mistake_with("2 of 3 ascending", rule).starts_with(`11: "stop" has to be a rule`)
+}
+
+test "a number that's out of range is refused" {
+  expect mistake_with("cap: 20", "cap: " + each("0", "-1", "2.5", "2147483648", ""))
+    == `12: "cap" has to be a whole number from 1 to 2147483647`
+  expect mistake_with("pass: 20", "pass: 9999999999")
+    == `13: "pass" has to be a whole number of dB, such as 20`
+  expect mistake_with("start: 30", "start: 65") == `8: "start" has to be from 0 to 60`
+  expect mistake_with("0 to 60", "60 to 0").starts_with(`7: "levels" has to go from quiet to loud`)
+}
+
+test "a chance that's out of range is refused" {
+  expect mistake_with("lapse: 10%", "lapse: " + each("10", "100.1%", "-1%", "3/2", "often"))
+    == `17: "lapse" has to be a chance from 0% to 100%, such as 5%, 0.05 or 1/20`
+}
+
+test "a level can't have two chances" {
+  expect mistake_with("from 30", "from 25")
+    == `21: "hears from 25" overlaps the levels of an earlier line`
+  expect mistake_with("20 to 25", "25 to 20").starts_with(`20: "hears 25 to 20" has to be like`)
+}
+
+test "no limit or truth is assumed" {
+  expect mistake_with("inconclusive: 0.1", "") == `1: [limits] needs a line for "inconclusive"`
+  expect mistake_with("should: be referred", "") == `15: [listener Ann] needs a line for "should"`
+  expect mistake_with("be referred", "fail") == `16: "should" has to be "pass" or "be referred"`
+}
+
+test "a misspelled setting isn't skipped" {
+  expect mistake_with("lapse", "laps") == `17: "laps" isn't a setting of [listener]`
+  expect mistake_with("cap", "caps") == `12: "caps" isn't a setting of [procedure]`
+  expect mistake_with("wrong pass", "miss") == `3: "miss" isn't a setting of [limits]`
+}
+
+test "a study needs one of each kind of section, and no heading twice" {
+  parts = study_text.split_text("\n\n").list()
+  expect mistake_with(parts[0], "") == "0: there's no [limits] section"
+  expect mistake_with(parts[1], "") == "0: there's no [procedure NAME] section"
+  expect mistake_with(parts[2], "") == "0: there's no [listener NAME] section"
+  expect mistake_with("listener Ann", "procedure Standard")
+    == "15: [procedure Standard] appears twice"
+  expect mistake_with(" Ann", "") == "15: [listener] needs a name"
+  expect mistake_with("[limits]", "[limits A]") == "1: [limits A] can't have a name"
+  expect mistake_with("listener Ann", "child Ann").starts_with("15: [child Ann] has to be")
+}
+
+test "a damaged file is read or refused, and never panics" (position: u16, new_byte: u8?) {
+  var damaged = copy study_text.bytes
+  at = Int(position) % damaged.size
+  if new_byte is some(byte) { damaged[at] = byte } else { damaged.truncate(at) }
+  _ = read(damaged.utf8_lossy()) catch _ { return }
+}
