@@ -1,0 +1,148 @@
+// Words a study's results for the audiologist.
+import unicode
+import ./fraction { Fraction }
+import ./listener { Truth }
+import ./procedure { Outcome, Procedure }
+import ./study { Assessment, Fault, Limits, Trial }
+
+// Exact fractions can have hundreds of digits, so they can be left out.
+pub type Detail = exact | rounded
+
+fn tones_text(tones: Fraction) -> Text { tones.rounded_text(3) }
+
+fn outcome_text(procedure: Procedure, outcome: Outcome) -> Text {
+  match outcome {
+    :threshold(level) => "{level} dB"
+    :no_response => "above {procedure.loudest} dB"
+    :inconclusive => "cap reached"
+  }
+}
+
+table truth_text(truth: Truth) -> Str {
+  :should_pass        => "should pass"
+  :should_be_referred => "should be referred"
+}
+
+table wrong_decision(truth: Truth) -> Fault {
+  :should_pass        => :wrong_referral
+  :should_be_referred => :wrong_pass
+}
+
+// The thresholds that can happen, from quiet to loud, and then an inconclusive test in any case.
+fn listed_outcomes(trial: Trial) -> List<Outcome> {
+  var levels = trial.odds.weights.filter_map((outcome, _) => {
+    if outcome is :threshold(level) { level } else { none }
+  })
+
+  levels.sort()
+  var outcomes = levels.map(level => Outcome.threshold(level))
+  if trial.odds.weights.has(:no_response) { outcomes.push(:no_response) }
+  outcomes.push(:inconclusive)
+  outcomes
+}
+
+fn Detail.row(self, take cells: List<Text>, value: Fraction) -> List<Text> {
+  if self is :exact { cells.push(value.exact_text()) }
+  cells
+}
+
+fn trial_text(procedure: Procedure, trial: Trial, detail: Detail) -> Text {
+  var rows: List<List<Text>> = [["Threshold", "Decision", "Chance"]]
+  if detail is :exact { rows[0].push("Exactly") }
+
+  for listed in listed_outcomes(trial) {
+    chance = trial.odds.chance_of(outcome => outcome == listed)
+    label = outcome_text(procedure, listed)
+    rows.push(detail.row([label, procedure.decision(listed).name, chance.percent_text()], chance))
+  }
+
+  total = trial.odds.chance_of(_ => true)
+  rows.push(detail.row(["total", "", total.percent_text()], total))
+
+  fault = wrong_decision(trial.listener.truth)
+  rate = trial.rate(procedure, fault)
+  rows.push(detail.row([fault.label, "", rate.percent_text()], rate))
+
+  tones = trial.odds.expected_tones()
+  rows.push(detail.row(["expected tones", "", tones_text(tones)], tones))
+
+  lines = unicode.format_table(rows, [:left, :left, :right])
+  "{procedure.name}, with {trial.listener.name} ({truth_text(trial.listener.truth)})\n"
+    + lines.lines().map(line => "  {line}\n").join("")
+}
+
+fn worst_rate(assessment: Assessment, fault: Fault) -> Fraction {
+  var worst = fraction.whole(0)
+  for trial in assessment.trials {
+    rate = trial.rate(assessment.procedure, fault)
+    if worst.is_at_most(rate) { worst = rate }
+  }
+
+  worst
+}
+
+fn comparison_text(assessments: [Assessment], limits: Limits) -> Text {
+  var rows: List<List<Text>> = [
+    ["Procedure", "Average tones", "Wrong referral", "Wrong pass", "Inconclusive", "Meets limits"],
+  ]
+
+  for assessment in assessments {
+    var row: List<Text> = [assessment.procedure.name, tones_text(assessment.average_tones())]
+    for fault in Fault.all { row.push(worst_rate(assessment, fault).percent_text()) }
+    row.push(if assessment.meets(limits) { "yes" } else { "no" })
+    rows.push(row)
+  }
+
+  var limit_row: List<Text> = ["(limits)", ""]
+  for fault in Fault.all { limit_row.push(limits.on(fault).percent_text()) }
+  rows.push(limit_row)
+
+  "Each rate below is that of the listener who fares worst.\n"
+    + unicode.format_table(rows, [:left, :right, :right, :right, :right])
+}
+
+// Returns a line for each limit that the procedure breaks, and for whom.
+fn breaches_text(assessment: Assessment, limits: Limits) -> Text {
+  procedure = assessment.procedure
+  var text = ""
+  for trial in assessment.trials {
+    for fault in Fault.all {
+      if trial.is_within(procedure, limits, fault) { continue }
+      rate = trial.rate(procedure, fault).percent_text()
+      text.add(
+        "{procedure.name} is over the {fault.label} limit for {trial.listener.name}: {rate}\n"
+      )
+    }
+  }
+
+  text
+}
+
+fn recommendation_text(assessments: [Assessment], limits: Limits, recommended: Size?) -> Text {
+  chosen = recommended else return "No procedure meets the limits for every listener.\n"
+  tones = assessments[chosen].average_tones()
+  var text = "Recommended: {assessments[chosen].procedure.name}, with {tones_text(tones)} tones on average.\n"
+
+  for other in assessments[chosen + 1..] {
+    if other.meets(limits) and other.average_tones().is_at_most(tones) {
+      text.add("{other.procedure.name} also meets the limits, and is exactly as short.\n")
+    }
+  }
+
+  text
+}
+
+pub fn text(assessments: [Assessment], limits: Limits, recommended: Size?, detail: Detail) -> Text {
+  var paragraphs = List<Text>()
+  for assessment in assessments {
+    for trial in assessment.trials {
+      paragraphs.push(trial_text(assessment.procedure, trial, detail))
+    }
+  }
+
+  paragraphs.push(comparison_text(assessments, limits))
+  breaches = assessments.map(assessment => breaches_text(assessment, limits)).join("")
+  if not breaches.is_empty() { paragraphs.push(breaches) }
+  paragraphs.push(recommendation_text(assessments, limits, recommended))
+  paragraphs.join("\n")
+}
