@@ -1,6 +1,6 @@
 import ./listener { Listener }
 import ./model { SmallChild, SmallProcedure }
-import ./procedure { AscendingRule }
+import ./procedure { AscendingRule, ReversalRule, StoppingRule }
 import ./samples { band, child, standard }
 
 fn odds_for(procedure: Procedure, listener: Listener) -> Odds {
@@ -80,4 +80,27 @@ test "the odds are those of listing every history" (
 
   expect odds.expected_tones().exact_text()
     == share.mul(fraction.whole(u64(expected.tones))).exact_text()
+}
+
+test "the largest numbers that can be entered don't overflow" {
+  most = i32.max_value()
+  rule: StoppingRule = each(
+    :ascending(AscendingRule { responses: most, window: most }),
+    :reversals(ReversalRule { reversals: 5, averaged: 5 }),
+  )
+
+  extreme = Procedure {
+    ..standard(),
+    quietest: i32.min_value(),
+    loudest: most,
+    start: each(i32.min_value(), most),
+    step_down: each(1, most),
+    step_up: each(1, most),
+    rule,
+    edge_tones: most,
+    cap: 8,
+  }
+
+  coin = Listener { ..child(0), bands: [band(i32.min_value(), most, "1/2")] }
+  expect odds_for(extreme, coin).chance_of(_ => true).exact_text() == "1"
 }
