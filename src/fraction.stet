@@ -44,6 +44,8 @@ pub fn opposite(chance: Chance) -> Fraction {
 }
 
 pub fn exact_quotient(dividend: Nat, divisor: Nat) -> Nat {
+  claim result.value() * divisor.value() == dividend.value() and divisor.value() > 0
+
   division = dividend.div_rem(divisor) else panic("the divisor isn't zero")
   if not division.remainder.is_zero() { panic("the divisor is a factor of the dividend") }
   division.quotient

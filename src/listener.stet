@@ -28,6 +28,10 @@ pub data Split { levels: Levels, response: Nat, miss: Nat }
 
 // A listener's chances over one denominator, so that following a history only takes whole numbers.
 pub type Responder { pub readonly scale: Nat, pub readonly splits: List<Split> }
+  claim @scale.value() > 0
+  claim every split in @splits {
+    split.response.value() + split.miss.value() == @scale.value()
+  }
 
 pub fn Responder.new(listener: Listener) -> Responder {
   chances = listener.bands.map(band => listener.response_chance(band.chance).in_lowest_terms())

@@ -17,6 +17,12 @@ pub type Odds {
   pub readonly tones: Nat,
   pub readonly denominator: Nat,
 }
+  // The chances of the thresholds and of an inconclusive test total exactly one.
+  claim total_weight(@weights) == @denominator.value() and @denominator.value() > 0
+
+spec fn total_weight<K: Key + Copy>(weights: Map<K, Nat>) -> Int {
+  weights.entry_list().sum(entry => entry.value.value())
+}
 
 pub fn Odds.chance_of(self, is_counted: fn(Outcome) -> Bool) -> Fraction {
   var numerator = Nat.zero()
@@ -34,13 +40,20 @@ pub fn Odds.expected_tones(self) -> Fraction {
 // The weights of the tests that are still running, and of those that have ended.
 type Histories { running: Map<Progress, Nat>, ended: Map<Outcome, Nat> }
 
+spec fn Histories.total(self) -> Int { total_weight(@running) + total_weight(@ended) }
+
 fn merge<K: Key + Copy>(edit weights: Map<K, Nat>, take key: K, weight: Nat) {
+  claim total_weight(weights) == total_weight(old weights) + weight.value()
+
   if weight.is_zero() { return }
   edit total = weights.get_or_insert(key, Nat.zero())
   total = total.add(weight)
 }
 
 fn Histories.add(edit self, take test: Test, weight: Nat) {
+  claim @total() == (old self).total() + weight.value()
+  claim if old test is :ended(_) { identical(@running, old @running) }
+
   match take test {
     :running(progress) => merge(edit @running, progress, weight)
     :ended(outcome) => merge(edit @ended, outcome, weight)
@@ -48,6 +61,8 @@ fn Histories.add(edit self, take test: Test, weight: Nat) {
 }
 
 fn Histories.running_weight(self) -> Nat {
+  claim result.value() == total_weight(@running)
+
   var total = Nat.zero()
   for _, weight in @running { total = total.add(weight) }
   total
@@ -59,6 +74,8 @@ fn Histories.after_tone(
   responder: Responder,
   tones_left: Int,
 ) -> Histories {
+  claim if succeeds { result.total() == @total() * responder.scale.value() }
+
   var next = Histories { running: Map(), ended: Map() }
   for outcome, weight in @ended { next.add(:ended(outcome), weight.mul(responder.scale)) }
 
@@ -77,6 +94,8 @@ pub fn follow(procedure: Procedure, responder: Responder) -> Odds {
 
   var tones = Nat.zero(), denominator = Nat.from_u64(1), tones_left = Int(procedure.cap)
   while tones_left > 0 and not histories.running.is_empty() {
+    invariant histories.total() == denominator.value() and denominator.value() > 0
+
     // Each test that's still running gets one tone longer.
     tones = tones.add(histories.running_weight()).mul(responder.scale)
     denominator = denominator.mul(responder.scale)
