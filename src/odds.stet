@@ -192,7 +192,6 @@ fn Histories.after_tone(
     spec before = next
     next.add_replies(procedure, responder, tones_left, progress, weight)
     spec entry = MapEntry { key: progress, value: weight }
-    prove total(played + [entry]) == total(played) + weight.value()
     prove every question: Question {
       keeps_answer(self, played + [entry], next, Query {
         procedure,
@@ -241,7 +240,6 @@ pub fn follow(procedure: Procedure, responder: Responder) -> Odds {
 
   var tones = Nat.zero(), denominator = Nat.from_u64(1), tones_left: i32 = procedure.cap
   while tones_left > 0 and not histories.running.is_empty() {
-    invariant 0 <= tones_left <= procedure.cap
     invariant histories.total() == denominator.value() and denominator.value() > 0
     invariant denominator.value() == responder.scale.value().power(procedure.cap - tones_left)
     invariant every question: Question {

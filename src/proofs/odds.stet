@@ -158,9 +158,6 @@ proof fn both_replies_play_one(
       + weight * split.miss.value() * missed
 
   claim plays_one(before, after, progress, weight, query)
-
-  prove query.answer(Test.running(progress))
-    == length_answer(1, query) + split.response.value() * responded + split.miss.value() * missed
 }
 
 proof fn one_more_keeps_answer(
@@ -174,10 +171,6 @@ proof fn one_more_keeps_answer(
   require keeps_answer(start, played, before, query)
   require plays_one(before, after, entry.key, entry.value.value(), query)
   claim keeps_answer(start, played + [entry], after, query)
-
-  prove total(played + [entry]) == total(played) + entry.value.value()
-  prove running_answer(played + [entry], query)
-    == running_answer(played, query) + entry.value.value() * query.answer(Test.running(entry.key))
 }
 
 proof fn running_at_cap(running: [MapEntry<Progress, Nat>], query: Query) {
@@ -213,12 +206,6 @@ proof fn ends_exact(last: Histories, odds: Odds, query: Query) {
     query.procedure.cap - query.tones_left,
     query.tones_left,
   )
-  spec weight = if query.question is :length {
-    odds.tones.value()
-  } else {
-    weight_for(odds.weights.entry_list(), query.question)
-  }
 
   prove weight_for(last.ended.entry_list(), :length) == 0
-  prove last.answer(query) + length_answer(odds.tones.value(), query) == weight * query.one()
 }
