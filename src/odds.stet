@@ -5,10 +5,9 @@
 import big { Nat }
 import ./fraction { Fraction }
 import ./listener { Responder, Split }
-import ./procedure { Count, Level, Outcome, Procedure, Progress, Test }
-import ./unmerged { Query, Question, known_after }
+import ./procedure { Level, Outcome, Procedure, Progress, Reply, Test }
 
-part proofs/odds
+part unmerged, proofs/odds
 
 // The listener can be played this level, but has no chance for it.
 pub data UncoveredLevel { level: Level }
@@ -27,27 +26,6 @@ spec fn total<K: Key + Copy>(entries: [MapEntry<K, Nat>]) -> Int {
   entries.sum(entry => entry.value.value())
 }
 
-spec fn weight_for(ended: [MapEntry<Outcome, Nat>], question: Question) -> Int {
-  ended.sum(entry => if question == :chance_of(entry.key) { entry.value.value() } else { 0 })
-}
-
-// These odds give the same answer as following each history on its own.
-pub spec fn Odds.is_exact(
-  self,
-  procedure: Procedure,
-  responder: Responder,
-  question: Question,
-) -> Bool {
-  query = Query { procedure, responder, tones_left: procedure.cap, question }
-  weight = if question is :length {
-    @tones.value()
-  } else {
-    weight_for(@weights.entry_list(), question)
-  }
-
-  weight * query.one() == query.answer(Test.running(procedure.begin())) * @denominator.value()
-}
-
 pub fn Odds.chance_of(self, is_counted: fn(Outcome) -> Bool) -> Fraction {
   var numerator = Nat.zero()
   for outcome, weight in @weights {
@@ -60,6 +38,9 @@ pub fn Odds.chance_of(self, is_counted: fn(Outcome) -> Bool) -> Fraction {
 pub fn Odds.expected_tones(self) -> Fraction {
   Fraction { numerator: @tones, denominator: @denominator }
 }
+
+// A point in the test, which all the running histories have reached.
+type Stage { procedure: Procedure, responder: Responder, tones_left: Size }
 
 // The weights of the tests that are still running, and of those that have ended.
 type Histories { running: Map<Progress, Nat>, ended: Map<Outcome, Nat> }
@@ -75,9 +56,7 @@ fn merge<K: Key + Copy>(edit weights: Map<K, Nat>, take key: K, weight: Nat) {
 
 fn Histories.add(edit self, take test: Test, weight: Nat) {
   claim @total() == (old self).total() + weight.value()
-  claim every query: Query {
-    @answer(query) == (old self).answer(query) + weight.value() * query.answer(old test)
-  }
+  claim adds_answers(old self, self, old test, weight.value())
 
   match take test {
     :running(progress) => merge(edit @running, progress, weight)
@@ -103,111 +82,47 @@ fn scaled(ended: Map<Outcome, Nat>, factor: Nat) -> Map<Outcome, Nat> {
   products
 }
 
-// Adds the two histories that follow from a running test, which has `tones_left` before this tone.
-fn Histories.add_replies(
-  edit self,
-  procedure: Procedure,
-  responder: Responder,
-  tones_left: Count,
-  progress: Progress,
-  weight: Nat,
-) {
-  claim if fails UncoveredLevel { level } { responder.split_at(level) is none }
+// Adds the two histories that follow from a running test.
+fn Histories.add_replies(edit self, stage: Stage, progress: Progress, weight: Nat) {
+  require stage.tones_left > 0
+  claim if fails UncoveredLevel { level } { stage.responder.split_at(level) is none }
   claim if succeeds {
-    @total() == (old self).total() + weight.value() * responder.scale.value()
+    @total() == (old self).total() + weight.value() * stage.responder.scale.value()
+      and plays_one(old self, self, stage, progress, weight.value())
   }
 
-  claim if succeeds {
-    every question: Question {
-      plays_one(old self, self, progress, weight.value(), Query {
-        procedure,
-        responder,
-        tones_left,
-        question,
-      })
-    }
-  }
-
-  split = responder.split_at(progress.level) else fail UncoveredLevel { level: progress.level }
-  @add(procedure.after(progress, :response, tones_left - 1), weight.mul(split.response))
+  split = stage.responder.split_at(progress.level)
+    else fail UncoveredLevel { level: progress.level }
+  later = stage.tones_left - 1
+  @add(stage.procedure.after(progress, :response, later), weight.mul(split.response))
   spec between = self
-  @add(procedure.after(progress, :miss, tones_left - 1), weight.mul(split.miss))
+  @add(stage.procedure.after(progress, :miss, later), weight.mul(split.miss))
 
-  prove split.response.value() + split.miss.value() == responder.scale.value()
-  prove every question: Question {
-    plays_one(old self, self, progress, weight.value(), Query {
-      procedure,
-      responder,
-      tones_left,
-      question,
-    })
-  } by {
-    spec later = Query { procedure, responder, tones_left: tones_left - 1, question }
-    prove between.answer(later)
-      == (old self).answer(later)
-        + weight.value() * split.response.value()
-          * later.answer(known_after(procedure, progress, :response, tones_left - 1))
-    prove @answer(later)
-      == between.answer(later)
-        + weight.value() * split.miss.value()
-          * later.answer(known_after(procedure, progress, :miss, tones_left - 1))
-    both_replies_play_one(old self, self, progress, weight.value(), split, Query {
-      procedure,
-      responder,
-      tones_left,
-      question,
-    })
-  }
+  prove split.response.value() + split.miss.value() == stage.responder.scale.value()
+  proof both_replies_play_one(old self, between, self, stage, progress, weight.value(), split)
 }
 
-// Plays one of the `tones_left` tones in each test that's still running.
-fn Histories.after_tone(
-  self,
-  procedure: Procedure,
-  responder: Responder,
-  tones_left: Count,
-) -> Histories {
-  claim if fails UncoveredLevel { level } { responder.split_at(level) is none }
-  claim if succeeds { result.total() == @total() * responder.scale.value() }
+// Plays one tone in each test that's still running.
+fn Histories.after_tone(self, stage: Stage) -> Histories {
+  require stage.tones_left > 0
+  claim if fails UncoveredLevel { level } { stage.responder.split_at(level) is none }
   claim if succeeds {
-    every question: Question {
-      keeps_answer(self, @running.entry_list(), result, Query {
-        procedure,
-        responder,
-        tones_left,
-        question,
-      })
-    }
+    result.total() == @total() * stage.responder.scale.value()
+      and keeps_answers(self, result, stage, @running.entry_list())
   }
 
-  var next = Histories { running: Map(), ended: scaled(@ended, responder.scale) }
+  scale = stage.responder.scale
+  var next = Histories { running: Map(), ended: scaled(@ended, scale) }
   spec var played: [MapEntry<Progress, Nat>] = []
   for progress, weight in @running {
     invariant identical(played + _rest.entry_list(), @running.entry_list())
-    invariant next.total() == (total(@ended.entry_list()) + total(played)) * responder.scale.value()
-    invariant every question: Question {
-      keeps_answer(self, played, next, Query { procedure, responder, tones_left, question })
-    }
+    invariant next.total() == (total(@ended.entry_list()) + total(played)) * scale.value()
+    invariant keeps_answers(self, next, stage, played)
 
     spec before = next
-    next.add_replies(procedure, responder, tones_left, progress, weight)
+    next.add_replies(stage, progress, weight)
     spec entry = MapEntry { key: progress, value: weight }
-    prove every question: Question {
-      keeps_answer(self, played + [entry], next, Query {
-        procedure,
-        responder,
-        tones_left,
-        question,
-      })
-    } by {
-      one_more_keeps_answer(self, played, entry, before, next, Query {
-        procedure,
-        responder,
-        tones_left,
-        question,
-      })
-    }
-
+    proof one_more_keeps_answers(self, before, next, stage, played, entry)
     spec played = played + [entry]
   }
 
@@ -238,26 +153,24 @@ pub fn follow(procedure: Procedure, responder: Responder) -> Odds {
   var histories = Histories { running: Map(), ended: Map() }
   histories.add(:running(procedure.begin()), Nat.from_u64(1))
 
-  var tones = Nat.zero(), denominator = Nat.from_u64(1), tones_left: i32 = procedure.cap
-  while tones_left > 0 and not histories.running.is_empty() {
+  var stage = Stage { procedure, responder, tones_left: procedure.cap }
+  var tones = Nat.zero(), denominator = Nat.from_u64(1)
+  while stage.tones_left > 0 and not histories.running.is_empty() {
+    invariant identical(stage.procedure, procedure) and identical(stage.responder, responder)
+    invariant stage.tones_left <= procedure.cap
     invariant histories.total() == denominator.value() and denominator.value() > 0
-    invariant denominator.value() == responder.scale.value().power(procedure.cap - tones_left)
-    invariant every question: Question {
-      is_on_course(histories, tones.value(), Query { procedure, responder, tones_left, question })
-    }
+    invariant denominator.value() == responder.scale.value().power(procedure.cap - stage.tones_left)
+    invariant is_on_course(histories, tones.value(), stage)
 
     // Each test that's still running gets one tone longer.
     tones = tones.add(histories.running_weight()).mul(responder.scale)
     denominator = denominator.mul(responder.scale)
-    histories = histories.after_tone(procedure, responder, tones_left)
-    tones_left -= 1
+    histories = histories.after_tone(stage)
+    stage.tones_left -= 1
   }
 
   spec last = histories
   odds = Odds { weights: histories.at_cap(), tones, denominator }
-  prove every question: Question { odds.is_exact(procedure, responder, question) } by {
-    ends_exact(last, odds, Query { procedure, responder, tones_left, question })
-  }
-
+  proof ends_exact(last, odds, stage)
   odds
 }

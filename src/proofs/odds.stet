@@ -3,19 +3,23 @@ part of odds
 
 spec fn Histories.total(self) -> Int { total(@running.entry_list()) + total(@ended.entry_list()) }
 
-spec fn running_answer(running: [MapEntry<Progress, Nat>], query: Query) -> Int {
-  running.sum(entry => entry.value.value() * query.answer(Test.running(entry.key)))
+spec fn running_answer(
+  running: [MapEntry<Progress, Nat>],
+  stage: Stage,
+  question: Question,
+) -> Int {
+  running.sum(entry => entry.value.value() * stage.answer(Test.running(entry.key), question))
 }
 
-// The weighted sum of all these tests' answers. Playing a tone leaves it the same.
-spec fn Histories.answer(self, query: Query) -> Int {
-  running_answer(@running.entry_list(), query)
-    + weight_for(@ended.entry_list(), query.question) * query.one()
+// The weighted sum of all these tests' answers.
+spec fn Histories.answer(self, stage: Stage, question: Question) -> Int {
+  running_answer(@running.entry_list(), stage, question)
+    + weight_for(@ended.entry_list(), question) * stage.one()
 }
 
 // What tones with this weight add to an answer.
-spec fn length_answer(tones: Int, query: Query) -> Int {
-  if query.question is :length { tones * query.one() } else { 0 }
+spec fn length_answer(tones: Int, stage: Stage, question: Question) -> Int {
+  if question is :length { tones * stage.one() } else { 0 }
 }
 
 spec fn is_merged<K: Key + Copy>(
@@ -40,25 +44,50 @@ spec fn is_scaled(
   }
 }
 
-// `after` stands for the ended tests of `before` and those that were `played`, a tone later.
-spec fn keeps_answer(
-  before: Histories,
-  played: [MapEntry<Progress, Nat>],
-  after: Histories,
-  query: Query,
-) -> Bool {
-  query.tones_left > 0
-    and weight_for(before.ended.entry_list(), query.question) * query.one()
-        + running_answer(played, query)
-      == after.answer(Query { ..query, tones_left: query.tones_left - 1 })
-        + length_answer(total(played), query)
+// `after` is `before` and one more test.
+spec fn adds_answers(before: Histories, after: Histories, test: Test?, weight: Int) -> Bool {
+  every stage: Stage, question: Question {
+    after.answer(stage, question)
+      == before.answer(stage, question) + weight * stage.answer(test, question)
+  }
 }
 
-// These histories, with the tones that they've played, answer as the whole test does from its
-// start.
-spec fn is_on_course(histories: Histories, tones: Int, query: Query) -> Bool {
-  Query { ..query, tones_left: query.procedure.cap }.answer(Test.running(query.procedure.begin()))
-    == histories.answer(query) + length_answer(tones, query)
+// `after` is `before` and one more running test, which has been moved on by a tone.
+spec fn plays_one(
+  before: Histories,
+  after: Histories,
+  stage: Stage,
+  progress: Progress,
+  weight: Int,
+) -> Bool {
+  every question: Question {
+    after.answer(stage.later(), question) + length_answer(weight, stage, question)
+      == before.answer(stage.later(), question)
+        + weight * stage.answer(Test.running(progress), question)
+  }
+}
+
+// `after` stands for the ended tests of `before` and those that were `played`, a tone later.
+spec fn keeps_answers(
+  before: Histories,
+  after: Histories,
+  stage: Stage,
+  played: [MapEntry<Progress, Nat>],
+) -> Bool {
+  every question: Question {
+    weight_for(before.ended.entry_list(), question) * stage.one()
+        + running_answer(played, stage, question)
+      == after.answer(stage.later(), question) + length_answer(total(played), stage, question)
+  }
+}
+
+// With the tones that they've played, these histories answer as the whole test does from its start.
+spec fn is_on_course(histories: Histories, tones: Int, stage: Stage) -> Bool {
+  start = Stage { ..stage, tones_left: stage.procedure.cap }
+  every question: Question {
+    start.answer(Test.running(stage.procedure.begin()), question)
+      == histories.answer(stage, question) + length_answer(tones, stage, question)
+  }
 }
 
 proof fn merging_adds_weight(
@@ -78,18 +107,20 @@ proof fn merging_adds_answer(
   after: [MapEntry<Progress, Nat>],
   progress: Progress,
   weight: Int,
-  query: Query,
+  stage: Stage,
+  question: Question,
 ) {
   require is_merged(before, after, progress, weight)
-  claim running_answer(after, query)
-    == running_answer(before, query) + weight * query.answer(Test.running(progress))
+  claim running_answer(after, stage, question)
+    == running_answer(before, stage, question)
+      + weight * stage.answer(Test.running(progress), question)
 
   if map_get(after, progress) is some(merged) {
     map_sum_with(
       before,
       progress,
       merged,
-      entry => entry.value.value() * query.answer(Test.running(entry.key)),
+      entry => entry.value.value() * stage.answer(Test.running(entry.key), question),
     )
   }
 }
@@ -102,8 +133,11 @@ proof fn adding_adds_answers(before: Histories, after: Histories, test: Test, we
       and is_merged(before.ended.entry_list(), after.ended.entry_list(), outcome, weight)
   }
 
-  claim every query: Query {
-    after.answer(query) == before.answer(query) + weight * query.answer(test)
+  claim adds_answers(before, after, test, weight)
+
+  prove every stage: Stage, question: Question {
+    after.answer(stage, question)
+      == before.answer(stage, question) + weight * stage.answer(test, question)
   } by {
     match test {
       :running(progress) => merging_adds_answer(
@@ -111,101 +145,80 @@ proof fn adding_adds_answers(before: Histories, after: Histories, test: Test, we
         after.running.entry_list(),
         progress,
         weight,
-        query,
+        stage,
+        question,
       )
       :ended(outcome) => merging_adds_weight(
         before.ended.entry_list(),
         after.ended.entry_list(),
         outcome,
         weight,
-        query.question,
+        question,
       )
     }
   }
 }
 
-// `after` is `before`, with one more running test moved on by a tone.
-spec fn plays_one(
-  before: Histories,
-  after: Histories,
-  progress: Progress,
-  weight: Int,
-  query: Query,
-) -> Bool {
-  if query.tones_left == 0 { return false }
-  later = Query { ..query, tones_left: query.tones_left - 1 }
-  after.answer(later) + length_answer(weight, query)
-    == before.answer(later) + weight * query.answer(Test.running(progress))
-}
-
 proof fn both_replies_play_one(
   before: Histories,
+  between: Histories,
   after: Histories,
+  stage: Stage,
   progress: Progress,
   weight: Int,
   split: Split,
-  query: Query,
 ) {
-  require query.tones_left > 0 and query.responder.split_at(progress.level) == split
+  require stage.tones_left > 0 and stage.responder.split_at(progress.level) == split
 
-  spec later = Query { ..query, tones_left: query.tones_left - 1 }
-  spec responded = later.answer(known_after(query.procedure, progress, :response, later.tones_left))
-  spec missed = later.answer(known_after(query.procedure, progress, :miss, later.tones_left))
+  spec responded = stage.known_after(progress, :response)
+  spec missed = stage.known_after(progress, :miss)
 
-  require after.answer(later)
-    == before.answer(later)
-      + weight * split.response.value() * responded
-      + weight * split.miss.value() * missed
+  require adds_answers(before, between, responded, weight * split.response.value())
+  require adds_answers(between, after, missed, weight * split.miss.value())
 
-  claim plays_one(before, after, progress, weight, query)
+  claim plays_one(before, after, stage, progress, weight)
+
+  prove every question: Question {
+    stage.answer(Test.running(progress), question)
+      == length_answer(1, stage, question)
+        + split.response.value() * stage.later().answer(responded, question)
+        + split.miss.value() * stage.later().answer(missed, question)
+  }
 }
 
-proof fn one_more_keeps_answer(
+proof fn one_more_keeps_answers(
   start: Histories,
-  played: [MapEntry<Progress, Nat>],
-  entry: MapEntry<Progress, Nat>,
   before: Histories,
   after: Histories,
-  query: Query,
+  stage: Stage,
+  played: [MapEntry<Progress, Nat>],
+  entry: MapEntry<Progress, Nat>,
 ) {
-  require keeps_answer(start, played, before, query)
-  require plays_one(before, after, entry.key, entry.value.value(), query)
-  claim keeps_answer(start, played + [entry], after, query)
+  require keeps_answers(start, before, stage, played)
+  require plays_one(before, after, stage, entry.key, entry.value.value())
+  claim keeps_answers(start, after, stage, played + [entry])
 }
 
-proof fn running_at_cap(running: [MapEntry<Progress, Nat>], query: Query) {
-  require query.tones_left == 0
-  claim running_answer(running, query)
-    == if query.question == :chance_of(:inconclusive) { total(running) } else { 0 }
+proof fn running_at_cap(running: [MapEntry<Progress, Nat>], stage: Stage, question: Question) {
+  require stage.tones_left == 0
+  claim running_answer(running, stage, question)
+    == if question == :chance_of(:inconclusive) { total(running) } else { 0 }
 }
 
-proof fn ends_exact(last: Histories, odds: Odds, query: Query) {
-  require query.tones_left == 0 or last.running.is_empty()
-  require query.tones_left <= query.procedure.cap
-  require is_on_course(last, odds.tones.value(), query)
-  require is_merged(
-    last.ended.entry_list(),
-    odds.weights.entry_list(),
-    :inconclusive,
-    total(last.running.entry_list()),
-  )
-  require odds.denominator.value()
-    == query.responder.scale.value().power(query.procedure.cap - query.tones_left)
-  claim odds.is_exact(query.procedure, query.responder, query.question)
+proof fn ends_exact(last: Histories, odds: Odds, stage: Stage) {
+  spec ended = last.ended.entry_list()
+  spec running = last.running.entry_list()
+  spec played = stage.procedure.cap - stage.tones_left
 
-  if query.tones_left == 0 { running_at_cap(last.running.entry_list(), query) }
-  merging_adds_weight(
-    last.ended.entry_list(),
-    odds.weights.entry_list(),
-    :inconclusive,
-    total(last.running.entry_list()),
-    query.question,
-  )
-  power_of_sum(
-    query.responder.scale.value(),
-    query.procedure.cap - query.tones_left,
-    query.tones_left,
-  )
+  require played >= 0 and (stage.tones_left == 0 or last.running.is_empty())
+  require is_on_course(last, odds.tones.value(), stage)
+  require is_merged(ended, odds.weights.entry_list(), :inconclusive, total(running))
+  require odds.denominator.value() == stage.responder.scale.value().power(played)
 
-  prove weight_for(last.ended.entry_list(), :length) == 0
+  claim every question: Question { odds.is_exact(stage.procedure, stage.responder, question) } by {
+    if stage.tones_left == 0 { running_at_cap(running, stage, question) }
+    merging_adds_weight(ended, odds.weights.entry_list(), :inconclusive, total(running), question)
+    power_of_sum(stage.responder.scale.value(), played, stage.tones_left)
+    prove weight_for(ended, :length) == 0
+  }
 }
