@@ -13,7 +13,18 @@ pub fn whole(n: u64) -> Fraction {
 
 pub fn Fraction.is_zero(self) -> Bool { @numerator.is_zero() }
 
+pub spec fn at_most(a: Fraction, b: Fraction) -> Bool {
+  a.numerator.value() * b.denominator.value() <= b.numerator.value() * a.denominator.value()
+}
+
+pub proof fn at_most_is_transitive(a: Fraction, b: Fraction, c: Fraction) {
+  about at_most(a, b), at_most(b, c)
+  claim if at_most(a, b) and at_most(b, c) { at_most(a, c) }
+}
+
 pub fn Fraction.is_at_most(self, other: Fraction) -> Bool {
+  claim result == at_most(self, other)
+
   @numerator.mul(other.denominator).compare(other.numerator.mul(@denominator)) <= 0
 }
 

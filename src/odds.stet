@@ -27,6 +27,10 @@ spec fn total<K: Key + Copy>(entries: [MapEntry<K, Nat>]) -> Int {
 }
 
 pub fn Odds.chance_of(self, is_counted: fn(Outcome) -> Bool) -> Fraction {
+  claim result.denominator == @denominator
+  claim result.numerator.value() == @weights.entry_list()
+    .sum(entry => if is_counted(entry.key) { entry.value.value() } else { 0 })
+
   var numerator = Nat.zero()
   for outcome, weight in @weights {
     if is_counted(outcome) { numerator = numerator.add(weight) }

@@ -68,6 +68,10 @@ pub data Mark { level: Level, age: i32 }
 pub fn Procedure.begin(self) -> Progress { Progress { level: @start, search_step: @search_step } }
 
 pub fn Procedure.decision(self, outcome: Outcome) -> Decision {
+  // Nobody passes without a recorded threshold that's good enough.
+  claim (result == :pass) == (outcome is :threshold(level) and level <= @pass_level)
+  claim (result == :inconclusive) == (outcome == :inconclusive)
+
   match outcome {
     :threshold(level) => if level <= @pass_level { :pass } else { :refer }
     :no_response => :refer

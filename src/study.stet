@@ -1,9 +1,9 @@
 // Tries each procedure on each listener, holds the results to the limits, and recommends one.
 import parallel
-import ./fraction { Chance, Fraction }
+import ./fraction { Chance, Fraction, at_most }
 import ./listener { Listener, Responder, Truth }
 import ./odds { Odds }
-import ./procedure { Decision, Level, Procedure }
+import ./procedure { Decision, Level, Outcome, Procedure }
 
 pub data Study { limits: Limits, procedures: List<Procedure>, listeners: List<Listener> }
   where listeners.size > 0
@@ -61,15 +61,55 @@ pub fn Study.assess(self) -> List<Assessment> {
   })
 }
 
+// Says again, without `decision` or `fault_of`, which outcomes make up each rate.
+spec fn counts_as(outcome: Outcome, truth: Truth, pass_level: Level, fault: Fault) -> Bool {
+  match fault {
+    :wrong_referral => truth == :should_pass
+      and (outcome == :no_response or (outcome is :threshold(level) and level > pass_level))
+    :wrong_pass =>
+      truth == :should_be_referred and outcome is :threshold(level) and level <= pass_level
+    :inconclusive => outcome == :inconclusive
+  }
+}
+
+spec fn Trial.fault_weight(self, procedure: Procedure, fault: Fault) -> Int {
+  @odds.weights.entry_list()
+    .sum(entry => if counts_as(entry.key, @listener.truth, procedure.pass_level, fault) {
+      entry.value.value()
+    } else {
+      0
+    })
+}
+
+spec fn Trial.stays_under(self, procedure: Procedure, fault: Fault, limit: Fraction) -> Bool {
+  @fault_weight(procedure, fault) * limit.denominator.value()
+    <= limit.numerator.value() * @odds.denominator.value()
+}
+
+spec fn Assessment.is_eligible(self, limits: Limits) -> Bool {
+  every trial in @trials {
+    trial.stays_under(@procedure, :wrong_referral, limits.wrong_referral)
+      and trial.stays_under(@procedure, :wrong_pass, limits.wrong_pass)
+      and trial.stays_under(@procedure, :inconclusive, limits.inconclusive)
+  }
+}
+
 pub fn Trial.rate(self, procedure: Procedure, fault: Fault) -> Fraction {
+  claim result.numerator.value() == @fault_weight(procedure, fault)
+  claim result.denominator == @odds.denominator
+
   @odds.chance_of(outcome => fault_of(@listener.truth, procedure.decision(outcome)) == fault)
 }
 
 pub fn Trial.is_within(self, procedure: Procedure, limits: Limits, fault: Fault) -> Bool {
+  claim result == @stays_under(procedure, fault, limits.on(fault))
+
   @rate(procedure, fault).is_at_most(limits.on(fault))
 }
 
 pub fn Assessment.meets(self, limits: Limits) -> Bool {
+  claim result == @is_eligible(limits)
+
   @trials.all(trial => Fault.all.all(fault => trial.is_within(@procedure, limits, fault)))
 }
 
@@ -82,8 +122,31 @@ pub fn Assessment.average_tones(self) -> Fraction {
 
 // Returns the position of the shortest procedure that meets the limits. A tie goes to the first.
 pub fn recommend(assessments: [Assessment], limits: Limits) -> Size? {
+  claim (result is none) == every assessment in assessments { not assessment.is_eligible(limits) }
+  claim if result is some(chosen) {
+    chosen < assessments.size and assessments[chosen].is_eligible(limits)
+  }
+
+  claim if result is some(chosen) {
+    every other in assessments {
+      if other.is_eligible(limits) {
+        at_most(assessments[chosen].average_tones(), other.average_tones())
+      }
+    }
+  }
+
   var best: Size? = none
   for at, assessment in assessments {
+    invariant (best is none) == every i in 0..at { not assessments[i].is_eligible(limits) }
+    invariant if best is some(leader) {
+      leader < at and assessments[leader].is_eligible(limits) and every i in 0..at {
+        if assessments[i].is_eligible(limits) {
+          i == leader
+            or at_most(assessments[leader].average_tones(), assessments[i].average_tones())
+        }
+      }
+    }
+
     if not assessment.meets(limits) { continue }
     if best is some(leader)
         and assessments[leader].average_tones().is_at_most(assessment.average_tones()) {
