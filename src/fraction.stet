@@ -63,6 +63,9 @@ pub fn exact_quotient(dividend: Nat, divisor: Nat) -> Nat {
 }
 
 pub fn Fraction.in_lowest_terms(self) -> Fraction {
+  claim result.numerator.value() * @denominator.value()
+    == @numerator.value() * result.denominator.value()
+
   common = @numerator.gcd(@denominator)
   Fraction {
     numerator: exact_quotient(@numerator, common),

@@ -20,6 +20,9 @@ pub fn Levels.overlaps(self, other: Levels) -> Bool { @low <= other.high and oth
 
 // A child in a lapse never responds. Otherwise they respond if they hear the tone, or else guess.
 fn Listener.response_chance(self, hears: Chance) -> Fraction {
+  claim (result.numerator.value(), result.denominator.value())
+    == (@responding(hears) * hears.denominator.value(), @ways(hears) * hears.denominator.value())
+
   opposite(@lapse).mul(hears.add(opposite(hears).mul(@guess)))
 }
 
@@ -33,24 +36,73 @@ pub type Responder { pub readonly scale: Nat, pub readonly splits: List<Split> }
     split.response.value() + split.miss.value() == @scale.value()
   }
 
+// The denominator of a response chance.
+spec fn Listener.ways(self, hears: Fraction) -> Int {
+  @lapse.denominator.value() * hears.denominator.value() * @guess.denominator.value()
+}
+
+// Its numerator, from the other side: the ways to pay attention, less those in which the child then
+// neither hears nor guesses.
+spec fn Listener.responding(self, hears: Fraction) -> Int {
+  attends = @lapse.denominator.value() - @lapse.numerator.value()
+  not_heard = hears.denominator.value() - hears.numerator.value()
+  not_guessed = @guess.denominator.value() - @guess.numerator.value()
+  attends * (hears.denominator.value() * @guess.denominator.value() - not_heard * not_guessed)
+}
+
+spec fn Listener.responds_with(self, hears: Fraction, weight: Int, scale: Int) -> Bool {
+  weight * @ways(hears) == @responding(hears) * scale
+}
+
+proof fn cancel(a: Int, b: Int, factor: Int) {
+  require factor > 0 and a * factor == b * factor
+  claim a == b
+}
+
+fn Listener.split(self, band: Band, scale: Nat) -> Split {
+  claim result.levels == band.levels
+  claim @responds_with(band.chance, result.response.value(), scale.value())
+  claim result.response.value() + result.miss.value() == scale.value()
+
+  chance = @response_chance(band.chance)
+  response = exact_quotient(chance.numerator.mul(scale), chance.denominator)
+  miss = scale.checked_sub(response) else panic("a response chance is at most 1")
+  proof cancel(
+    response.value() * @ways(band.chance),
+    @responding(band.chance) * scale.value(),
+    band.chance.denominator.value(),
+  )
+  Split { levels: band.levels, response, miss }
+}
+
 pub fn Responder.new(listener: Listener) -> Responder {
-  chances = listener.bands.map(band => listener.response_chance(band.chance).in_lowest_terms())
+  claim result.splits.size == listener.bands.size
+  claim every at, split in result.splits {
+    split.levels == listener.bands[at].levels
+      and listener.responds_with(
+        listener.bands[at].chance,
+        split.response.value(),
+        result.scale.value(),
+      )
+  }
+
   var scale = Nat.from_u64(1)
-  for chance in chances {
-    scale = scale.mul(exact_quotient(chance.denominator, scale.gcd(chance.denominator)))
+  for band in listener.bands {
+    denominator = listener.response_chance(band.chance).in_lowest_terms().denominator
+    scale = scale.mul(exact_quotient(denominator, scale.gcd(denominator)))
   }
 
-  var splits = List<Split>()
-  for at, chance in chances {
-    response = exact_quotient(chance.numerator.mul(scale), chance.denominator)
-    miss = scale.checked_sub(response) else panic("a response chance is at most 1")
-    splits.push(Split { levels: listener.bands[at].levels, response, miss })
-  }
-
+  splits = listener.bands.map(band => listener.split(band, scale))
   Responder { scale, splits }
 }
 
 // Returns none if the listener has no chance for this level.
 pub fn Responder.split_at(self, level: Level) -> read Split? {
+  claim (result is none)
+    == every split in @splits { level < split.levels.low or level > split.levels.high }
+  claim if result is some(split) {
+    @splits.has(split) and split.levels.low <= level <= split.levels.high
+  }
+
   @splits.first_where(split => split.levels.has(level))
 }

@@ -2,7 +2,7 @@
 import parallel
 import ./fraction { Chance, Fraction, at_most }
 import ./listener { Listener, Responder, Truth }
-import ./odds { Odds }
+import ./odds { Odds, Question }
 import ./procedure { Decision, Level, Outcome, Procedure }
 
 pub data Study { limits: Limits, procedures: List<Procedure>, listeners: List<Listener> }
@@ -42,7 +42,16 @@ pub data Assessment { procedure: Procedure, trials: List<Trial> } where trials.s
 // The procedure can play the listener a level that they have no chance for.
 pub data MissingChance { procedure: Text, listener: Text, level: Level }
 
+spec fn Trial.is_exact(self, procedure: Procedure, listener: Listener) -> Bool {
+  opaque
+
+  identical(@listener, listener)
+    and every question: Question { @odds.is_exact(procedure, Responder.new(listener), question) }
+}
+
 fn run_trial(procedure: Procedure, listener: Listener) -> Trial {
+  claim if succeeds { result.is_exact(procedure, listener) }
+
   found = odds.follow(procedure, Responder.new(listener)) catch uncovered {
     fail MissingChance {
       procedure: procedure.name,
@@ -54,11 +63,27 @@ fn run_trial(procedure: Procedure, listener: Listener) -> Trial {
   Trial { listener, odds: found }
 }
 
+// There's a trial of this procedure for every listener, and it has that listener's exact odds.
+spec fn Assessment.covers(self, procedure: Procedure, listeners: [Listener]) -> Bool {
+  identical(@procedure, procedure)
+    and @trials.size == listeners.size
+    and every at, trial in @trials { trial.is_exact(procedure, listeners[at]) }
+}
+
+fn Study.assess_one(self, procedure: Procedure) -> Assessment {
+  claim if succeeds { result.covers(procedure, @listeners) }
+
+  trials = parallel.map(@listeners, listener => run_trial(procedure, listener))
+  Assessment { procedure, trials }
+}
+
 pub fn Study.assess(self) -> List<Assessment> {
-  parallel.map(@procedures, procedure => {
-    trials = parallel.map(@listeners, listener => run_trial(procedure, listener))
-    Assessment { procedure, trials }
-  })
+  claim if succeeds {
+    result.size == @procedures.size
+      and every at, assessment in result { assessment.covers(@procedures[at], @listeners) }
+  }
+
+  parallel.map(@procedures, procedure => @assess_one(procedure))
 }
 
 // Says again, without `decision` or `fault_of`, which outcomes make up each rate.
