@@ -102,6 +102,7 @@ fn Histories.add_replies(edit self, stage: Stage, progress: Progress, weight: Na
   spec between = self
   @add(stage.procedure.after(progress, :miss, later), weight.mul(split.miss))
 
+  // The two replies share out all of this history's weight.
   prove split.response.value() + split.miss.value() == stage.responder.scale.value()
   proof both_replies_play_one(old self, between, self, stage, progress, weight.value(), split)
 }
@@ -166,10 +167,16 @@ pub fn follow(procedure: Procedure, responder: Responder) -> Odds {
     invariant denominator.value() == responder.scale.value().power(procedure.cap - stage.tones_left)
     invariant is_on_course(histories, tones.value(), stage)
 
+    spec before = histories
+    spec tones_before = tones.value()
+
     // Each test that's still running gets one tone longer.
     tones = tones.add(histories.running_weight()).mul(responder.scale)
     denominator = denominator.mul(responder.scale)
     histories = histories.after_tone(stage)
+
+    // The prover can find this step by itself, but only after a long search.
+    proof tone_stays_on_course(before, histories, stage, tones_before, tones.value())
     stage.tones_left -= 1
   }
 

@@ -178,6 +178,7 @@ proof fn both_replies_play_one(
 
   claim plays_one(before, after, stage, progress, weight)
 
+  // This is the one place where the definition is unfolded by a tone.
   prove every question: Question {
     stage.answer(Test.running(progress), question)
       == length_answer(1, stage, question)
@@ -197,6 +198,20 @@ proof fn one_more_keeps_answers(
   require keeps_answers(start, before, stage, played)
   require plays_one(before, after, stage, entry.key, entry.value.value())
   claim keeps_answers(start, after, stage, played + [entry])
+}
+
+proof fn tone_stays_on_course(
+  before: Histories,
+  after: Histories,
+  stage: Stage,
+  tones_before: Int,
+  tones: Int,
+) {
+  require stage.tones_left > 0 and is_on_course(before, tones_before, stage)
+  require keeps_answers(before, after, stage, before.running.entry_list())
+  require tones
+    == (tones_before + total(before.running.entry_list())) * stage.responder.scale.value()
+  claim is_on_course(after, tones, stage.later())
 }
 
 proof fn running_at_cap(running: [MapEntry<Progress, Nat>], stage: Stage, question: Question) {
