@@ -4,7 +4,7 @@ import unicode
 // What's wrong with a study file. A mistake in the file as a whole has no line.
 pub data Mistake { line: Int?, message: Text }
 
-// A key is in lower case, with one space between words.
+// The key and the value are in lower case, with one space between words.
 pub data Setting { line: Int, key: Text, value: Text }
 
 pub data Section { line: Int, kind: Text, name: Text, settings: List<Setting> }
@@ -45,16 +45,13 @@ fn read_heading(line: Int, bracketed: Str) -> Section {
   Section { line, kind: kind.lower_ascii(), name, settings: [] }
 }
 
+fn normalized(text: Str) -> Text { unicode.trim(text).lower_ascii().words().list().join(" ") }
+
 fn Section.add(edit self, line: Int, text: Str) {
   (key, some(value)) = text.cut(':')
     else fail Mistake { line, message: "expected a [heading], or a setting such as \"cap: 30\"" }
 
-  setting = Setting {
-    line,
-    key: unicode.trim(key).lower_ascii().words().list().join(" "),
-    value: unicode.trim(value),
-  }
-
+  setting = Setting { line, key: normalized(key), value: normalized(value) }
   if @optional(setting.key) is some(earlier) {
     fail setting.mistake("was already given on line {earlier.line}")
   }

@@ -21,8 +21,7 @@ fn parse_range(low: Str, high: Str) -> Levels? {
 }
 
 fn parse_rule(text: Str) -> StoppingRule? {
-  words = text.lower_ascii()
-  match words.words().list() {
+  match text.words().list() {
     [responses, "ascending"] => parse_ascending(responses, none)
     [responses, "of", window, "ascending"] => parse_ascending(responses, try parse_count(window))
     [count, "reversals" | "reversal"] => parse_reversals(count, count)
@@ -87,7 +86,7 @@ fn read_chance(setting: Setting) -> Chance {
 }
 
 fn read_truth(setting: Setting) -> Truth {
-  match setting.value.lower_ascii() {
+  match setting.value {
     "pass" => :should_pass
     "be referred" => :should_be_referred
     else => fail setting.mistake(`has to be "pass" or "be referred"`)

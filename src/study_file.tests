@@ -40,8 +40,13 @@ test "every setting lands in its field" {
     == [Procedure { ..standard(), quietest: -10, search_step: 15, edge_tones: 3 }]
 }
 
+test "case and spacing don't matter in a value" {
+  phrase = each("0 to 60", "2 of 3 ascending", "be referred")
+  expect read_with(phrase, phrase.upper_ascii().replace(" ", "  ")) == read(study_text)
+}
+
 test "each form of stopping rule is read" {
-  expect parse_rule("2 Ascending") == :ascending(AscendingRule { responses: 2, window: none })
+  expect parse_rule("2 ascending") == :ascending(AscendingRule { responses: 2, window: none })
   expect parse_rule("3 of 3 ascending") == :ascending(AscendingRule { responses: 3, window: 3 })
   expect parse_rule("6 reversals") == :reversals(ReversalRule { reversals: 6, averaged: 6 })
   expect parse_rule("6 reversals, average last 4")
