@@ -23,3 +23,20 @@
 4. A procedure that breaks any of my limits, for any one listener, is never recommended.
 5. If any procedures meet my limits, I'm recommended the shortest of them on average.
 6. A mistake or a gap in what I entered is refused, and never filled in by a guess.
+
+## Other rules that a user would notice
+- A rate that exactly equals its limit meets it. Limits and lengths are compared exactly, so a rate
+  can be over a limit that it equals once both are rounded.
+- Of procedures that are exactly as short, the first in the file is recommended, and the others are
+  named.
+- A percentage is rounded to three places, with a tie going up. A chance that isn't 0 or 1 is never
+  shown as one of those, but as `<0.001%` or `>99.999%`.
+- A threshold that can't happen has no row. The row for reaching the cap is always there.
+- The first tone is never ascending or a reversal. The reversal that ends a search counts like any
+  other tone, and so does a tone that's repeated at the loudest level after a miss.
+- If one tone meets both the stopping rule and `edge`, the stopping rule gives the threshold.
+- `guess` and `lapse` are 0 if they're left out.
+- A setting that's unknown or repeated, a repeated heading and overlapping `hears` lines are all
+  refused. Only the first mistake is reported, and no results are printed.
+- `#` begins a comment anywhere on a line. Case matters only in names.
+- A whole number has to fit in 32 bits, and each number in a chance may have up to 5,000 digits.
