@@ -7,7 +7,14 @@ pub data Fraction { numerator: Nat, denominator: Nat } where not denominator.is_
 // A fraction from 0 to 1.
 pub type Chance = Fraction where it.numerator.compare(it.denominator) <= 0
 
+// It has the value of `above / below`, where `below` is positive.
+pub spec fn Fraction.stands_for(self, above: Int, below: Int) -> Bool {
+  @numerator.value() * below == above * @denominator.value()
+}
+
 pub fn whole(n: u64) -> Fraction {
+  claim result.stands_for(n, 1)
+
   Fraction { numerator: Nat.from_u64(n), denominator: Nat.from_u64(1) }
 }
 
@@ -29,6 +36,11 @@ pub fn Fraction.is_at_most(self, other: Fraction) -> Bool {
 }
 
 pub fn Fraction.add(self, other: Fraction) -> Fraction {
+  claim result.stands_for(
+    @numerator.value() * other.denominator.value() + other.numerator.value() * @denominator.value(),
+    @denominator.value() * other.denominator.value(),
+  )
+
   Fraction {
     numerator: @numerator.mul(other.denominator).add(other.numerator.mul(@denominator)),
     denominator: @denominator.mul(other.denominator),
@@ -36,6 +48,11 @@ pub fn Fraction.add(self, other: Fraction) -> Fraction {
 }
 
 pub fn Fraction.mul(self, other: Fraction) -> Fraction {
+  claim result.stands_for(
+    @numerator.value() * other.numerator.value(),
+    @denominator.value() * other.denominator.value(),
+  )
+
   Fraction {
     numerator: @numerator.mul(other.numerator),
     denominator: @denominator.mul(other.denominator),
@@ -44,6 +61,7 @@ pub fn Fraction.mul(self, other: Fraction) -> Fraction {
 
 pub fn Fraction.divided_by(self, n: u64) -> Fraction {
   require n > 0
+  claim result.stands_for(@numerator.value(), @denominator.value() * n)
 
   Fraction { numerator: @numerator, denominator: @denominator.mul(Nat.from_u64(n)) }
 }

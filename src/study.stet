@@ -1,4 +1,5 @@
 // Tries each procedure on each listener, holds the results to the limits, and recommends one.
+import big { Nat }
 import parallel
 import ./fraction { Chance, Fraction, at_most }
 import ./listener { Listener, Responder, Truth }
@@ -138,10 +139,38 @@ pub fn Assessment.meets(self, limits: Limits) -> Bool {
   @trials.all(trial => Fault.all.all(fault => trial.is_within(@procedure, limits, fault)))
 }
 
+// The trials' expected numbers of tones can all be written over this denominator.
+spec fn is_common_denominator(trials: [Trial], common: Nat) -> Bool {
+  every trial in trials { common.value() % trial.odds.denominator.value() == 0 }
+}
+
+// The numerator of the expected number of tones, when it's written over a common denominator.
+spec fn Trial.tones_over(self, common: Nat) -> Int {
+  @odds.tones.value() * (common.value() / @odds.denominator.value())
+}
+
 // The mean of the listeners' expected numbers of tones.
 pub fn Assessment.average_tones(self) -> Fraction {
+  claim every common: Nat {
+    if is_common_denominator(@trials, common) {
+      result.stands_for(
+        @trials.sum(trial => trial.tones_over(common)),
+        common.value() * @trials.size,
+      )
+    }
+  }
+
   var total = fraction.whole(0)
-  for trial in @trials { total = total.add(trial.odds.expected_tones()) }
+  for at, trial in @trials {
+    invariant every common: Nat {
+      if is_common_denominator(@trials, common) {
+        total.stands_for(@trials[..at].sum(done => done.tones_over(common)), common.value())
+      }
+    }
+
+    total = total.add(trial.odds.expected_tones())
+  }
+
   total.divided_by(u64(@trials.size))
 }
 
@@ -160,24 +189,30 @@ pub fn recommend(assessments: [Assessment], limits: Limits) -> Size? {
     }
   }
 
+  // Any that comes earlier and meets the limits is longer.
+  claim if result is some(chosen) {
+    every i in 0..chosen {
+      if assessments[i].is_eligible(limits) {
+        not at_most(assessments[i].average_tones(), assessments[chosen].average_tones())
+      }
+    }
+  }
+
+  lengths = assessments.map(assessment => assessment.average_tones())
   var best: Size? = none
   for at, assessment in assessments {
     invariant (best is none) == every i in 0..at { not assessments[i].is_eligible(limits) }
     invariant if best is some(leader) {
       leader < at and assessments[leader].is_eligible(limits) and every i in 0..at {
         if assessments[i].is_eligible(limits) {
-          i == leader
-            or at_most(assessments[leader].average_tones(), assessments[i].average_tones())
+          at_most(lengths[leader], lengths[i])
+            and (leader <= i or not at_most(lengths[i], lengths[leader]))
         }
       }
     }
 
     if not assessment.meets(limits) { continue }
-    if best is some(leader)
-        and assessments[leader].average_tones().is_at_most(assessment.average_tones()) {
-      continue
-    }
-
+    if best is some(leader) and lengths[leader].is_at_most(lengths[at]) { continue }
     best = at
   }
 

@@ -42,6 +42,13 @@ test "the average gives each listener the same weight" {
   expect assessed([quick()], [child(25), child(45)])[0].average_tones().exact_text() == "7/2"
 }
 
+test "lengths with different denominators are averaged exactly" {
+  // A third tone is needed if the first two replies differ, so the lengths are 5/2, 22/9 and 2.
+  twice = Procedure { ..one_tone(), edge_tones: 2, cap: 3 }
+  listeners = [child(10, lapse: "1/2"), child(40, guess: "1/3"), child(10)]
+  expect assessed([twice], listeners)[0].average_tones().exact_text() == "125/54"
+}
+
 test "the shortest procedure is recommended, and the first of equals" {
   assessments = assessed([standard(), quick(), quick(), standard()], [child(10), child(40)])
   expect recommend(assessments, limits_of("0", "0", "0")) == 1
