@@ -5,7 +5,7 @@
 import big { Nat }
 import ./fraction { Fraction }
 import ./listener { Responder, Split }
-import ./procedure { Level, Outcome, Procedure, Progress, Reply, Test }
+import ./procedure { Level, Outcome, Procedure, Progress, Reply, Test, Tone, after_returns }
 
 part unmerged, proofs/odds
 

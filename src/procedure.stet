@@ -100,6 +100,8 @@ fn Procedure.is_against_edge(self, level: Level, reply: Reply) -> Bool {
 }
 
 fn age_marks(edit marks: List<Mark>, level: Level) {
+  require every mark in marks { mark.age < i32.max_value() }
+  claim never panics
   claim is_aged(old marks, marks, level)
 
   for edit mark in marks {

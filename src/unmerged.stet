@@ -1,5 +1,5 @@
-// The definition of the odds, which only proofs use. It tries both replies to every tone, and
-// merges nothing.
+// The definition of the odds, which only proofs use. It tries both replies to every tone, by the
+// rules in history.stet, and so merges and forgets nothing.
 part of odds
 
 // The chance of one outcome, or the expected number of tones that are still to be played.
@@ -10,32 +10,26 @@ spec fn Stage.one(self) -> Int { @responder.scale.value().power(@tones_left) }
 
 spec fn Stage.later(self) -> Stage { Stage { ..self, tones_left: max(@tones_left - 1, 0) } }
 
-// To a proof, this is none only if `after` panics.
-fn Stage.known_after(self, progress: Progress, reply: Reply) -> Test? {
-  @procedure.after(progress, reply, @tones_left - 1)
-}
-
-spec fn Stage.answer(self, test: Test?, question: Question) -> Int {
+// The answer for a test that has had this history.
+spec fn Stage.unmerged_answer(self, history: [Tone], question: Question) -> Int {
   opaque
 
   decreases @tones_left
 
-  match test {
-    none => 0
-    some(:ended(outcome)) => if question == :chance_of(outcome) { @one() } else { 0 }
-    some(:running(progress)) => {
-      // A test that's still running at the cap is inconclusive, and nothing else.
-      if @tones_left == 0 {
-        return if question == :chance_of(:inconclusive) { 1 } else { 0 }
-      }
-
-      split = @responder.split_at(progress.level) else return 0
-      responded = @later().answer(@known_after(progress, :response), question)
-      missed = @later().answer(@known_after(progress, :miss), question)
-      this_tone = if question is :length { @one() } else { 0 }
-      this_tone + split.response.value() * responded + split.miss.value() * missed
-    }
+  if @procedure.outcome_after(history) is some(outcome) {
+    return if question == :chance_of(outcome) { @one() } else { 0 }
   }
+
+  // A test that's still running at the cap is inconclusive, and nothing else.
+  if @tones_left == 0 {
+    return if question == :chance_of(:inconclusive) { 1 } else { 0 }
+  }
+
+  split = @responder.split_at(@procedure.level_after(history)) else return 0
+  responded = @later().unmerged_answer(@procedure.extended(history, :response), question)
+  missed = @later().unmerged_answer(@procedure.extended(history, :miss), question)
+  this_tone = if question is :length { @one() } else { 0 }
+  this_tone + split.response.value() * responded + split.miss.value() * missed
 }
 
 // These odds give the same answer as following each history on its own.
@@ -52,8 +46,7 @@ pub spec fn Odds.is_exact(
     weight_for(@weights.entry_list(), question)
   }
 
-  weight * start.one()
-    == start.answer(Test.running(procedure.begin()), question) * @denominator.value()
+  weight * start.one() == start.unmerged_answer([], question) * @denominator.value()
 }
 
 spec fn weight_for(ended: [MapEntry<Outcome, Nat>], question: Question) -> Int {

@@ -1,6 +1,55 @@
 // Why merging histories changes no answer.
 part of odds
 
+// To a proof, this is none only if `after` panics.
+fn Stage.known_after(self, progress: Progress, reply: Reply) -> Test? {
+  @procedure.after(progress, reply, @tones_left - 1)
+}
+
+// The same as `unmerged_answer`, from only what a test remembers of its history.
+spec fn Stage.answer(self, test: Test?, question: Question) -> Int {
+  opaque
+
+  decreases @tones_left
+
+  match test {
+    none => 0
+    some(:ended(outcome)) => if question == :chance_of(outcome) { @one() } else { 0 }
+    some(:running(progress)) => {
+      if @tones_left == 0 {
+        return if question == :chance_of(:inconclusive) { 1 } else { 0 }
+      }
+
+      split = @responder.split_at(progress.level) else return 0
+      responded = @later().answer(@known_after(progress, :response), question)
+      missed = @later().answer(@known_after(progress, :miss), question)
+      this_tone = if question is :length { @one() } else { 0 }
+      this_tone + split.response.value() * responded + split.miss.value() * missed
+    }
+  }
+}
+
+proof fn forgetting_keeps_answer(stage: Stage, test: Test, history: [Tone], question: Question) {
+  spec procedure = stage.procedure
+
+  require procedure.stands_for(test, history, stage.tones_left)
+  require history.size + stage.tones_left <= procedure.cap
+  decreases stage.tones_left
+
+  claim stage.answer(test, question) == stage.unmerged_answer(history, question)
+
+  if test is :running(progress) and stage.tones_left > 0 {
+    prove every reply: Reply {
+      stage.later().answer(stage.known_after(progress, reply), question)
+        == stage.later().unmerged_answer(procedure.extended(history, reply), question)
+    } by {
+      after_returns(procedure, progress, history, reply, stage.tones_left - 1)
+      next = procedure.after(progress, reply, stage.tones_left - 1)
+      forgetting_keeps_answer(stage.later(), next, procedure.extended(history, reply), question)
+    }
+  }
+}
+
 spec fn Histories.total(self) -> Int { total(@running.entry_list()) + total(@ended.entry_list()) }
 
 spec fn running_answer(
@@ -231,6 +280,8 @@ proof fn ends_exact(last: Histories, odds: Odds, stage: Stage) {
   require odds.denominator.value() == stage.responder.scale.value().power(played)
 
   claim every question: Question { odds.is_exact(stage.procedure, stage.responder, question) } by {
+    start = Stage { ..stage, tones_left: stage.procedure.cap }
+    forgetting_keeps_answer(start, Test.running(stage.procedure.begin()), [], question)
     if stage.tones_left == 0 { running_at_cap(running, stage, question) }
     merging_adds_weight(ended, odds.weights.entry_list(), :inconclusive, total(running), question)
     power_of_sum(stage.responder.scale.value(), played, stage.tones_left)

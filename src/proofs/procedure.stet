@@ -109,6 +109,15 @@ spec fn ReversalRule.tallies(self, seen: Reversals, levels: [Level]) -> Bool {
     and seen.level_total == latest(levels, levels.size - (@reversals - @averaged)).sum()
 }
 
+proof fn total_is_of_levels(rule: ReversalRule, seen: Reversals, levels: [Level]) {
+  spec added = max(seen.count - (rule.reversals - rule.averaged), 0)
+
+  require rule.tallies(seen, levels)
+
+  claim 0 <= seen.count < rule.reversals
+  claim added * i32.min_value() <= seen.level_total <= added * i32.max_value()
+}
+
 // Which levels are still in reach.
 
 // It's false only if none of the next `tones` tones can be an ascending one at `target`.
@@ -248,5 +257,28 @@ proof fn tone_keeps_marks(
 
     prove rule.tallies(recorded, target, ascending_replies(history + [tone], target))
     prove has_same_marks(recorded, after.marks, target)
+  }
+}
+
+// No step of a test can overflow or panic, whatever numbers were entered.
+pub proof fn after_returns(
+  procedure: Procedure,
+  progress: Progress,
+  history: [Tone],
+  reply: Reply,
+  tones_left: Size,
+) {
+  require procedure.remembers(progress, history, tones_left + 1) and history.size < procedure.cap
+  claim procedure.after(progress, reply, tones_left) returns _
+
+  match procedure.rule {
+    :ascending(rule) => {
+      prove rule.are_in_window(progress.marks) and progress.marks.size <= history.size
+    }
+    :reversals(rule) => {
+      levels = reversal_levels(history)
+      prove rule.tallies(progress.reversals, levels)
+      total_is_of_levels(rule, progress.reversals, levels)
+    }
   }
 }
