@@ -13,7 +13,6 @@ part unmerged, proofs/odds
 pub data UncoveredLevel { level: Level }
 
 pub type Odds {
-  // Only the outcomes that can happen.
   pub readonly weights: Map<Outcome, Nat>,
   // The expected number of tones, as a weight.
   pub readonly tones: Nat,
@@ -21,6 +20,12 @@ pub type Odds {
 }
   // The chances of the thresholds and of an inconclusive test total exactly one.
   claim total(@weights.entry_list()) == @denominator.value() and @denominator.value() > 0
+  // Only the outcomes that can happen have an entry.
+  claim are_possible(@weights.entry_list())
+
+spec fn are_possible<K: Key + Copy>(entries: [MapEntry<K, Nat>]) -> Bool {
+  every entry in entries { entry.value.value() > 0 }
+}
 
 spec fn total<K: Key + Copy>(entries: [MapEntry<K, Nat>]) -> Int {
   entries.sum(entry => entry.value.value())
@@ -48,10 +53,12 @@ type Stage { procedure: Procedure, responder: Responder, tones_left: Size }
 
 // The weights of the tests that are still running, and of those that have ended.
 type Histories { running: Map<Progress, Nat>, ended: Map<Outcome, Nat> }
+  claim are_possible(@running.entry_list()) and are_possible(@ended.entry_list())
 
 fn merge<K: Key + Copy>(edit weights: Map<K, Nat>, take key: K, weight: Nat) {
   claim is_merged((old weights).entry_list(), weights.entry_list(), old key, weight.value())
   claim total(weights.entry_list()) == total((old weights).entry_list()) + weight.value()
+  claim if are_possible((old weights).entry_list()) { are_possible(weights.entry_list()) }
 
   if weight.is_zero() { return }
   edit merged = weights.get_or_insert(key, Nat.zero())
@@ -80,6 +87,7 @@ fn Histories.running_weight(self) -> Nat {
 
 fn scaled(ended: Map<Outcome, Nat>, factor: Nat) -> Map<Outcome, Nat> {
   claim is_scaled(ended.entry_list(), result.entry_list(), factor.value())
+  claim are_possible(result.entry_list())
 
   var products = Map<Outcome, Nat>()
   for outcome, weight in ended { merge(edit products, outcome, weight.mul(factor)) }
@@ -89,7 +97,10 @@ fn scaled(ended: Map<Outcome, Nat>, factor: Nat) -> Map<Outcome, Nat> {
 // Adds the two histories that follow from a running test.
 fn Histories.add_replies(edit self, stage: Stage, progress: Progress, weight: Nat) {
   require stage.tones_left > 0
-  claim if fails UncoveredLevel { level } { stage.responder.split_at(level) is none }
+  claim if fails UncoveredLevel { level } {
+    level == progress.level and stage.responder.split_at(level) is none
+  }
+
   claim if succeeds {
     @total() == (old self).total() + weight.value() * stage.responder.scale.value()
       and plays_one(old self, self, stage, progress, weight.value())
@@ -110,7 +121,11 @@ fn Histories.add_replies(edit self, stage: Stage, progress: Progress, weight: Na
 // Plays one tone in each test that's still running.
 fn Histories.after_tone(self, stage: Stage) -> Histories {
   require stage.tones_left > 0
-  claim if fails UncoveredLevel { level } { stage.responder.split_at(level) is none }
+  claim if fails UncoveredLevel { level } {
+    stage.responder.split_at(level) is none
+      and any progress, _ in @running { progress.level == level }
+  }
+
   claim if succeeds {
     result.total() == @total() * stage.responder.scale.value()
       and keeps_answers(self, result, stage, @running.entry_list())
@@ -150,7 +165,15 @@ fn Histories.at_cap(take self) -> Map<Outcome, Nat> {
 }
 
 pub fn follow(procedure: Procedure, responder: Responder) -> Odds {
-  claim if fails UncoveredLevel { level } { responder.split_at(level) is none }
+  // It refuses just when this listener can really be played a level that they have no chance for.
+  claim if fails UncoveredLevel { level } {
+    responder.split_at(level) is none and gets_stuck(procedure, responder, level)
+  }
+
+  claim if succeeds {
+    every level: Level { not gets_stuck(procedure, responder, level) }
+  }
+
   claim if succeeds {
     every question: Question { result.is_exact(procedure, responder, question) }
   }
@@ -169,6 +192,7 @@ pub fn follow(procedure: Procedure, responder: Responder) -> Odds {
 
     spec before = histories
     spec tones_before = tones.value()
+    proof gaps_are_real(before, tones_before, stage)
 
     // Each test that's still running gets one tone longer.
     tones = tones.add(histories.running_weight()).mul(responder.scale)
@@ -183,5 +207,6 @@ pub fn follow(procedure: Procedure, responder: Responder) -> Odds {
   spec last = histories
   odds = Odds { weights: histories.at_cap(), tones, denominator }
   proof ends_exact(last, odds, stage)
+  proof exact_odds_have_no_gap(odds, procedure, responder)
   odds
 }

@@ -55,6 +55,19 @@ test "a level needs a chance only if this listener can be played it" {
   }
 }
 
+test "a level needs no chance if the cap comes first" {
+  // The fourth tone would be 15.
+  sparse = Listener { ..child(25), bands: [band(20, 20, "0"), band(25, 30, "1")] }
+  expect odds_for(Procedure { ..standard(), cap: 3 }, sparse).exact(:inconclusive) == "1"
+  expect odds_for(Procedure { ..standard(), cap: 4 }, sparse) fails UncoveredLevel { level: 15 }
+}
+
+test "a level needs a chance however seldom it's played" {
+  bands = [band(15, 20, "0"), band(25, 55, "1")]
+  rare = Listener { ..child(25, lapse: "1/1000000000000"), bands }
+  expect odds_for(standard(), rare) fails UncoveredLevel { level: 60 }
+}
+
 test "far more histories than could be listed still total exactly one" {
   odds = odds_for(Procedure { ..standard(), cap: 24 }, child(25, guess: "1/7", lapse: "11%"))
   expect odds.chance_of(_ => true).exact_text() == "1"

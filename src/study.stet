@@ -50,7 +50,17 @@ spec fn Trial.is_exact(self, procedure: Procedure, listener: Listener) -> Bool {
     and every question: Question { @odds.is_exact(procedure, Responder.new(listener), question) }
 }
 
+// It names these two, and a level at which their test can really get stuck.
+spec fn MissingChance.is_gap_of(self, procedure: Procedure, listener: Listener) -> Bool {
+  opaque
+
+  @procedure == procedure.name
+    and @listener == listener.name
+    and odds.gets_stuck(procedure, Responder.new(listener), @level)
+}
+
 fn run_trial(procedure: Procedure, listener: Listener) -> Trial {
+  claim if fails missing { missing.is_gap_of(procedure, listener) }
   claim if succeeds { result.is_exact(procedure, listener) }
 
   found = odds.follow(procedure, Responder.new(listener)) catch uncovered {
@@ -72,6 +82,10 @@ spec fn Assessment.covers(self, procedure: Procedure, listeners: [Listener]) -> 
 }
 
 fn Study.assess_one(self, procedure: Procedure) -> Assessment {
+  claim if fails missing {
+    any listener in @listeners { missing.is_gap_of(procedure, listener) }
+  }
+
   claim if succeeds { result.covers(procedure, @listeners) }
 
   trials = parallel.map(@listeners, listener => run_trial(procedure, listener))
@@ -79,6 +93,12 @@ fn Study.assess_one(self, procedure: Procedure) -> Assessment {
 }
 
 pub fn Study.assess(self) -> List<Assessment> {
+  claim if fails missing {
+    any procedure in @procedures {
+      any listener in @listeners { missing.is_gap_of(procedure, listener) }
+    }
+  }
+
   claim if succeeds {
     result.size == @procedures.size
       and every at, assessment in result { assessment.covers(@procedures[at], @listeners) }

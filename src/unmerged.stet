@@ -2,8 +2,9 @@
 // rules in history.stet, and so merges and forgets nothing.
 part of odds
 
-// The chance of one outcome, or the expected number of tones that are still to be played.
-pub type Question = chance_of(Outcome) | length
+// The chance of one outcome, the expected number of tones that are still to be played, or the
+// chance of getting stuck at a level that the listener has no chance for.
+pub type Question = chance_of(Outcome) | length | stuck_at(Level)
 
 // Each answer is a whole number over this denominator.
 spec fn Stage.one(self) -> Int { @responder.scale.value().power(@tones_left) }
@@ -25,7 +26,9 @@ spec fn Stage.unmerged_answer(self, history: [Tone], question: Question) -> Int 
     return if question == :chance_of(:inconclusive) { 1 } else { 0 }
   }
 
-  split = @responder.split_at(@procedure.level_after(history)) else return 0
+  level = @procedure.level_after(history)
+  split = @responder.split_at(level)
+    else return if question == :stuck_at(level) { @one() } else { 0 }
   responded = @later().unmerged_answer(@procedure.extended(history, :response), question)
   missed = @later().unmerged_answer(@procedure.extended(history, :miss), question)
   this_tone = if question is :length { @one() } else { 0 }
@@ -47,6 +50,12 @@ pub spec fn Odds.is_exact(
   }
 
   weight * start.one() == start.unmerged_answer([], question) * @denominator.value()
+}
+
+// Some history that can really happen plays this level within the cap, and it has no chance.
+pub spec fn gets_stuck(procedure: Procedure, responder: Responder, level: Level) -> Bool {
+  start = Stage { procedure, responder, tones_left: procedure.cap }
+  start.unmerged_answer([], :stuck_at(level)) > 0
 }
 
 spec fn weight_for(ended: [MapEntry<Outcome, Nat>], question: Question) -> Int {

@@ -11,6 +11,7 @@ spec fn Stage.answer(self, test: Test?, question: Question) -> Int {
   opaque
 
   decreases @tones_left
+  claim result >= 0
 
   match test {
     none => 0
@@ -20,7 +21,8 @@ spec fn Stage.answer(self, test: Test?, question: Question) -> Int {
         return if question == :chance_of(:inconclusive) { 1 } else { 0 }
       }
 
-      split = @responder.split_at(progress.level) else return 0
+      split = @responder.split_at(progress.level)
+        else return if question == :stuck_at(progress.level) { @one() } else { 0 }
       responded = @later().answer(@known_after(progress, :response), question)
       missed = @later().answer(@known_after(progress, :miss), question)
       this_tone = if question is :length { @one() } else { 0 }
@@ -261,6 +263,34 @@ proof fn tone_stays_on_course(
   require tones
     == (tones_before + total(before.running.entry_list())) * stage.responder.scale.value()
   claim is_on_course(after, tones, stage.later())
+}
+
+// Every running test has some weight, so one that's at an uncovered level shows a real gap.
+proof fn gaps_are_real(histories: Histories, tones: Int, stage: Stage) {
+  spec running = histories.running.entry_list()
+
+  require stage.tones_left > 0 and is_on_course(histories, tones, stage)
+
+  claim every entry in running {
+    if stage.responder.split_at(entry.key.level) is none {
+      gets_stuck(stage.procedure, stage.responder, entry.key.level)
+    }
+  } by {
+    question = Question.stuck_at(entry.key.level)
+    start = Stage { ..stage, tones_left: stage.procedure.cap }
+    forgetting_keeps_answer(start, Test.running(stage.procedure.begin()), [], question)
+    prove stage.answer(Test.running(entry.key), question) > 0
+    prove running_answer(running, stage, question) > 0
+    prove weight_for(histories.ended.entry_list(), question) == 0
+  }
+}
+
+proof fn exact_odds_have_no_gap(odds: Odds, procedure: Procedure, responder: Responder) {
+  require every question: Question { odds.is_exact(procedure, responder, question) }
+  claim every level: Level { not gets_stuck(procedure, responder, level) } by {
+    prove odds.is_exact(procedure, responder, :stuck_at(level))
+    prove weight_for(odds.weights.entry_list(), :stuck_at(level)) == 0
+  }
 }
 
 proof fn running_at_cap(running: [MapEntry<Progress, Nat>], stage: Stage, question: Question) {
