@@ -47,6 +47,12 @@ pub fn Fraction.add(self, other: Fraction) -> Fraction {
   }
 }
 
+// Over any denominator that two fractions share, adding them adds their numerators.
+pub proof fn numerators_add(a: Fraction, b: Fraction, a_above: Int, b_above: Int, below: Int) {
+  require a.stands_for(a_above, below) and b.stands_for(b_above, below)
+  claim a.add(b).stands_for(a_above + b_above, below)
+}
+
 pub fn Fraction.mul(self, other: Fraction) -> Fraction {
   claim result.stands_for(
     @numerator.value() * other.numerator.value(),

@@ -41,12 +41,16 @@ pub fn Odds.chance_of(self, is_counted: fn(Outcome) -> Bool) -> Fraction {
     if is_counted(outcome) { numerator = numerator.add(weight) }
   }
 
-  Fraction { numerator, denominator: @denominator }
+  @value_of(numerator)
 }
 
-pub fn Odds.expected_tones(self) -> Fraction {
-  Fraction { numerator: @tones, denominator: @denominator }
+pub fn Odds.value_of(self, weight: Nat) -> Fraction {
+  claim result.stands_for(weight.value(), @denominator.value())
+
+  Fraction { numerator: weight, denominator: @denominator }
 }
+
+pub fn Odds.expected_tones(self) -> Fraction { @value_of(@tones) }
 
 // A point in the test, which all the running histories have reached.
 type Stage { procedure: Procedure, responder: Responder, tones_left: Size }

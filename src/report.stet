@@ -1,9 +1,11 @@
 // Words a study's results for the audiologist.
+import big { Nat }
 import unicode
 import ./fraction { Fraction }
 import ./listener { Truth }
 import ./procedure { Outcome, Procedure }
 import ./study { Assessment, Fault, Limits, Trial }
+import ./summary
 
 // Exact fractions can have hundreds of digits, so they can be left out.
 pub type Detail = exact | rounded
@@ -28,19 +30,6 @@ table wrong_decision(truth: Truth) -> Fault {
   :should_be_referred => :wrong_pass
 }
 
-// The thresholds that can happen, from quiet to loud, and then an inconclusive test in any case.
-fn listed_outcomes(trial: Trial) -> List<Outcome> {
-  var levels = trial.odds.weights.filter_map((outcome, _) => {
-    if outcome is :threshold(level) { level } else { none }
-  })
-
-  levels.sort()
-  var outcomes = levels.map(level => Outcome.threshold(level))
-  if trial.odds.weights.has(:no_response) { outcomes.push(:no_response) }
-  outcomes.push(:inconclusive)
-  outcomes
-}
-
 fn Detail.row(self, take cells: List<Text>, value: Fraction) -> List<Text> {
   if self is :exact { cells.push(value.exact_text()) }
   cells
@@ -50,13 +39,17 @@ fn trial_text(procedure: Procedure, trial: Trial, detail: Detail) -> Text {
   var rows: List<List<Text>> = [["Threshold", "Decision", "Chance"]]
   if detail is :exact { rows[0].push("Exactly") }
 
-  for listed in listed_outcomes(trial) {
-    chance = trial.odds.chance_of(outcome => outcome == listed)
-    label = outcome_text(procedure, listed)
-    rows.push(detail.row([label, procedure.decision(listed).name, chance.percent_text()], chance))
+  // The total adds up the rows as they're printed, so it would show if one were lost.
+  var printed = Nat.zero()
+  for listed in summary.distribution(trial.odds) {
+    chance = trial.odds.value_of(listed.weight)
+    label = outcome_text(procedure, listed.outcome)
+    decision = procedure.decision(listed.outcome)
+    rows.push(detail.row([label, decision.name, chance.percent_text()], chance))
+    printed = printed.add(listed.weight)
   }
 
-  total = trial.odds.chance_of(_ => true)
+  total = trial.odds.value_of(printed)
   rows.push(detail.row(["total", "", total.percent_text()], total))
 
   fault = wrong_decision(trial.listener.truth)

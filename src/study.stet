@@ -169,14 +169,15 @@ spec fn Trial.tones_over(self, common: Nat) -> Int {
   @odds.tones.value() * (common.value() / @odds.denominator.value())
 }
 
+spec fn tones_over(trials: [Trial], common: Nat) -> Int {
+  trials.sum(trial => trial.tones_over(common))
+}
+
 // The mean of the listeners' expected numbers of tones.
 pub fn Assessment.average_tones(self) -> Fraction {
   claim every common: Nat {
     if is_common_denominator(@trials, common) {
-      result.stands_for(
-        @trials.sum(trial => trial.tones_over(common)),
-        common.value() * @trials.size,
-      )
+      result.stands_for(tones_over(@trials, common), common.value() * @trials.size)
     }
   }
 
@@ -184,11 +185,33 @@ pub fn Assessment.average_tones(self) -> Fraction {
   for at, trial in @trials {
     invariant every common: Nat {
       if is_common_denominator(@trials, common) {
-        total.stands_for(@trials[..at].sum(done => done.tones_over(common)), common.value())
+        total.stands_for(tones_over(@trials[..at], common), common.value())
       }
     }
 
-    total = total.add(trial.odds.expected_tones())
+    spec before = total
+    tones = trial.odds.expected_tones()
+    total = total.add(tones)
+
+    // The prover can find this step by itself, but only after a long search.
+    prove every common: Nat {
+      if is_common_denominator(@trials, common) {
+        total.stands_for(
+          tones_over(@trials[..at], common) + trial.tones_over(common),
+          common.value(),
+        )
+      }
+    } by {
+      prove trial.tones_over(common) * trial.odds.denominator.value()
+        == trial.odds.tones.value() * common.value()
+      fraction.numerators_add(
+        before,
+        tones,
+        tones_over(@trials[..at], common),
+        trial.tones_over(common),
+        common.value(),
+      )
+    }
   }
 
   total.divided_by(u64(@trials.size))

@@ -58,6 +58,11 @@ pub spec fn gets_stuck(procedure: Procedure, responder: Responder, level: Level)
   start.unmerged_answer([], :stuck_at(level)) > 0
 }
 
+// The weight that `is_exact` holds to this outcome's chance.
+pub spec fn Odds.weight_of(self, outcome: Outcome) -> Int {
+  weight_for(@weights.entry_list(), :chance_of(outcome))
+}
+
 spec fn weight_for(ended: [MapEntry<Outcome, Nat>], question: Question) -> Int {
   ended.sum(entry => if question == :chance_of(entry.key) { entry.value.value() } else { 0 })
 }
