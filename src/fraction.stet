@@ -1,7 +1,7 @@
 // Exact fractions of any size, for chances and averages.
 import big { Nat }
 
-// A fraction that's 0 or more. It needn't be in lowest terms, so compare two with `is_at_most`.
+// A fraction that's 0 or more. It needn't be in lowest terms, so don't compare two with `==`.
 pub data Fraction { numerator: Nat, denominator: Nat } where not denominator.is_zero()
 
 // A fraction from 0 to 1.
@@ -33,6 +33,14 @@ pub fn Fraction.is_at_most(self, other: Fraction) -> Bool {
   claim result == at_most(self, other)
 
   @numerator.mul(other.denominator).compare(other.numerator.mul(@denominator)) <= 0
+}
+
+pub spec fn are_equal(a: Fraction, b: Fraction) -> Bool { at_most(a, b) and at_most(b, a) }
+
+pub fn Fraction.is_equal_to(self, other: Fraction) -> Bool {
+  claim result == are_equal(self, other)
+
+  @is_at_most(other) and other.is_at_most(self)
 }
 
 pub fn Fraction.add(self, other: Fraction) -> Fraction {

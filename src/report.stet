@@ -64,16 +64,6 @@ fn trial_text(procedure: Procedure, trial: Trial, detail: Detail) -> Text {
     + lines.lines().map(line => "  {line}\n").join("")
 }
 
-fn worst_rate(assessment: Assessment, fault: Fault) -> Fraction {
-  var worst = fraction.whole(0)
-  for trial in assessment.trials {
-    rate = trial.rate(assessment.procedure, fault)
-    if worst.is_at_most(rate) { worst = rate }
-  }
-
-  worst
-}
-
 fn comparison_text(assessments: [Assessment], limits: Limits) -> Text {
   var rows: List<List<Text>> = [
     ["Procedure", "Average tones", "Wrong referral", "Wrong pass", "Inconclusive", "Meets limits"],
@@ -81,7 +71,10 @@ fn comparison_text(assessments: [Assessment], limits: Limits) -> Text {
 
   for assessment in assessments {
     var row: List<Text> = [assessment.procedure.name, tones_text(assessment.average_tones())]
-    for fault in Fault.all { row.push(worst_rate(assessment, fault).percent_text()) }
+    for fault in Fault.all {
+      row.push(summary.worst_rate(assessment, fault).percent_text())
+    }
+
     row.push(if assessment.meets(limits) { "yes" } else { "no" })
     rows.push(row)
   }
@@ -96,16 +89,11 @@ fn comparison_text(assessments: [Assessment], limits: Limits) -> Text {
 
 // Returns a line for each limit that the procedure breaks, and for whom.
 fn breaches_text(assessment: Assessment, limits: Limits) -> Text {
-  procedure = assessment.procedure
   var text = ""
-  for trial in assessment.trials {
-    for fault in Fault.all {
-      if trial.is_within(procedure, limits, fault) { continue }
-      rate = trial.rate(procedure, fault).percent_text()
-      text.add(
-        "{procedure.name} is over the {fault.label} limit for {trial.listener.name}: {rate}\n"
-      )
-    }
+  for breach in summary.breaches(assessment, limits) {
+    child = assessment.trials[breach.trial].listener.name
+    text.add("{assessment.procedure.name} is over the {breach.fault.label} limit for {child}: ")
+    text.add("{breach.rate.percent_text()}\n")
   }
 
   text
@@ -116,10 +104,8 @@ fn recommendation_text(assessments: [Assessment], limits: Limits, recommended: S
   tones = assessments[chosen].average_tones()
   var text = "Recommended: {assessments[chosen].procedure.name}, with {tones_text(tones)} tones on average.\n"
 
-  for other in assessments[chosen + 1..] {
-    if other.meets(limits) and other.average_tones().is_at_most(tones) {
-      text.add("{other.procedure.name} also meets the limits, and is exactly as short.\n")
-    }
+  for at in summary.ties(assessments, limits, chosen) {
+    text.add("{assessments[at].procedure.name} also meets the limits, and is exactly as short.\n")
   }
 
   text

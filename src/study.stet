@@ -127,12 +127,16 @@ spec fn Trial.fault_weight(self, procedure: Procedure, fault: Fault) -> Int {
     })
 }
 
-spec fn Trial.stays_under(self, procedure: Procedure, fault: Fault, limit: Fraction) -> Bool {
+pub spec fn Trial.has_rate(self, procedure: Procedure, fault: Fault, rate: Fraction) -> Bool {
+  rate.stands_for(@fault_weight(procedure, fault), @odds.denominator.value())
+}
+
+pub spec fn Trial.stays_under(self, procedure: Procedure, fault: Fault, limit: Fraction) -> Bool {
   @fault_weight(procedure, fault) * limit.denominator.value()
     <= limit.numerator.value() * @odds.denominator.value()
 }
 
-spec fn Assessment.is_eligible(self, limits: Limits) -> Bool {
+pub spec fn Assessment.is_eligible(self, limits: Limits) -> Bool {
   every trial in @trials {
     trial.stays_under(@procedure, :wrong_referral, limits.wrong_referral)
       and trial.stays_under(@procedure, :wrong_pass, limits.wrong_pass)

@@ -1,7 +1,9 @@
 // Works out what the report says, so that all that's left to the report is the wording.
 import big { Nat }
+import ./fraction { Fraction, are_equal, at_most }
 import ./odds { Odds }
 import ./procedure { Outcome }
+import ./study { Assessment, Fault, Limits }
 
 // An outcome, and its chance over the denominator of the Odds.
 pub data Row { outcome: Outcome, weight: Nat }
@@ -41,4 +43,95 @@ pub fn distribution(odds: Odds) -> List<Row> {
 
   rows.sort_by(row => rank(row.outcome))
   rows
+}
+
+// The highest rate of this fault among the listeners.
+pub fn worst_rate(assessment: Assessment, fault: Fault) -> Fraction {
+  spec procedure = assessment.procedure
+
+  claim every trial in assessment.trials { trial.stays_under(procedure, fault, result) }
+  claim any trial in assessment.trials { trial.has_rate(procedure, fault, result) }
+
+  rates = assessment.trials.map(trial => trial.rate(assessment.procedure, fault))
+  var worst = 0
+  for at, rate in rates {
+    invariant 0 <= worst < rates.size and every i in 0..at { at_most(rates[i], rates[worst]) }
+
+    if rates[worst].is_at_most(rate) { worst = at }
+  }
+
+  rates[worst]
+}
+
+// A rate that's over its limit, in the trial at this position.
+pub data Breach { trial: Size, fault: Fault, rate: Fraction }
+
+// The rate is that trial's own, and is over its limit.
+spec fn Breach.is_real(self, assessment: Assessment, limits: Limits) -> Bool {
+  trial = assessment.trials.get(@trial) else return false
+  trial.has_rate(assessment.procedure, @fault, @rate)
+    and not trial.stays_under(assessment.procedure, @fault, limits.on(@fault))
+}
+
+spec fn has_no_repeats(found: [Breach]) -> Bool {
+  every j in 0..found.size {
+    every i in 0..j {
+      found[i].trial != found[j].trial or found[i].fault != found[j].fault
+    }
+  }
+}
+
+// Each limit that the procedure breaks, once for each listener that it's broken for.
+pub fn breaches(assessment: Assessment, limits: Limits) -> List<Breach> {
+  claim result.is_empty() == assessment.is_eligible(limits)
+  claim every breach in result { breach.is_real(assessment, limits) }
+  claim every at, trial in assessment.trials {
+    every fault: Fault {
+      trial.stays_under(assessment.procedure, fault, limits.on(fault))
+        or any breach in result { breach.trial == at and breach.fault == fault }
+    }
+  }
+
+  claim has_no_repeats(result)
+
+  var found = List<Breach>()
+  for at, trial in assessment.trials {
+    invariant has_no_repeats(found) and every breach in found { breach.trial < at }
+
+    for position, fault in Fault.all {
+      invariant has_no_repeats(found)
+      invariant every breach in found {
+        breach.trial < at or (breach.trial == at and Int(breach.fault) < position)
+      }
+
+      if trial.is_within(assessment.procedure, limits, fault) { continue }
+      found.push(Breach { trial: at, fault, rate: trial.rate(assessment.procedure, fault) })
+    }
+  }
+
+  found
+}
+
+// The positions of the others that meet the limits, and are exactly as short as the chosen one.
+pub fn ties(assessments: [Assessment], limits: Limits, chosen: Size) -> List<Size> {
+  require chosen < assessments.size
+
+  claim every at in result { at < assessments.size }
+  claim every i in 1..result.size { result[i - 1] < result[i] }
+  claim every at, other in assessments {
+    result.has(at)
+      == (at != chosen
+        and other.is_eligible(limits)
+        and are_equal(other.average_tones(), assessments[chosen].average_tones()))
+  }
+
+  lengths = assessments.map(assessment => assessment.average_tones())
+  var tied = List<Size>()
+  for at, other in assessments {
+    if at != chosen and other.meets(limits) and lengths[at].is_equal_to(lengths[chosen]) {
+      tied.push(at)
+    }
+  }
+
+  tied
 }
