@@ -111,6 +111,33 @@ pub fn SmallProcedure.with_cap(self, cap: Int) -> Procedure {
   }
 }
 
+type Floor = i32 where -10 <= it <= 25
+type Span = i32 where 40 <= it <= 100
+type Fives = i32 where 1 <= it <= 4
+
+// A procedure of the size that's really used. It only takes its stopping rules from `rules`.
+pub data RealProcedure {
+  quietest: Floor,
+  span: Span,
+  start_above: u8,
+  fives_down: Fives,
+  fives_up: Fives,
+  fives_searching: Fives?,
+  rules: SmallProcedure,
+}
+
+pub fn RealProcedure.with_cap(self, cap: Int) -> Procedure {
+  Procedure {
+    ..@rules.with_cap(cap),
+    quietest: @quietest,
+    loudest: @quietest + @span,
+    start: @quietest + i32(@start_above) % (@span + 1),
+    step_down: 5 * @fives_down,
+    step_up: 5 * @fives_up,
+    search_step: @fives_searching.map(fives => 5 * fives),
+  }
+}
+
 type Thirds = Int where 0 <= it <= 3
 
 // `hears` is repeated up the levels, so hearing needn't improve as tones get louder.
@@ -138,7 +165,7 @@ pub fn SmallChild.listener(self) -> Listener {
 
 // Throws a three-sided die each for attention, hearing and guessing, and counts the ways to
 // respond.
-fn SmallChild.ways_to_respond(self, level: Int) -> Int {
+pub fn SmallChild.ways_to_respond(self, level: Int) -> Int {
   var ways = 0
   for throw in 0..27 {
     attends = throw % 3 >= @lapse
@@ -150,25 +177,58 @@ fn SmallChild.ways_to_respond(self, level: Int) -> Int {
   ways
 }
 
-// Counts out of the 27 to the power `cap` ways that the dice can fall.
-pub data Counts { outcomes: Map<Outcome, Int> = Map(), tones: Int = 0 }
+type Threshold = i32 where 0 <= it <= 70
 
-fn Counts.explore(edit self, procedure: Procedure, child: SmallChild, history: [Tone], ways: Int) {
-  if ways == 0 { return }
-  if outcome_after(procedure, history) is some(outcome) {
-    @outcomes.get_or_insert(outcome, 0) += ways
-    @tones += ways * history.size
-    return
-  }
+// A child who only hesitates within 5 dB of their threshold, so that a long test nearly always
+// has few enough histories to list.
+pub data SteadyChild { threshold: Threshold }
 
-  level = level_after(procedure, history)
-  responding = ways / 27 * child.ways_to_respond(level)
-  @explore(procedure, child, history + [Tone { level, responded: true }], responding)
-  @explore(procedure, child, history + [Tone { level, responded: false }], ways - responding)
+pub fn SteadyChild.listener(self) -> Listener {
+  edges = [-100, @threshold - 5, @threshold, @threshold + 5, 200]
+  bands = List.filled_by(4, at => {
+    Band { levels: Levels { low: edges[at], high: edges[at + 1] - 1 }, chance: thirds(at) }
+  })
+
+  Listener { name: "Steady", truth: :should_pass, guess: thirds(0), lapse: thirds(0), bands }
 }
 
-pub fn count_histories(procedure: Procedure, child: SmallChild) -> Counts {
-  var counts = Counts {}
-  counts.explore(procedure, child, [], 27.pow(procedure.cap))
+pub fn SteadyChild.ways_to_respond(self, level: Int) -> Int {
+  9 * ((level - @threshold).floor_div(5) + 2).clamp(0, 3)
+}
+
+// Counts out of `all_ways`, which is the 27 to the power `cap` ways that the dice can fall.
+pub data Counts { all_ways: Nat, outcomes: Map<Outcome, Nat> = Map(), tones: Nat = Nat.zero() }
+
+fn times(number: Nat, factor: Int) -> Nat { number.mul(Nat.from_u64(u64(factor))) }
+
+// The model gives up at this many, which takes it about a second.
+const max_histories = 500_000
+
+pub data TooManyHistories {}
+
+pub fn count_histories(procedure: Procedure, ways_to_respond: fn(Int) -> Int) -> Counts {
+  powers = List.filled_by(procedure.cap + 1, tones => Nat.from_u64(27).pow(tones))
+  var counts = Counts { all_ways: powers[procedure.cap] }
+  var unexplored: List<(List<Tone>, Nat)> = [([], powers[0])], explored = 0
+  while unexplored.pop() is some((history, ways)) {
+    if ways.is_zero() { continue }
+    explored += 1
+    if explored > max_histories { fail TooManyHistories {} }
+
+    if outcome_after(procedure, history) is some(outcome) {
+      // The dice for the tones that weren't played can fall in any way.
+      in_full = ways.mul(powers[procedure.cap - history.size])
+      edit count = counts.outcomes.get_or_insert(outcome, Nat.zero())
+      count = count.add(in_full)
+      counts.tones = counts.tones.add(times(in_full, history.size))
+      continue
+    }
+
+    level = level_after(procedure, history)
+    responding = ways_to_respond(level)
+    unexplored.push((history + [Tone { level, responded: true }], times(ways, responding)))
+    unexplored.push((history + [Tone { level, responded: false }], times(ways, 27 - responding)))
+  }
+
   counts
 }

@@ -1,5 +1,5 @@
 import ./listener { Listener }
-import ./model { SmallChild, SmallProcedure }
+import ./model { Counts, RealProcedure, SmallChild, SmallProcedure, SteadyChild }
 import ./procedure { AscendingRule, ReversalRule, StoppingRule }
 import ./samples { band, child, standard }
 
@@ -73,8 +73,21 @@ test "far more histories than could be listed still total exactly one" {
   expect odds.chance_of(_ => true).exact_text() == "1"
 }
 
-// The model's counts fit in an Int up to this cap.
+fn expect_counts(odds: Odds, expected: Counts) {
+  denominator = expected.all_ways
+  expect odds.weights.size == expected.outcomes.size
+  for outcome, ways in expected.outcomes {
+    expect odds.exact(outcome) == Fraction { numerator: ways, denominator }.exact_text()
+  }
+
+  expect odds.expected_tones().exact_text()
+    == Fraction { numerator: expected.tones, denominator }.exact_text()
+}
+
+// Every tone may double the histories that the model has to list.
 type ShortCap = Int where 1 <= it <= 11
+
+type RealCap = Int where 20 <= it <= 40
 
 test "the odds are those of listing every history" (
   small: SmallProcedure,
@@ -82,17 +95,36 @@ test "the odds are those of listing every history" (
   small_child: SmallChild,
 ) {
   procedure = small.with_cap(cap)
-  expected = model.count_histories(procedure, small_child)
-  share = fraction.whole(1).divided_by(u64(27.pow(cap)))
-  odds = odds_for(procedure, small_child.listener())
+  expected = model.count_histories(procedure, level => small_child.ways_to_respond(level))
+  expect_counts(odds_for(procedure, small_child.listener()), expected)
+}
 
-  expect odds.weights.size == expected.outcomes.size
-  for outcome, ways in expected.outcomes {
-    expect odds.exact(outcome) == share.mul(fraction.whole(u64(ways))).exact_text()
+test "a steady child's odds are the model's, with real levels, steps and caps" (
+  real: RealProcedure,
+  cap: RealCap,
+  steady: SteadyChild,
+) {
+  set_time_limit(120s)
+
+  // A rule such as 3 of 3 can leave millions of histories, and is then compared at a lower cap.
+  var procedure = real.with_cap(cap)
+  loop {
+    expected = model.count_histories(procedure, level => steady.ways_to_respond(level)) catch _ {
+      procedure.cap -= 5
+      continue
+    }
+
+    expect_counts(odds_for(procedure, steady.listener()), expected)
+    return
   }
+}
 
-  expect odds.expected_tones().exact_text()
-    == share.mul(fraction.whole(u64(expected.tones))).exact_text()
+test "a restless child's odds are the model's, over 15 levels and 20 tones" {
+  set_time_limit(120s)
+  rule: StoppingRule = each(standard().rule, :reversals(ReversalRule { reversals: 4, averaged: 2 }))
+  procedure = Procedure { ..standard(), loudest: 70, cap: 20, rule }
+  expected = model.count_histories(procedure, level => if level >= 25 { 18 } else { 6 })
+  expect_counts(odds_for(procedure, child(25, guess: "1/3", lapse: "1/3")), expected)
 }
 
 test "the largest numbers that can be entered don't overflow" {

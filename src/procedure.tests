@@ -1,5 +1,5 @@
 import random
-import ./model { SmallProcedure, Tone }
+import ./model { RealProcedure, SmallProcedure, Tone }
 import ./samples { standard }
 
 // Plays a test in which "+" is a response and "-" is a miss.
@@ -128,11 +128,7 @@ test "a response is forgotten just when its level is out of reach" {
 }
 
 // These histories are longer than those that the test of the odds can list.
-test "a history goes as the model says, even with no tone to spare" (
-  small: SmallProcedure,
-  seed: u64,
-) {
-  roomy = small.with_cap(60)
+fn expect_histories_as_modeled(roomy: Procedure, seed: u64) {
   var rng = random.new(seed)
   for _ in 0..100 {
     var history = List<Tone>(), replies = ""
@@ -143,11 +139,25 @@ test "a history goes as the model says, even with no tone to spare" (
       replies.add(if tone.responded { "+" } else { "-" })
     }
 
-    outcome = match played(small.with_cap(history.size), replies) {
+    outcome = match played(Procedure { ..roomy, cap: i32(history.size) }, replies) {
       :ended(ending) => ending
       :running(_) => Outcome.inconclusive
     }
 
     expect model.outcome_after(roomy, history) == outcome
   }
+}
+
+test "a history goes as the model says, even with no tone to spare" (
+  small: SmallProcedure,
+  seed: u64,
+) {
+  expect_histories_as_modeled(small.with_cap(60), seed)
+}
+
+test "a history goes as the model says, with real levels and steps" (
+  real: RealProcedure,
+  seed: u64,
+) {
+  expect_histories_as_modeled(real.with_cap(60), seed)
 }
