@@ -1,0 +1,157 @@
+// Compares the whole report, word for word, with one that's written from the model's counts.
+import big { Nat }
+import ./listener { Listener }
+import ./model { SmallChild, SmallProcedure }
+
+// Every count here is out of this many ways, whatever the procedure's cap.
+const longest_cap = 6
+const all_ways: Int = 27.pow(longest_cap)
+
+type Cap = Int where 1 <= it <= longest_cap
+type PassLevel = i32 where -3 <= it <= 3
+type Pick = Int where 0 <= it <= 2
+type Ninths = Int where 0 <= it <= 9
+
+data Design { small: SmallProcedure, cap: Cap, pass_level: PassLevel }
+data Pupil { child: SmallChild, should_pass: Bool }
+
+// Picking from three designs makes ties common, and a rate often equals a limit that's in ninths.
+data SmallStudy { designs: [Design; 3], picks: Picks, pupils: Pupils, limits: [Ninths; 3] }
+type Picks = List<Pick> where 1 <= it.size <= 4
+type Pupils = List<Pupil> where 1 <= it.size <= 3
+
+fn SmallStudy.procedure(self, at: Int) -> Procedure {
+  design = @designs[@picks[at]]
+  Procedure { ..design.small.with_cap(design.cap), name: "P{at}", pass_level: design.pass_level }
+}
+
+fn SmallStudy.listener(self, at: Int) -> Listener {
+  truth: Truth = if @pupils[at].should_pass { :should_pass } else { :should_be_referred }
+  Listener { ..@pupils[at].child.listener(), name: "L{at}", truth }
+}
+
+fn SmallStudy.printed_lines(self) -> List<Text> {
+  ninths = @limits.map(n => fraction.whole(u64(n)).divided_by(9))
+  limits = Limits { wrong_referral: ninths[0], wrong_pass: ninths[1], inconclusive: ninths[2] }
+  procedures = List.filled_by(@picks.size, at => @procedure(at))
+  listeners = List.filled_by(@pupils.size, at => @listener(at))
+  assessments = study.Study { limits, procedures, listeners }.assess()
+  printed = text(assessments, limits, study.recommend(assessments, limits), :exact)
+  printed.lines().filter(line => not line.is_empty()).map(line => line.words().list().join(" "))
+}
+
+fn rounded(above: Int, below: Int) -> Text {
+  thousandths = (2000 * above + below) / (2 * below)
+  "{thousandths / 1000}.{(thousandths % 1000).zero_pad(3)}"
+}
+
+fn percent(ways: Int) -> Text {
+  if 0 < ways * 200_000 < all_ways { return "<0.001%" }
+  if 0 < (all_ways - ways) * 200_000 <= all_ways { return ">99.999%" }
+  "{rounded(100 * ways, all_ways)}%"
+}
+
+fn exactly(ways: Int) -> Text {
+  common = ways.gcd(all_ways)
+  if common == all_ways { "{ways / common}" } else { "{ways / common}/{all_ways / common}" }
+}
+
+fn chance_line(label: Str, ways: Int) -> Text { "{label} {percent(ways)} {exactly(ways)}" }
+
+const fault_names: List<Text> = ["wrong referral", "wrong pass", "inconclusive"]
+
+// The faults are in the order of `fault_names`.
+data ModelTrial { lines: List<Text>, faults: [Int; 3], tones: Int }
+
+fn out_of_all_ways(count: Nat?, cap: Int) -> Int {
+  ways = count else return 0
+  (ways.to_integer().to_int() else panic("the cap is short")) * 27.pow(longest_cap - cap)
+}
+
+fn model_trial(procedure: Procedure, pupil: Pupil) -> ModelTrial {
+  counts = model.count_histories(procedure, level => pupil.child.ways_to_respond(level))
+  var lines: List<Text> = ["Threshold Decision Chance Exactly"], passed = 0
+  for level in procedure.quietest..=procedure.loudest {
+    ways = out_of_all_ways(counts.outcomes.get(:threshold(level)), procedure.cap)
+    if ways == 0 { continue }
+    passes = level <= procedure.pass_level
+    if passes { passed += ways }
+    lines.push(chance_line("{level} dB " + if passes { "pass" } else { "refer" }, ways))
+  }
+
+  silent = out_of_all_ways(counts.outcomes.get(:no_response), procedure.cap)
+  if silent > 0 {
+    lines.push(chance_line("above {procedure.loudest} dB refer", silent))
+  }
+
+  capped = out_of_all_ways(counts.outcomes.get(:inconclusive), procedure.cap)
+  lines.push(chance_line("cap reached inconclusive", capped))
+  lines.push("total 100.000% 1")
+
+  var faults = [0, 0, capped]
+  (wrong, wrong_ways) = if pupil.should_pass {
+    (0, all_ways - passed - capped)
+  } else {
+    (1, passed)
+  }
+
+  faults[wrong] = wrong_ways
+  lines.push(chance_line(fault_names[wrong], wrong_ways))
+
+  tones = out_of_all_ways(counts.tones, procedure.cap)
+  lines.push("expected tones {rounded(tones, all_ways)} {exactly(tones)}")
+  ModelTrial { lines, faults, tones }
+}
+
+// `tones` is the total over all the pupils.
+data Candidate { name: Text, tones: Int }
+
+fn SmallStudy.model_verdict(self, candidates: [Candidate]) -> List<Text> {
+  fewest = candidates.map(candidate => candidate.tones).min()
+    else return ["No procedure meets the limits for every listener."]
+  shortest = candidates.filter(candidate => candidate.tones == fewest)
+  var lines = shortest.map(tied => "{tied.name} also meets the limits, and is exactly as short.")
+  average = rounded(fewest, all_ways * @pupils.size)
+  lines[0] = "Recommended: {shortest[0].name}, with {average} tones on average."
+  lines
+}
+
+fn SmallStudy.model_lines(self) -> List<Text> {
+  var lines = List<Text>(), breaches = List<Text>(), candidates = List<Candidate>()
+  var comparison: List<Text> = [
+    "Each rate below is that of the listener who fares worst.",
+    "Procedure Average tones Wrong referral Wrong pass Inconclusive Meets limits",
+  ]
+
+  limits = @limits.map(ninths => ninths * all_ways / 9)
+  for p in 0..@picks.size {
+    var worst = [0; 3], tones = 0, meets = true
+    for l, pupil in @pupils {
+      trial = model_trial(@procedure(p), pupil)
+      lines.push(
+        "P{p}, with L{l} (should " + if pupil.should_pass { "pass)" } else { "be referred)" }
+      )
+      lines.extend(trial.lines)
+      tones += trial.tones
+      for fault, ways in trial.faults {
+        worst[fault] = max(worst[fault], ways)
+        if ways <= limits[fault] { continue }
+        breaches.push("P{p} is over the {fault_names[fault]} limit for L{l}: {percent(ways)}")
+        meets = false
+      }
+    }
+
+    average = rounded(tones, all_ways * @pupils.size)
+    comparison.push(
+      "P{p} {average} {worst.map(percent).join(" ")} " + if meets { "yes" } else { "no" }
+    )
+    if meets { candidates.push(Candidate { name: "P{p}", tones }) }
+  }
+
+  comparison.push("(limits) " + limits.map(percent).join(" "))
+  lines + comparison + breaches + @model_verdict(candidates)
+}
+
+test "the whole report is the model's" (small: SmallStudy) {
+  expect small.printed_lines() == small.model_lines()
+}
