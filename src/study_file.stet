@@ -130,6 +130,15 @@ fn read_procedure(section: Section) -> Procedure {
 fn is_band_key(key: Str) -> Bool { key.words().first() == "hears" }
 
 fn read_bands(section: Section) -> List<Band> {
+  // No level has two chances, so the order of the lines never picks one.
+  claim if succeeds {
+    every j in 0..result.size {
+      every i in 0..j {
+        result[i].levels.high < result[j].levels.low or result[j].levels.high < result[i].levels.low
+      }
+    }
+  }
+
   var bands = List<Band>()
   for setting in section.settings {
     if not is_band_key(setting.key) { continue }

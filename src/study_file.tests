@@ -1,3 +1,4 @@
+import ./model { RealProcedure, SmallChild }
 import ./samples { band, chance, standard, study_text }
 
 fn read_with(old_text: Str, new_text: Str) -> Study {
@@ -38,6 +39,83 @@ test "every setting lands in its field" {
     == [Listener { ..ann, truth: :should_pass, guess: chance("2%") }]
   expect read_with("0 to 60", "-10 to 60\nsearch: 15\nedge: 3").procedures
     == [Procedure { ..standard(), quietest: -10, search_step: 15, edge_tones: 3 }]
+}
+
+fn rule_text(stop: StoppingRule) -> Text {
+  match stop {
+    :ascending(rule) => {
+      window = rule.window else return "{rule.responses} ascending"
+      "{rule.responses} of {window} ascending"
+    }
+    :reversals(rule) => "{rule.reversals} reversals, average last {rule.averaged}"
+  }
+}
+
+fn procedure_text(given: Procedure) -> Text {
+  search = if given.search_step is some(step) { "search: {step}" } else { "" }
+  """
+    [procedure {given.name}]
+    pass: {given.pass_level}
+    cap: {given.cap}
+    edge: {given.edge_tones}
+    stop: {rule_text(given.rule)}
+    {search}
+    up: {given.step_up}
+    down: {given.step_down}
+    start: {given.start}
+    levels: {given.quietest} to {given.loudest}
+    """
+}
+
+fn chance_text(given: Chance) -> Text { "{given.numerator}/{given.denominator}" }
+
+fn listener_text(given: Listener) -> Text {
+  var text = "[listener {given.name}]\nshould: pass\n"
+  for each_band in given.bands {
+    levels = each_band.levels
+    text.add("hears {levels.low} to {levels.high}: {chance_text(each_band.chance)}\n")
+  }
+
+  text + "guess: {chance_text(given.guess)}\nlapse: {chance_text(given.lapse)}"
+}
+
+test "a procedure and a listener read back as they were written" (
+  real: RealProcedure,
+  cap: Count,
+  pass_level: Level,
+  child: SmallChild,
+) {
+  written = Procedure { ..real.with_cap(cap), pass_level }
+  found = read("{listener_text(child.listener())}\n{study_text}\n{procedure_text(written)}")
+  expect found.procedures == [standard(), written]
+  expect found.listeners == [child.listener(), read(study_text).listeners[0]]
+}
+
+type Slip = repeated | misspelled | no_value | extra_word | no_colon
+
+test "a slip in any setting is refused on its line, even if the setting is optional" {
+  full = study_text.replace("cap: 20", "cap: 20\nsearch: 15\nedge: 3") + "\nguess: 2%"
+  expect read(full) succeeds
+
+  slip = each(Slip.all)
+  for index, line in full.lines() {
+    (key, some(value)) = line.cut(':') else continue
+    slipped = match slip {
+      :repeated => "{line}\n{line}"
+      :misspelled => "x{line}"
+      :no_value => "{key}:"
+      :extra_word => "{line} 5"
+      :no_colon => "{key}{value}"
+    }
+
+    line_number = if slip is :repeated { index + 2 } else { index + 1 }
+    expect read(full.replace(line, slipped)) fails mistake and mistake.line == line_number
+  }
+}
+
+test "no setting that a procedure needs is filled in" {
+  key = each("levels", "start", "down", "up", "stop", "cap", "pass")
+  expect mistake_with("\n{key}:", "\n#") == "6: [procedure Standard] needs a line for \"{key}\""
 }
 
 test "case and spacing don't matter in a value" {
