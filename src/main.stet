@@ -30,6 +30,20 @@ fn report_error(exit: Exit, message: Str) -> u8 {
 }
 
 fn run(options: Options) -> u8 {
+  // The report gets the results of the study that was read, and the choice made under its limits.
+  claim before report.text(reported, limits, chosen, _) {
+    last study_file.read returned entered
+      and identical(entered.limits, limits)
+      and last study.Study.assess(assessed) returned results
+      and identical(assessed, entered)
+      and identical(results, reported)
+      and chosen == study.recommend(reported, limits)
+  }
+
+  // Exit codes 0 and 1 mean what README.md says.
+  claim if succeeds and result == 0 { study.recommend returned some(_) }
+  claim if succeeds and result == 1 { study.recommend returned none }
+
   bytes = io.reader_or_stdin(options.file.path()).read_all()
   text = bytes.utf8() else fail Mistake { line: none, message: "the study isn't UTF-8 text" }
   given = study_file.read(text)
