@@ -201,15 +201,6 @@ fn Procedure.forget_unreachable(self, edit progress: Progress, tones_left: Int) 
   }
 
   progress.marks.retain(mark => @tones_to_ascend(progress.level, mark.level) <= tones_left)
-  prove every target: Level {
-    if progress.level <= @loudest
-        and progress.search_step is none
-        and @may_ascend(progress, target, tones_left) {
-      has_same_marks((old progress).marks, progress.marks, target)
-    }
-  } by {
-    bound_is_low_enough(self, progress, target, tones_left)
-  }
 }
 
 // The test has ended just as this history does, or it remembers all of it that can still matter.

@@ -98,12 +98,7 @@ pub fn breaches(assessment: Assessment, limits: Limits) -> List<Breach> {
   for at, trial in assessment.trials {
     invariant has_no_repeats(found) and every breach in found { breach.trial < at }
 
-    for position, fault in Fault.all {
-      invariant has_no_repeats(found)
-      invariant every breach in found {
-        breach.trial < at or (breach.trial == at and Int(breach.fault) < position)
-      }
-
+    for fault in Fault.all {
       if trial.is_within(assessment.procedure, limits, fault) { continue }
       found.push(Breach { trial: at, fault, rate: trial.rate(assessment.procedure, fault) })
     }

@@ -280,15 +280,12 @@ proof fn gaps_are_real(histories: Histories, tones: Int, stage: Stage) {
     start = Stage { ..stage, tones_left: stage.procedure.cap }
     forgetting_keeps_answer(start, Test.running(stage.procedure.begin()), [], question)
     prove stage.answer(Test.running(entry.key), question) > 0
-    prove running_answer(running, stage, question) > 0
-    prove weight_for(histories.ended.entry_list(), question) == 0
   }
 }
 
 proof fn exact_odds_have_no_gap(odds: Odds, procedure: Procedure, responder: Responder) {
   require every question: Question { odds.is_exact(procedure, responder, question) }
   claim every level: Level { not gets_stuck(procedure, responder, level) } by {
-    prove odds.is_exact(procedure, responder, :stuck_at(level))
     prove weight_for(odds.weights.entry_list(), :stuck_at(level)) == 0
   }
 }

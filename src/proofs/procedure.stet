@@ -50,10 +50,7 @@ proof fn marks_decide(rule: AscendingRule, marks: [Mark], level: Level, replies:
   claim if rule.are_in_window(marks) and rule.tallies(marks, level, replies) {
     rule.is_met(replies + [Reply.response]) == (marks_at(marks, level) + 1 >= rule.responses)
   } by {
-    if rule.window is some(window) {
-      one_more_reply(replies, :response, window)
-      prove marks_at(marks, level) == marks_younger(marks, level, window - 1)
-    }
+    if rule.window is some(window) { one_more_reply(replies, :response, window) }
   }
 }
 
@@ -90,11 +87,8 @@ proof fn recording_keeps_tally(
   )
 
   if rule.window is some(window) and target == tone.level {
-    prove marks_younger(after, target, 0) == 0
     prove every age in 1..Int(window) {
       marks_younger(after, target, age) == responses_in(latest(replies + [tone.reply], age))
-    } by {
-      one_more_reply(replies, tone.reply, age)
     }
   }
 }
@@ -129,12 +123,6 @@ spec fn Procedure.may_ascend(self, progress: Progress, target: Level, tones: Int
   if rise == 0 and progress.last_reply == :miss { return tones >= 1 }
   if rise >= @step_up or target >= @loudest { return rise <= (tones - 1) * @step_up }
   @step_up - rise <= (tones - 2) * @step_down
-}
-
-proof fn bound_is_low_enough(procedure: Procedure, progress: Progress, target: Level, tones: Int) {
-  require progress.search_step is none and progress.level <= procedure.loudest
-  require procedure.may_ascend(progress, target, tones)
-  claim procedure.tones_to_ascend(progress.level, target) <= tones
 }
 
 // A level that's out of reach never comes back into it.
@@ -243,6 +231,7 @@ proof fn tone_keeps_marks(
       rule.tallies(after.marks, target, ascending_replies(history + [tone], target))
     }
   } by {
+    // The target was in reach a tone ago too, so none of its marks has been forgotten.
     reach_only_shrinks(procedure, before, after, reply, target, tones_left)
     if before.last_reply == :miss {
       recording_keeps_tally(
@@ -254,9 +243,6 @@ proof fn tone_keeps_marks(
         ascending_replies(history, target),
       )
     }
-
-    prove rule.tallies(recorded, target, ascending_replies(history + [tone], target))
-    prove has_same_marks(recorded, after.marks, target)
   }
 }
 
@@ -271,14 +257,7 @@ pub proof fn after_returns(
   require procedure.remembers(progress, history, tones_left + 1) and history.size < procedure.cap
   claim procedure.after(progress, reply, tones_left) returns _
 
-  match procedure.rule {
-    :ascending(rule) => {
-      prove rule.are_in_window(progress.marks) and progress.marks.size <= history.size
-    }
-    :reversals(rule) => {
-      levels = reversal_levels(history)
-      prove rule.tallies(progress.reversals, levels)
-      total_is_of_levels(rule, progress.reversals, levels)
-    }
+  if procedure.rule is :reversals(rule) {
+    total_is_of_levels(rule, progress.reversals, reversal_levels(history))
   }
 }
