@@ -22,7 +22,9 @@
 3. A test that runs out of tones is inconclusive, and is never counted as a pass.
 4. A procedure that breaks any of my limits, for any one listener, is never recommended.
 5. If any procedures meet my limits, I'm recommended the shortest of them on average.
-6. A mistake or a gap in what I entered is refused, and never filled in by a guess.
+6. A mistake or a gap in what I entered is refused, and never filled in by a guess. I needn't
+   give a chance for a level that a listener can never be played.
+7. The report leaves out no outcome that can happen, and its total is that of the rows I see.
 
 ## Other rules that a user would notice
 - A rate that exactly equals its limit meets it. Limits and lengths are compared exactly, so a rate

@@ -82,21 +82,39 @@ cost far less.
 
 ## What's proved, and what's only tested
 
-Proved, for every study that gives a result:
+The proofs start from the study as it was read, and end at the numbers that the report is given.
+They're measured against two short definitions: src/history.stet has the rules above in terms of a
+test's whole history, and src/unmerged.stet follows every such history on its own.
+
+Proved, for any levels, steps, cap and listeners:
 - Merging changes nothing. Each chance and each expected length is exactly what following every
-  history on its own gives, with the same rules for a step. A test that's still running at the cap
-  is counted as inconclusive.
+  whole history gives, so nothing that the program forgets of a history can matter. A test that's
+  still running at the cap is counted as inconclusive.
 - The chances of the thresholds and of an inconclusive test total exactly one.
-- A listener's response chances follow the formula above.
+- A listener's response chances follow the formula above, and no level has two `hears` chances.
+- A study is refused for a missing `hears` line just when a procedure has some chance of playing
+  that level to that listener, within its cap.
 - Only a recorded threshold at or below the pass level is a pass, and each of the three rates adds
   up just the outcomes that it should.
+- A procedure's average length is the exact mean of the listeners' expected lengths.
 - Every procedure is tried on every listener. The recommended one meets every limit for every
-  listener, and no other that does has a lower average length. None is recommended only if none
-  meets the limits.
+  listener, no other that does has a lower average length, and a tie goes to the first. None is
+  recommended only if none meets the limits.
+- The report is given one row for each threshold that can happen, from quiet to loud, and then one
+  for the cap. Each has its exact chance, and together they total one.
+- It's also given the worst listener's rates, each broken limit once for each listener that it's
+  broken for, and just those other procedures that meet the limits and are exactly as short.
 
 Only tested:
-- The rules for a step: which tone comes next, when a test stops and what it records, including that
-  what it forgets of its history can't matter. Generated procedures and listeners are compared with
-  a model that keeps every history in full.
-- Averaging the listeners' expected lengths, and that a tie goes to the first procedure.
-- Reading the study file, refusing its mistakes, and printing and rounding the report.
+- That those definitions say what this page does. The program is compared with a separate model
+  that lists every history: on small procedures with caps up to 11, on ones of real size with caps
+  up to 40 for a child who only hesitates near their threshold, and on two with 15 levels and a cap
+  of 20 for a child who guesses and lapses.
+- The report's text: putting each number and name in its place, rounding, and adding up the printed
+  rows for the total. Whole reports of generated studies are compared with the model's, word for
+  word.
+- Reading the study file, and refusing its other mistakes.
+
+Checked as it runs: that each division which should be exact leaves no remainder, and that no
+response chance is over one. If one of those failed, the program would stop with no results. The
+proofs don't say that a run finishes, or that it fits in memory.
