@@ -158,6 +158,16 @@ test "bad input exits with 2, and prints no results" with scenarios {
   })
 }
 
+test "a comment that ends in a lone carriage return doesn't swallow the next setting"
+    with scenarios {
+  with_tool(() => {
+    input = screening.replace("should: pass\n", "should: pass # restless\r")
+    expect run_command("-", input) == refusal(
+      "line 26: there's a line break here that only some editors show, so replace it with a plain one"
+    )
+  })
+}
+
 test "a reader that goes away ends the tool with 141" with scenarios {
   with_tool(() => {
     process = start_command("study")
