@@ -1,3 +1,4 @@
+import unicode
 import ./model { RealProcedure, SmallChild }
 import ./samples { band, chance, standard, study_text }
 
@@ -91,14 +92,17 @@ test "a procedure and a listener read back as they were written" (
   expect found.listeners == [child.listener(), read(study_text).listeners[0]]
 }
 
+// It has the optional settings too.
+const full_text: Text =
+  study_text.replace("cap: 20", "cap: 20\nsearch: 15\nedge: 3") + "\nguess: 2%"
+
 type Slip = repeated | misspelled | no_value | extra_word | no_colon
 
 test "a slip in any setting is refused on its line, even if the setting is optional" {
-  full = study_text.replace("cap: 20", "cap: 20\nsearch: 15\nedge: 3") + "\nguess: 2%"
-  expect read(full) succeeds
+  expect read(full_text) succeeds
 
   slip = each(Slip.all)
-  for index, line in full.lines() {
+  for index, line in full_text.lines() {
     (key, some(value)) = line.cut(':') else continue
     slipped = match slip {
       :repeated => "{line}\n{line}"
@@ -109,7 +113,31 @@ test "a slip in any setting is refused on its line, even if the setting is optio
     }
 
     line_number = if slip is :repeated { index + 2 } else { index + 1 }
-    expect read(full.replace(line, slipped)) fails mistake and mistake.line == line_number
+    expect read(full_text.replace(line, slipped)) fails mistake and mistake.line == line_number
+  }
+}
+
+// Every kind of whitespace in Unicode.
+const whitespace: List<Char> = List
+  .filled_by(0x3001, code => Char.of(u32(code)) else panic("it's below the surrogates"))
+  .filter(c => c.is_space())
+
+fn stays_on_line(space: Char) -> Bool {
+  space == '\t' or unicode.category(space) is :space_separator
+}
+
+test "whatever an editor may show as a line's end, the line after it is never skipped" {
+  ending = each(whitespace.filter(c => not stays_on_line(c)))
+  comment = each("", " # a note")
+  lines = full_text.lines()
+  for at in 1..lines.size {
+    text = lines[..at].join("\n") + "{comment}{ending}" + lines[at..].join("\n")
+    shares_a_line = not (lines[at - 1] + comment).is_empty() and not lines[at].is_empty()
+    if ending != '\n' and shares_a_line {
+      expect read(text) fails mistake and mistake.line == at
+    } else {
+      expect read(text) == read(full_text)
+    }
   }
 }
 
