@@ -41,4 +41,6 @@
 - A setting that's unknown or repeated, a repeated heading and overlapping `hears` lines are all
   refused. Only the first mistake is reported, and no results are printed.
 - `#` begins a comment anywhere on a line. Case matters only in names.
+- A line ends with LF or CR LF. Any other line break with text on both sides, such as a lone CR, is
+  refused, even in a comment.
 - A whole number has to fit in 32 bits, and each number in a chance may have up to 5,000 digits.

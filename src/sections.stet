@@ -59,10 +59,23 @@ fn Section.add(edit self, line: Int, text: Str) {
   @settings.push(setting)
 }
 
+// Editors disagree about whether these end a line, and so about where a comment ends.
+fn is_doubtful_break(c: Char) -> Bool {
+  c is '\r' | '\u{b}' | '\u{c}' | '\u{85}' | '\u{2028}' | '\u{2029}'
+}
+
 pub fn read(text: Str) -> List<Section> {
   var sections = List<Section>()
   for index, commented in text.lines() {
     line = index + 1
+    if unicode.trim(commented).char_list().any(is_doubtful_break) {
+      fail Mistake {
+        line,
+        message: "there's a line break here that only some editors show, so replace it with a "
+          + "plain one",
+      }
+    }
+
     content = unicode.trim(commented.cut('#').0)
     if content.is_empty() { continue }
 
