@@ -151,6 +151,12 @@ test "case and spacing don't matter in a value" {
   expect read_with(phrase, phrase.upper_ascii().replace(" ", "  ")) == read(study_text)
 }
 
+test "any kind of space can stand for a plain one" {
+  spaced = full_text.replace("%", " %").replace("/", " / ")
+  space = each(whitespace.filter(stays_on_line))
+  expect read(spaced.replace(" ", "{space}")) == read(full_text)
+}
+
 test "each form of stopping rule is read" {
   expect parse_rule("2 ascending") == :ascending(AscendingRule { responses: 2, window: none })
   expect parse_rule("3 of 3 ascending") == :ascending(AscendingRule { responses: 3, window: 3 })
