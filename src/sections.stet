@@ -36,8 +36,8 @@ pub fn Section.check_keys(self, is_known: fn(Str) -> Bool) {
 fn read_heading(line: Int, bracketed: Str) -> Section {
   heading = bracketed.strip_suffix("]")
     else fail Mistake { line, message: "a heading has to end with ]" }
-  (kind, rest) = unicode.trim(heading).cut(' ')
-  name = unicode.trim(rest else "")
+  (kind, rest) = unicode.split_prefix_where(unicode.trim(heading), c => not c.is_space())
+  name = unicode.trim(rest)
   if name.char_list().any(c => c.is_unsafe_to_print()) {
     fail Mistake { line, message: "a name can't have control characters" }
   }
@@ -45,7 +45,7 @@ fn read_heading(line: Int, bracketed: Str) -> Section {
   Section { line, kind: kind.lower_ascii(), name, settings: [] }
 }
 
-fn normalized(text: Str) -> Text { unicode.trim(text).lower_ascii().words().list().join(" ") }
+fn normalized(text: Str) -> Text { unicode.words(text).join(" ").lower_ascii() }
 
 fn Section.add(edit self, line: Int, text: Str) {
   (key, some(value)) = text.cut(':')
