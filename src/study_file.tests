@@ -214,6 +214,13 @@ test "a study needs one of each kind of section, and no heading twice" {
   expect mistake_with("listener Ann", "child Ann").starts_with("15: [child Ann] has to be")
 }
 
+test "a name is the same whether its accent is one character or two" {
+  first = procedure_text(Procedure { ..standard(), name: "B\u{e9}k\u{e9}sy", cap: 2 })
+  second = procedure_text(Procedure { ..standard(), name: "Be\u{301}ke\u{301}sy" })
+  expect read("{study_text}\n{first}\n{second}") fails mistake
+    and mistake.message == "[procedure Be\u{301}ke\u{301}sy] appears twice"
+}
+
 test "a damaged file is read or refused, and never panics" (position: u16, new_byte: u8?) {
   var damaged = copy study_text.bytes
   at = Int(position) % damaged.size
