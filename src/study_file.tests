@@ -221,6 +221,46 @@ test "a name is the same whether its accent is one character or two" {
     and mistake.message == "[procedure Be\u{301}ke\u{301}sy] appears twice"
 }
 
+table Unseen       | text: Str {
+  nothing          | ""
+  soft_hyphen      | "\u{ad}"
+  zero_width_space | "\u{200b}"
+  word_joiner      | "\u{2060}"
+  byte_order_mark  | "\u{feff}"
+}
+
+// A way to type a name that doesn't change how it reads.
+data Typing { splits_accents: Bool, spaces: [u8; 2], doubles_spaces: Bool, unseen: [Unseen; 3] }
+
+fn Typing.of_name(self, name: Str) -> Text {
+  spaces = whitespace.filter(c => unicode.category(c) is :space_separator)
+  var gap = "{spaces[Int(@spaces[0]) % spaces.size]}{@unseen[1].text}"
+  if @doubles_spaces { gap.push_char(spaces[Int(@spaces[1]) % spaces.size]) }
+  letters = if @splits_accents { unicode.nfd(name) } else { unicode.nfc(name) }
+  "{@unseen[0].text}{letters.replace(" ", gap)}{@unseen[2].text}"
+}
+
+test "two headings are refused just when they read the same" (first: Typing, second: Typing) {
+  sample = study_text.split_text("\n\n").list()[each(1, 2)].replace("Standard", "Ann")
+  for other in ["Zoë B", "Zoe B", "zoë B", "ZoëB"] {
+    text = [
+      study_text,
+      sample.replace("Ann", first.of_name("Zoë B")),
+      sample.replace("Ann", second.of_name(other)),
+    ].join("\n")
+
+    if other == "Zoë B" {
+      expect read(text) fails mistake and mistake.message.ends_with("appears twice")
+    } else {
+      expect read(text) succeeds
+    }
+  }
+}
+
+test "a name that can't be seen is no name" (typing: Typing) {
+  expect mistake_with(each("Standard", "Ann"), typing.of_name(" ")).ends_with("needs a name")
+}
+
 test "a damaged file is read or refused, and never panics" (position: u16, new_byte: u8?) {
   var damaged = copy study_text.bytes
   at = Int(position) % damaged.size
