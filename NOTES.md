@@ -40,6 +40,8 @@
 - `guess` and `lapse` are 0 if they're left out.
 - A setting that's unknown or repeated, a repeated heading and overlapping `hears` lines are all
   refused. Only the first mistake is reported, and no results are printed.
+- Two names are the same if they differ only in the kind or number of spaces between words, in
+  invisible characters, or in how an accent was typed. Look-alike letters of two alphabets differ.
 - `#` begins a comment anywhere on a line. Case matters only in names.
 - A line ends with LF or CR LF. Any other line break with text on both sides, such as a lone CR, is
   refused, even in a comment.

@@ -18,6 +18,13 @@ pub fn Section.mistake(self, message: Str) -> Mistake {
   Mistake { line: @line, message: "[{title}] {message}" }
 }
 
+// The name as it reads, however its accents and spaces were typed. Unlike `unicode.name_key`, this
+// keeps its case.
+pub fn Section.visible_name(self) -> Text {
+  shown = unicode.split_where(@name, unicode.is_default_ignorable).join("")
+  unicode.nfc(unicode.words(shown).join(" "))
+}
+
 pub fn Section.optional(self, key: Str) -> read Setting? {
   @settings.first_where(setting => setting.key == key)
 }

@@ -179,10 +179,11 @@ pub fn read(text: Str) -> Study {
   var limits: Limits? = none, procedures = List<Procedure>(), listeners = List<Listener>()
   var headings = Set<(Text, Text)>()
   for section in sections.read(text) {
-    if not headings.add((section.kind, section.name)) { fail section.mistake("appears twice") }
+    name = section.visible_name()
+    if not headings.add((section.kind, name)) { fail section.mistake("appears twice") }
     match section.kind {
       "limits" => limits = read_limits(section)
-      "procedure" | "listener" if section.name.is_empty() => fail section.mistake("needs a name")
+      "procedure" | "listener" if name.is_empty() => fail section.mistake("needs a name")
       "procedure" => procedures.push(read_procedure(section))
       "listener" => listeners.push(read_listener(section))
       else => fail section.mistake("has to be [limits], [procedure NAME] or [listener NAME]")
