@@ -44,6 +44,14 @@ fn run(options: Options) -> u8 {
   claim if succeeds and result == 0 { study.recommend returned some(_) }
   claim if succeeds and result == 1 { study.recommend returned none }
 
+  // Either of them means that the whole report was printed, and nothing else.
+  claim if succeeds and result <= 1 {
+    any report.text(_, _, _, _) returned whole { io.printed() == whole.bytes }
+  }
+
+  // A study that's refused prints no results.
+  claim if fails { io.printed() == "".bytes }
+
   bytes = io.reader_or_stdin(options.file.path()).read_all()
   text = bytes.utf8() else fail Mistake { line: none, message: "the study isn't UTF-8 text" }
   given = study_file.read(text)

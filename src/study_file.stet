@@ -129,15 +129,16 @@ fn read_procedure(section: Section) -> Procedure {
 
 fn is_band_key(key: Str) -> Bool { key.words().first() == "hears" }
 
-fn read_bands(section: Section) -> List<Band> {
-  // No level has two chances, so the order of the lines never picks one.
-  claim if succeeds {
-    every j in 0..result.size {
-      every i in 0..j {
-        result[i].levels.high < result[j].levels.low or result[j].levels.high < result[i].levels.low
-      }
+spec fn are_apart(bands: [Band]) -> Bool {
+  every j in 0..bands.size {
+    every i in 0..j {
+      bands[i].levels.high < bands[j].levels.low or bands[j].levels.high < bands[i].levels.low
     }
   }
+}
+
+fn read_bands(section: Section) -> List<Band> {
+  claim if succeeds { are_apart(result) }
 
   var bands = List<Band>()
   for setting in section.settings {
@@ -176,6 +177,11 @@ fn lacks(heading: Str) -> Mistake {
 }
 
 pub fn read(text: Str) -> Study {
+  // No level has two chances, so the order of the lines never picks one.
+  claim if succeeds {
+    every listener in result.listeners { are_apart(listener.bands) }
+  }
+
   var limits: Limits? = none, procedures = List<Procedure>(), listeners = List<Listener>()
   var headings = Set<(Text, Text)>()
   for section in sections.read(text) {
