@@ -14,6 +14,14 @@
    as the test goes on, and one lapse doesn't make another likelier.
 6. **What's recorded for a child who doesn't respond at the loudest level?** Here it's a threshold,
    "above" that level, and always a referral.
+7. **Does a study need both a child who should pass and one who should be referred?** Here it
+   doesn't. With nobody to refer, the wrong pass rate is shown as 0.000%, and a procedure that
+   passes every threshold can be recommended. Such a study could be refused instead.
+8. **What should happen to a study that's too large for the machine?** Here it runs until the memory
+   is gone, which `3 of 5 ascending` can do at a cap of 40. It could be refused at some number of
+   histories, but that would also refuse studies that a larger machine can finish.
+9. **Should a limit of a plain `1` be accepted?** Here it means 100%, so leaving the sign off
+   `wrong pass: 1%` switches that limit off. A limit could be required to have its `%`.
 
 ## Rules that must always hold
 1. Every chance and every expected length is exact: it's what I'd get by following each response
@@ -39,7 +47,7 @@
 - If one tone meets both the stopping rule and `edge`, the stopping rule gives the threshold.
 - `guess` and `lapse` are 0 if they're left out.
 - A setting that's unknown or repeated, a repeated heading and overlapping `hears` lines are all
-  refused. Only the first mistake is reported, and no results are printed.
+  refused. Only one mistake is reported, not always the earliest, and no results are printed.
 - Two names are the same if they differ only in the kind or number of spaces between words, in
   invisible characters, or in how an accent was typed. Look-alike letters of two alphabets differ.
 - `#` begins a comment anywhere on a line. Case matters only in names.

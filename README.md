@@ -25,12 +25,14 @@ the chance of a wrong decision, and the expected number of tones. It ends like t
     Recommended: Raised floor, with 8.327 tones on average.
 
 A file named `-` is standard input. The exit code is 0 if a procedure is recommended, 1 if none meets
-the limits, 2 for a mistake in the input, and 3 if the output couldn't be written.
+the limits, 2 for a mistake in the input, and 3 if the output couldn't be written. If its reader goes
+away, as with `| head`, it's 141.
 
 ## The study file
 
 It has one `[limits]` section, and one or more procedures and listeners. Levels and steps are whole
-numbers of dB. A chance is written `5%`, `0.05` or `1/20`, so a plain `1` means 100%.
+numbers of dB. A chance is written `5%`, `0.05` or `1/20`, so a plain `1` means 100%. A `#` begins a
+comment, so a name can't have one.
 
     [limits]                  # the most that's acceptable for any one listener
     wrong referral: 5%        # a child who should pass is referred
@@ -76,13 +78,17 @@ level that has no `hears` line, the study is refused. NOTES.md has the finer poi
 
 An ascending rule has to remember every level, so its cost grows steeply with the cap. With `2 of 3
 ascending`, levels 0 to 70 and one listener who guesses and lapses, a cap of 30 takes under a second,
-and 40 takes about 4 seconds and 220 MB. A cap of 60 takes over a minute and over 5 GB. Nothing
-limits this but your machine. Listeners run side by side, so their memory adds up. Reversal rules
-cost far less.
+and 40 takes about 4 seconds and 220 MB. A cap of 60 takes over a minute and over 5 GB. `3 of 5
+ascending` gets there much sooner: a cap of 30 takes 2 seconds and 160 MB, 35 takes 25 seconds and
+1.4 GB, and 40 takes over 3 minutes and 11 GB. Reversal rules cost far less.
+
+Nothing limits this but your machine. Procedures and listeners run side by side, so their memory adds
+up, and a missing `hears` line is only reported once the others have finished. So try a new study
+with low caps first.
 
 ## What's proved, and what's only tested
 
-The proofs start from the study as it was read, and end at the numbers that the report is given.
+The proofs start from the study as it was read, and end at the numbers that the report asks for.
 They're measured against two short definitions: src/history.stet has the rules above in terms of a
 test's whole history, and src/unmerged.stet follows every such history on its own.
 
@@ -104,16 +110,18 @@ Proved, for any levels, steps, cap and listeners:
   for the cap. Each has its exact chance, and together they total one.
 - It's also given the worst listener's rates, each broken limit once for each listener that it's
   broken for, and just those other procedures that meet the limits and are exactly as short.
+- A study that's accepted only ends with exit code 0 or 1 if its whole report was printed. One that's
+  refused prints no results.
 
 Only tested:
 - That those definitions say what this page does. The program is compared with a separate model
   that lists every history: on small procedures with caps up to 11, on ones of real size with caps
   up to 40 for a child who only hesitates near their threshold, and on two with 15 levels and a cap
   of 20 for a child who guesses and lapses.
-- The report's text: putting each number and name in its place, rounding, and adding up the printed
-  rows for the total. Whole reports of generated studies are compared with the model's, word for
-  word.
-- Reading the study file, and refusing its other mistakes.
+- The report's text: asking for the right procedure's and listener's numbers, putting each number
+  and name in its place, rounding, reducing fractions, and adding up the printed rows for the total.
+  Whole reports of generated studies are compared with the model's, word for word.
+- Reading the study file, refusing its other mistakes, and a refusal's message and exit code.
 
 Checked as it runs: that each division which should be exact leaves no remainder, and that no
 response chance is over one. If one of those failed, the program would stop with no results. The
