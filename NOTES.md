@@ -1,19 +1,6 @@
 # Notes
 
 ## Open questions about the spec
-1. **Does a threshold that's found on the last allowed tone count?** Here it does. A test has
-   "reached the cap" when it has played that many tones and would need another. On the other
-   reading, the reply to the last tone would always be thrown away.
-2. **Is an inconclusive test a referral?** Here it's neither a pass nor a referral, and has a limit
-   of its own. That limit is required, or a procedure that never finishes could be recommended.
-3. **What are the "wrong referral rates"?** Here there are two: referring a child who should pass,
-   and passing a child who should be referred. The audiologist says which each listener is.
-4. **What is "shortest on average" with several listeners?** Here it's the mean of their expected
-   numbers of tones, with each listener counting equally.
-5. **Does a loss of attention last?** Here it's drawn afresh for each tone, so a child doesn't tire
-   as the test goes on, and one lapse doesn't make another likelier.
-6. **What's recorded for a child who doesn't respond at the loudest level?** Here it's a threshold,
-   "above" that level, and always a referral.
 7. **Does a study need both a child who should pass and one who should be referred?** Here it
    doesn't. With nobody to refer, the wrong pass rate is shown as 0.000%, and a procedure that
    passes every threshold can be recommended. Such a study could be refused instead.
@@ -35,6 +22,16 @@
 7. The report leaves out no outcome that can happen, and its total is that of the rows I see.
 
 ## Other rules that a user would notice
+- A threshold that's found on the last allowed tone counts. A test has "reached the cap" when it has
+  played that many tones and would need another.
+- An inconclusive test is neither a pass nor a referral. It has a limit of its own, which is required.
+- There are two wrong rates: referring a child who should pass, and passing a child who should be
+  referred. I say which each listener is.
+- "Shortest on average" goes by the mean of the listeners' expected numbers of tones, with each
+  listener counting equally.
+- A lapse is drawn afresh for each tone, so a child doesn't tire as the test goes on, and one lapse
+  doesn't make another likelier.
+- A child who doesn't respond at the loudest level has a threshold "above" it, and is always referred.
 - A rate that exactly equals its limit meets it. Limits and lengths are compared exactly, so a rate
   can be over a limit that it equals once both are rounded.
 - Of procedures that are exactly as short, the first in the file is recommended, and the others are
