@@ -9,6 +9,12 @@ import ./procedure { Level, Outcome, Procedure, Progress, Reply, Test, Tone, aft
 
 part unmerged, proofs/odds
 
+// The most merged histories that may be running after any tone.
+pub type HistoryLimit = Int where it >= 1
+
+// README.md says how much memory this takes, and which studies it has to let through.
+pub const default_max_histories: HistoryLimit = 500_000
+
 // The listener can be played this level, but has no chance for it.
 pub data UncoveredLevel { level: Level }
 
@@ -79,6 +85,12 @@ fn Histories.add(edit self, take test: Test, weight: Nat) {
   }
 
   proof adding_adds_answers(old self, self, old test, weight.value())
+}
+
+fn Histories.at_start(procedure: Procedure) -> Histories {
+  var histories = Histories { running: Map(), ended: Map() }
+  histories.add(:running(procedure.begin()), Nat.from_u64(1))
+  histories
 }
 
 fn Histories.running_weight(self) -> Nat {
@@ -168,7 +180,33 @@ fn Histories.at_cap(take self) -> Map<Outcome, Nat> {
   @ended
 }
 
+// To a proof, this is also none if `after_tone` panics.
+fn Histories.known_after_tone(self, stage: Stage) -> Histories? {
+  @after_tone(stage) catch _ { return none }
+}
+
+// The most that are running at once, from here until they have all ended, or one gets stuck.
+spec fn Histories.peak(self, stage: Stage) -> Int {
+  opaque
+
+  decreases stage.tones_left
+  claim result >= @running.size
+
+  if stage.tones_left == 0 or @running.is_empty() { return @running.size }
+  next = @known_after_tone(stage) else return @running.size
+  max(@running.size, next.peak(stage.later()))
+}
+
+// The most merged histories that would be running after any tone, if nothing limited them.
+pub spec fn peak_histories(procedure: Procedure, responder: Responder) -> Int {
+  Histories.at_start(procedure).peak(Stage { procedure, responder, tones_left: procedure.cap })
+}
+
 pub fn follow(procedure: Procedure, responder: Responder) -> Odds {
+  claim if succeeds {
+    peak_histories(procedure, responder) <= default_max_histories
+  }
+
   // It refuses just when this listener can really be played a level that they have no chance for.
   claim if fails UncoveredLevel { level } {
     responder.split_at(level) is none and gets_stuck(procedure, responder, level)
@@ -182,9 +220,7 @@ pub fn follow(procedure: Procedure, responder: Responder) -> Odds {
     every question: Question { result.is_exact(procedure, responder, question) }
   }
 
-  var histories = Histories { running: Map(), ended: Map() }
-  histories.add(:running(procedure.begin()), Nat.from_u64(1))
-
+  var histories = Histories.at_start(procedure)
   var stage = Stage { procedure, responder, tones_left: procedure.cap }
   var tones = Nat.zero(), denominator = Nat.from_u64(1)
   while stage.tones_left > 0 and not histories.running.is_empty() {
