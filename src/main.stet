@@ -1,28 +1,50 @@
-// hearing-odds [--rounded] FILE
+// hearing-odds [--rounded] [--max-histories N] FILE
 //
 // Reads a study, prints the odds of each procedure with each listener, and recommends a procedure.
 import cli
 import io
 import system
+import ./odds { HistoryLimit }
 import ./report { Detail }
 import ./sections { Mistake }
-import ./study { MissingChance }
+import ./study { MissingChance, TooLarge }
 import ./study_file
+
+// The N of --max-histories, which may have any number of digits.
+type MaxHistories { limit: HistoryLimit }
+
+MaxHistories is Shown {
+  fn text(self) -> Text { "{@limit}" }
+}
+
+MaxHistories is FromText {
+  misfit = "has to be a whole number of at least 1"
+
+  fn read(text: Str) -> MaxHistories? {
+    if text.is_empty() or not text.bytes.all(byte => byte.is_digit()) { return none }
+
+    // No machine can hold an Int's worth of histories, so any larger number allows just the same.
+    MaxHistories { limit: try HistoryLimit.of(text.to_int() else Int.max_value()) }
+  }
+}
 
 // Works out exactly how often each stepwise hearing test in FILE lands on each threshold, for each
 // model listener there, and recommends the shortest test that meets the limits.
 data Options {
   file: cli.FileOrDash,  // the study, or - for standard input
   rounded: Bool,         // leave out the exact fractions
+  // refuse a study that has more than N histories running at once
+  max_histories: MaxHistories = MaxHistories { limit: odds.default_max_histories },
 }
 
-Options is cli.Cli { file as "FILE" }
+Options is cli.Cli { file as "FILE", max_histories as "--max-histories N" }
 
 table Exit         | code: u8 {
   recommended      | 0
   none_recommended | 1
   bad_input        | 2
   output_lost      | 3
+  too_large        | 4
 }
 
 fn report_error(exit: Exit, message: Str) -> u8 {
@@ -34,7 +56,8 @@ fn run(options: Options) -> u8 {
   claim before report.text(reported, limits, chosen, _) {
     last study_file.read returned entered
       and identical(entered.limits, limits)
-      and last study.Study.assess(assessed) returned results
+      and last study.Study.assess(assessed, max_histories) returned results
+      and max_histories == options.max_histories.limit
       and identical(assessed, entered)
       and identical(results, reported)
       and chosen == study.recommend(reported, limits)
@@ -55,7 +78,7 @@ fn run(options: Options) -> u8 {
   bytes = io.reader_or_stdin(options.file.path()).read_all()
   text = bytes.utf8() else fail Mistake { line: none, message: "the study isn't UTF-8 text" }
   given = study_file.read(text)
-  assessments = given.assess()
+  assessments = given.assess(options.max_histories.limit)
   recommended = study.recommend(assessments, given.limits)
 
   detail: Detail = if options.rounded { :rounded } else { :exact }
@@ -77,6 +100,12 @@ fn main() -> u8 {
       }
       MissingChance(missing) => "[procedure {missing.procedure}] can play {missing.level} dB, but "
         + "[listener {missing.listener}] has no \"hears\" line for that level"
+      TooLarge(pair) => return report_error(
+        :too_large,
+        "the study is too large: [procedure {pair.procedure}] with [listener {pair.listener}] has "
+          + "more than {options.max_histories} histories running at once, so lower the cap or "
+          + "raise --max-histories",
+      )
     }
 
     report_error(:bad_input, message)

@@ -158,6 +158,94 @@ test "bad input exits with 2, and prints no results" with scenarios {
   })
 }
 
+fn too_large(procedure: Str, listener: Str, limit: Int) -> CommandResult {
+  message = "the study is too large: [procedure {procedure}] with [listener {listener}] has more "
+    + "than {limit} histories running at once, so lower the cap or raise --max-histories"
+  CommandResult { ..refusal(message), exit_code: 4 }
+}
+
+test "a study that's too large exits with 4, and prints no results" with scenarios {
+  with_tool(() => {
+    // "Twice" has two histories running after each tone: the last reply was a response, or a miss.
+    expect run_command("--max-histories 1 study") == too_large("Twice", "Ann", 1)
+    expect run_command("--max-histories 1 -", input: screening.replace("lapse: 10%", ""))
+      == too_large("Twice", "Bob", 1)
+  })
+}
+
+test "every limit that's enough gives the same report" with scenarios {
+  with_tool(() => {
+    limits: List<Text> = ["2", "3", "02", "4294967296", "9223372036854775808", "9".repeat(6000)]
+    for limit in limits {
+      expect run_command("--max-histories {limit} study")
+        == CommandResult { stdout: screening_report }
+    }
+  })
+}
+
+test "--max-histories has to be a whole number of at least 1" with scenarios {
+  with_tool(() => {
+    for limit in ["0", "00", "-1", "-99999999999999999999", "1.5", "1e6", "1,000", "many", ""] {
+      finished = run_command("study --max-histories={limit}")
+      expect finished.exit_code == 2 and finished.stdout == ""
+      expect finished.stderr.contains("--max-histories")
+    }
+  })
+}
+
+// Studies are put together from these parts.
+const quick = """
+  [limits]
+  wrong referral: 20%
+  wrong pass: 2%
+  inconclusive: 5%
+  [procedure Quick]
+  levels: 20 to 30
+  start: 30
+  down: 10
+  up: 10
+  stop: 1 ascending
+  edge: 1
+  cap: 4
+  pass: 20
+
+  """
+
+const loss = """
+  [listener Loss]
+  should: be referred
+  guess: 10%
+  hears up to 25: 0%
+  hears from 30: 100%
+
+  """
+
+test "one procedure that's too large stops the whole study" with scenarios {
+  standard = """
+    [procedure Standard]
+    levels: 0 to 70
+    start: 30
+    down: 10
+    up: 5
+    stop: 2 of 3 ascending
+    cap: 30
+    pass: 20
+    [listener Restless]
+    should: pass
+    guess: 5%
+    lapse: 15%
+    hears up to 5: 5%
+    hears 10: 50%
+    hears from 15: 100%
+
+    """
+
+  with_tool(() => {
+    expect run_command("--max-histories 10 -", input: quick + standard + loss)
+      == too_large("Standard", "Restless", 10)
+  })
+}
+
 test "a comment that ends in a lone carriage return doesn't swallow the next setting"
     with scenarios {
   with_tool(() => {

@@ -18,6 +18,8 @@ pub const default_max_histories: HistoryLimit = 500_000
 // The listener can be played this level, but has no chance for it.
 pub data UncoveredLevel { level: Level }
 
+pub data TooManyHistories {}
+
 pub type Odds {
   pub readonly weights: Map<Outcome, Nat>,
   // The expected number of tones, as a weight.
@@ -202,10 +204,9 @@ pub spec fn peak_histories(procedure: Procedure, responder: Responder) -> Int {
   Histories.at_start(procedure).peak(Stage { procedure, responder, tones_left: procedure.cap })
 }
 
-pub fn follow(procedure: Procedure, responder: Responder) -> Odds {
-  claim if succeeds {
-    peak_histories(procedure, responder) <= default_max_histories
-  }
+pub fn follow(procedure: Procedure, responder: Responder, max_histories: HistoryLimit) -> Odds {
+  claim if succeeds { peak_histories(procedure, responder) <= max_histories }
+  claim if fails TooManyHistories {} { peak_histories(procedure, responder) > max_histories }
 
   // It refuses just when this listener can really be played a level that they have no chance for.
   claim if fails UncoveredLevel { level } {
@@ -229,6 +230,9 @@ pub fn follow(procedure: Procedure, responder: Responder) -> Odds {
     invariant histories.total() == denominator.value() and denominator.value() > 0
     invariant denominator.value() == responder.scale.value().power(procedure.cap - stage.tones_left)
     invariant is_on_course(histories, tones.value(), stage)
+    invariant histories.running.size <= max_histories
+    invariant (histories.peak(stage) > max_histories)
+      == (peak_histories(procedure, responder) > max_histories)
 
     spec before = histories
     spec tones_before = tones.value()
@@ -238,6 +242,7 @@ pub fn follow(procedure: Procedure, responder: Responder) -> Odds {
     tones = tones.add(histories.running_weight()).mul(responder.scale)
     denominator = denominator.mul(responder.scale)
     histories = histories.after_tone(stage)
+    if histories.running.size > max_histories { fail TooManyHistories {} }
 
     // The prover can find this step by itself, but only after a long search.
     proof tone_stays_on_course(before, histories, stage, tones_before, tones.value())

@@ -4,7 +4,7 @@ import ./procedure { AscendingRule, ReversalRule, StoppingRule }
 import ./samples { band, child, standard }
 
 fn odds_for(procedure: Procedure, listener: Listener) -> Odds {
-  follow(procedure, Responder.new(listener))
+  follow(procedure, Responder.new(listener), default_max_histories)
 }
 
 fn Odds.exact(self, wanted: Outcome) -> Text {
@@ -97,6 +97,51 @@ test "the odds are those of listing every history" (
   procedure = small.with_cap(cap)
   expected = model.count_histories(procedure, level => small_child.ways_to_respond(level))
   expect_counts(odds_for(procedure, small_child.listener()), expected)
+}
+
+// Lists each history on its own, and after each tone counts those that the test can tell apart.
+fn most_running(procedure: Procedure, small_child: SmallChild) -> Int {
+  var unmerged: List<Progress> = [procedure.begin()], most = 1
+  for tones_left in reverse 0..Int(procedure.cap) {
+    var next = List<Progress>()
+    for progress in unmerged {
+      responding = small_child.ways_to_respond(progress.level)
+      for (reply, ways) in [(Reply.response, responding), (Reply.miss, 27 - responding)] {
+        if ways > 0 and procedure.after(progress, reply, tones_left) is :running(later) {
+          next.push(later)
+        }
+      }
+    }
+
+    most = max(most, Set.of(next).size)
+    unmerged = next
+  }
+
+  most
+}
+
+test "a limit refuses just when more histories are running, and never changes the odds" (
+  small: SmallProcedure,
+  cap: ShortCap,
+  small_child: SmallChild,
+) {
+  procedure = small.with_cap(cap)
+  responder = Responder.new(small_child.listener())
+  expected = model.count_histories(procedure, level => small_child.ways_to_respond(level))
+  most = most_running(procedure, small_child)
+  for limit in [1, max(most - 1, 1), most, most + 1, Int.max_value()] {
+    if limit < most {
+      expect follow(procedure, responder, limit) fails TooManyHistories {}
+    } else {
+      expect_counts(follow(procedure, responder, limit), expected)
+    }
+  }
+}
+
+test "the histories that are still running after the last tone count toward the limit" {
+  coin = Responder.new(child(99, guess: "1/2"))
+  expect follow(Procedure { ..standard(), cap: 1 }, coin, 1) fails TooManyHistories {}
+  expect follow(Procedure { ..standard(), cap: 1 }, coin, 2) succeeds
 }
 
 test "a steady child's odds are the model's, with real levels, steps and caps" (

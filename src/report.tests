@@ -2,6 +2,7 @@
 import big { Nat }
 import ./listener { Listener }
 import ./model { SmallChild, SmallProcedure }
+import ./odds
 
 // Every count here is out of this many ways, whatever the procedure's cap.
 const longest_cap = 6
@@ -35,7 +36,7 @@ fn SmallStudy.printed_lines(self) -> List<Text> {
   limits = Limits { wrong_referral: ninths[0], wrong_pass: ninths[1], inconclusive: ninths[2] }
   procedures = List.filled_by(@picks.size, at => @procedure(at))
   listeners = List.filled_by(@pupils.size, at => @listener(at))
-  assessments = study.Study { limits, procedures, listeners }.assess()
+  assessments = study.Study { limits, procedures, listeners }.assess(odds.default_max_histories)
   printed = text(assessments, limits, study.recommend(assessments, limits), :exact)
   printed.lines().filter(line => not line.is_empty()).map(line => line.words().list().join(" "))
 }

@@ -3,7 +3,7 @@ import big { Nat }
 import parallel
 import ./fraction { Chance, Fraction, at_most }
 import ./listener { Listener, Responder, Truth }
-import ./odds { Odds, Question }
+import ./odds { HistoryLimit, Odds, Question, TooManyHistories, UncoveredLevel }
 import ./procedure { Decision, Level, Outcome, Procedure }
 
 pub data Study { limits: Limits, procedures: List<Procedure>, listeners: List<Listener> }
@@ -43,6 +43,9 @@ pub data Assessment { procedure: Procedure, trials: List<Trial> } where trials.s
 // The procedure can play the listener a level that they have no chance for.
 pub data MissingChance { procedure: Text, listener: Text, level: Level }
 
+// These two have more histories running after some tone than the limit allows.
+pub data TooLarge { procedure: Text, listener: Text }
+
 spec fn Trial.is_exact(self, procedure: Procedure, listener: Listener) -> Bool {
   opaque
 
@@ -59,15 +62,18 @@ spec fn MissingChance.is_gap_of(self, procedure: Procedure, listener: Listener) 
     and odds.gets_stuck(procedure, Responder.new(listener), @level)
 }
 
-fn run_trial(procedure: Procedure, listener: Listener) -> Trial {
-  claim if fails missing { missing.is_gap_of(procedure, listener) }
+fn run_trial(procedure: Procedure, listener: Listener, max_histories: HistoryLimit) -> Trial {
+  claim if fails MissingChance(missing) { missing.is_gap_of(procedure, listener) }
   claim if succeeds { result.is_exact(procedure, listener) }
 
-  found = odds.follow(procedure, Responder.new(listener)) catch uncovered {
-    fail MissingChance {
-      procedure: procedure.name,
-      listener: listener.name,
-      level: uncovered.level,
+  found = odds.follow(procedure, Responder.new(listener), max_histories) catch failure {
+    match failure {
+      UncoveredLevel { level } => fail MissingChance {
+        procedure: procedure.name,
+        listener: listener.name,
+        level,
+      }
+      TooManyHistories {} => fail TooLarge { procedure: procedure.name, listener: listener.name }
     }
   }
 
@@ -81,19 +87,19 @@ spec fn Assessment.covers(self, procedure: Procedure, listeners: [Listener]) -> 
     and every at, trial in @trials { trial.is_exact(procedure, listeners[at]) }
 }
 
-fn Study.assess_one(self, procedure: Procedure) -> Assessment {
-  claim if fails missing {
+fn Study.assess_one(self, procedure: Procedure, max_histories: HistoryLimit) -> Assessment {
+  claim if fails MissingChance(missing) {
     any listener in @listeners { missing.is_gap_of(procedure, listener) }
   }
 
   claim if succeeds { result.covers(procedure, @listeners) }
 
-  trials = parallel.map(@listeners, listener => run_trial(procedure, listener))
+  trials = parallel.map(@listeners, listener => run_trial(procedure, listener, max_histories))
   Assessment { procedure, trials }
 }
 
-pub fn Study.assess(self) -> List<Assessment> {
-  claim if fails missing {
+pub fn Study.assess(self, max_histories: HistoryLimit) -> List<Assessment> {
+  claim if fails MissingChance(missing) {
     any procedure in @procedures {
       any listener in @listeners { missing.is_gap_of(procedure, listener) }
     }
@@ -104,7 +110,7 @@ pub fn Study.assess(self) -> List<Assessment> {
       and every at, assessment in result { assessment.covers(@procedures[at], @listeners) }
   }
 
-  parallel.map(@procedures, procedure => @assess_one(procedure))
+  parallel.map(@procedures, procedure => @assess_one(procedure, max_histories))
 }
 
 // Says again, without `decision` or `fault_of`, which outcomes make up each rate.

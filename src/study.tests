@@ -10,7 +10,9 @@ fn limits_of(wrong_referral: Str, wrong_pass: Str, inconclusive: Str) -> Limits 
 }
 
 fn assessed(procedures: [Procedure], listeners: [Listener]) -> List<Assessment> {
-  Study { limits: limits_of("0", "0", "0"), procedures, listeners }.assess()
+  Study { limits: limits_of("0", "0", "0"), procedures, listeners }.assess(
+    odds.default_max_histories
+  )
 }
 
 // Stops at the first ascending response.
@@ -24,7 +26,7 @@ fn one_tone() -> Procedure {
 }
 
 fn rates(procedure: Procedure, listener: Listener) -> Text {
-  trial = run_trial(procedure, listener)
+  trial = run_trial(procedure, listener, odds.default_max_histories)
   Fault.all.map(fault => trial.rate(procedure, fault).exact_text()).join(" ")
 }
 
