@@ -4,9 +4,6 @@
 7. **Does a study need both a child who should pass and one who should be referred?** Here it
    doesn't. With nobody to refer, the wrong pass rate is shown as 0.000%, and a procedure that
    passes every threshold can be recommended. Such a study could be refused instead.
-8. **What should happen to a study that's too large for the machine?** Here it runs until the memory
-   is gone, which `3 of 5 ascending` can do at a cap of 40. It could be refused at some number of
-   histories, but that would also refuse studies that a larger machine can finish.
 9. **Should a limit of a plain `1` be accepted?** Here it means 100%, so leaving the sign off
    `wrong pass: 1%` switches that limit off. A limit could be required to have its `%`.
 
@@ -20,6 +17,10 @@
 6. A mistake or a gap in what I entered is refused, and never filled in by a guess. I needn't
    give a chance for a level that a listener can never be played.
 7. The report leaves out no outcome that can happen, and its total is that of the rows I see.
+8. A study that's too large gives no results and no recommendation. No history, listener or
+   procedure is ever dropped to make it fit.
+9. `--max-histories` never changes an answer. Any two runs of a study that finish print the same
+   report, and a study that finishes under one N finishes under any larger one.
 
 ## Other rules that a user would notice
 - A threshold that's found on the last allowed tone counts. A test has "reached the cap" when it has
@@ -50,4 +51,9 @@
 - `#` begins a comment anywhere on a line. Case matters only in names.
 - A line ends with LF or CR LF. Any other line break with text on both sides, such as a lone CR, is
   refused, even in a comment.
-- A whole number has to fit in 32 bits, and each number in a chance may have up to 5,000 digits.
+- A whole number in a study has to fit in 32 bits, and each number in a chance may have up to 5,000
+  digits. The N of `--max-histories` is written in digits alone, and may have any number of them.
+- Histories that are still running after the last allowed tone count toward N too.
+- A study that's too large and also lacks a `hears` line is refused for the first pair in the report's
+  order that has either fault, and for whichever that pair meets at the earlier tone. So it's the
+  same on every run and machine.

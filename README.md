@@ -25,8 +25,8 @@ the chance of a wrong decision, and the expected number of tones. It ends like t
     Recommended: Raised floor, with 8.327 tones on average.
 
 A file named `-` is standard input. The exit code is 0 if a procedure is recommended, 1 if none meets
-the limits, 2 for a mistake in the input, and 3 if the output couldn't be written. If its reader goes
-away, as with `| head`, it's 141.
+the limits, 2 for a mistake in the input, 3 if the output couldn't be written, and 4 if the study is
+too large. If its reader goes away, as with `| head`, it's 141.
 
 ## The study file
 
@@ -74,17 +74,25 @@ A child in a lapse doesn't respond, so the chance of a response is
 `(1 - lapse) × (hears + (1 - hears) × guess)`. Nothing is interpolated: if a listener can be played a
 level that has no `hears` line, the study is refused. NOTES.md has the finer points.
 
-## How long it takes
+## How large a study can be
 
-An ascending rule has to remember every level, so its cost grows steeply with the cap. With `2 of 3
-ascending`, levels 0 to 70 and one listener who guesses and lapses, a cap of 30 takes under a second,
-and 40 takes about 4 seconds and 220 MB. A cap of 60 takes over a minute and over 5 GB. `3 of 5
-ascending` gets there much sooner: a cap of 30 takes 2 seconds and 160 MB, 35 takes 25 seconds and
-1.4 GB, and 40 takes over 3 minutes and 11 GB. Reversal rules cost far less.
+A study is too large if any one procedure, with any one listener, has more than N merged histories
+still running after some tone. It then prints no results, and names the first such pair in the
+report's order. Lower that procedure's cap, or raise N with `--max-histories N`. **N is 500,000 by
+default.** It only decides whether a study finishes, and never changes an answer.
 
-Nothing limits this but your machine. Procedures and listeners run side by side, so their memory adds
-up, and a missing `hears` line is only reported once the others have finished. So try a new study
-with low caps first.
+An ascending rule has to remember every level, so its cost grows steeply with the cap. This is
+Standard in the example, with one listener:
+
+| `stop` | `cap` | Histories | Time | Memory |
+|-|-|-|-|-|
+| `2 of 3 ascending` | 30 | 35,591 | under 1 s | 20 MB |
+| `2 of 3 ascending` | 40 | 487,334 | 5 s | 210 MB |
+| `3 of 5 ascending` | 30 | 442,295 | 3 s | 190 MB |
+
+With the default N, the example's levels and listeners, and caps up to 100, the most that one pair
+was measured to take is 310 MB. No more than six pairs run at once, on any machine, so that's under
+2 GB. It grows in step with N, and with the number of digits in the listeners' chances.
 
 ## What's proved, and what's only tested
 

@@ -2,6 +2,7 @@
 //
 // Reads a study, prints the odds of each procedure with each listener, and recommends a procedure.
 import cli
+import cores
 import io
 import system
 import ./odds { HistoryLimit }
@@ -90,7 +91,11 @@ fn run(options: Options) -> u8 {
   if recommended is none { Exit.none_recommended.code } else { Exit.recommended.code }
 }
 
+// Each core holds the histories of one trial, which can take 310 MB under the default limit.
+const max_cores = 6
+
 fn main() -> u8 {
+  cores.at_most(max_cores)
   options = cli.read<Options>("hearing-odds") catch e { return cli.report(e) }
   run(options) catch failure {
     message = match failure {

@@ -87,15 +87,26 @@ spec fn Assessment.covers(self, procedure: Procedure, listeners: [Listener]) -> 
     and every at, trial in @trials { trial.is_exact(procedure, listeners[at]) }
 }
 
-fn Study.assess_one(self, procedure: Procedure, max_histories: HistoryLimit) -> Assessment {
-  claim if fails MissingChance(missing) {
-    any listener in @listeners { missing.is_gap_of(procedure, listener) }
+// The pairs of a procedure and a listener are numbered in the report's order.
+fn Study.run_pair(self, at: Size, max_histories: HistoryLimit) -> Trial {
+  run_trial(@procedures[at / @listeners.size], @listeners[at % @listeners.size], max_histories)
+}
+
+// A parallel loop goes on after a failure, so pairs are run in batches, and a refusal only waits
+// for its own. A batch is several times the number of cores in use, so that they're seldom idle.
+const batch_size = 24
+
+fn Study.run_pairs(self, max_histories: HistoryLimit) -> List<Trial> {
+  pairs = @procedures.size * @listeners.size
+  var trials = List<Trial>()
+  while trials.size < pairs {
+    done = trials.size
+    batch =
+      parallel.filled_by(min(batch_size, pairs - done), at => @run_pair(done + at, max_histories))
+    trials.append(batch)
   }
 
-  claim if succeeds { result.covers(procedure, @listeners) }
-
-  trials = parallel.map(@listeners, listener => run_trial(procedure, listener, max_histories))
-  Assessment { procedure, trials }
+  trials
 }
 
 pub fn Study.assess(self, max_histories: HistoryLimit) -> List<Assessment> {
@@ -110,7 +121,10 @@ pub fn Study.assess(self, max_histories: HistoryLimit) -> List<Assessment> {
       and every at, assessment in result { assessment.covers(@procedures[at], @listeners) }
   }
 
-  parallel.map(@procedures, procedure => @assess_one(procedure, max_histories))
+  trials = @run_pairs(max_histories)
+  List.filled_by(@procedures.size, at => {
+    Assessment { procedure: @procedures[at], trials: trials.chunk(at, @listeners.size) }
+  })
 }
 
 // Says again, without `decision` or `fault_of`, which outcomes make up each rate.

@@ -85,3 +85,36 @@ test "a missing chance names its procedure, listener and level" {
     level: 20,
   }
 }
+
+// The batches end partway through a procedure, and the last is short.
+type Crowd = Int where 1 <= it <= 2 * batch_size + 1
+
+test "each procedure gets every listener's trial, in order" (crowd: Crowd) {
+  procedures = [standard(), quick(), one_tone()]
+  listeners = List.filled_by(crowd, at => child(i32(at)))
+  assessments = assessed(procedures, listeners)
+  expect assessments.map(assessment => assessment.procedure) == procedures
+  for assessment in assessments {
+    expect assessment.trials.map(trial => trial.listener) == listeners
+    for trial in assessment.trials {
+      alone = run_trial(assessment.procedure, trial.listener, 1)
+      expect trial.odds.weights == alone.odds.weights and trial.odds.tones == alone.odds.tones
+    }
+  }
+}
+
+test "of the pairs that are too large, the first in the report's order is named" (steady: Crowd) {
+  // A child who may lapse soon has a second history, unless there's only one tone.
+  procedures = [one_tone(), Procedure { ..quick(), name: "Quick" }, standard()]
+  listeners = List.filled(steady, child(10)) + [child(15, lapse: "1/2"), child(20, lapse: "1/2")]
+  study = Study { limits: limits_of("0", "0", "0"), procedures, listeners }
+  expect study.assess(1) fails TooLarge { procedure: "Quick", listener: "Hears 15" }
+}
+
+test "of a missing chance and a pair that's too large, the earlier is reported" {
+  patchy = Listener { ..child(10), bands: [band(25, 60, "1")] }
+  restless = child(15, lapse: "1/2")
+  study = Study { limits: limits_of("0", "0", "0"), procedures: [standard()], listeners: [patchy] }
+  expect Study { ..study, listeners: [patchy, restless] }.assess(9) fails MissingChance { .. }
+  expect Study { ..study, listeners: [restless, patchy] }.assess(9) fails TooLarge { .. }
+}
