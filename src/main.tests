@@ -246,6 +246,17 @@ test "one procedure that's too large stops the whole study" with scenarios {
   })
 }
 
+test "a forgotten % doesn't switch a limit off" with scenarios {
+  message =
+    "has to be from 0% to 100% and needs its %, as in 5%, unless it's a fraction such as 1/20"
+  with_tool(() => {
+    expect run_command("-", input: quick.replace("pass: 2%", "pass: 1") + loss)
+      == refusal("line 3: \"wrong pass\" {message}")
+    expect run_command("-", input: quick.replace("referral: 20%", "referral: 0.5") + loss)
+      == refusal("line 2: \"wrong referral\" {message}")
+  })
+}
+
 test "a comment that ends in a lone carriage return doesn't swallow the next setting"
     with scenarios {
   with_tool(() => {
