@@ -184,6 +184,43 @@ test "a chance that's out of range is refused" {
     == `17: "lapse" has to be a chance from 0% to 100%, such as 5%, 0.05 or 1/20`
 }
 
+// A number that may be meant as a percentage, from 0 to 120.
+data Numeral { units: Units, hundredths: Hundredths? }
+type Units = Int where 0 <= it <= 120
+type Hundredths = Int where 0 <= it <= 99
+
+fn limits_text(fault: Fault, value: Str) -> Text {
+  lines = Fault.all.map(other => "{other.label}: " + if other == fault { value } else { "7%" })
+  "[limits]\n{lines.join("\n")}\n" + study_text.lines()[4..].join("\n")
+}
+
+test "a limit is never read as more or less than the percentage that was typed" (typed: Numeral) {
+  fault = each(Fault.all)
+  digits = "{typed.units}" + if typed.hundredths is some(n) { ".{n.zero_pad(2)}" } else { "" }
+  hundredths = 100 * typed.units + (typed.hundredths else 0)
+  meant = fraction.whole(u64(hundredths)).divided_by(10_000)
+  for ending in ["%", " %", ""] {
+    text = limits_text(fault, digits + ending)
+    if hundredths == 0 or (ending != "" and hundredths <= 10_000) {
+      expect read(text).limits.on(fault).is_equal_to(meant)
+    } else {
+      expect read(text) fails mistake
+        and mistake.line == 2 + Int(fault)
+        and mistake.message.contains("needs its %")
+    }
+  }
+}
+
+test "a limit may be a fraction or a plain zero, and a listener's chance any plain number" {
+  fault = each(Fault.all)
+  for value in ["1/20", "1 / 1", "0/3", "0", "0.000", ".0"] {
+    expect read(limits_text(fault, value)).limits.on(fault) == chance(value)
+  }
+
+  expect read_with("lapse: 10%", "lapse: 0.1").listeners[0].lapse == chance("0.1")
+  expect read_with("100%", "1").listeners[0].bands[3].chance == chance("1")
+}
+
 test "a level can't have two chances" {
   expect mistake_with("from 30", "from 25")
     == `21: "hears from 25" overlaps the levels of an earlier line`
