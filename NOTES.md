@@ -4,8 +4,6 @@
 7. **Does a study need both a child who should pass and one who should be referred?** Here it
    doesn't. With nobody to refer, the wrong pass rate is shown as 0.000%, and a procedure that
    passes every threshold can be recommended. Such a study could be refused instead.
-9. **Should a limit of a plain `1` be accepted?** Here it means 100%, so leaving the sign off
-   `wrong pass: 1%` switches that limit off. A limit could be required to have its `%`.
 
 ## Rules that must always hold
 1. Every chance and every expected length is exact: it's what I'd get by following each response

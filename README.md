@@ -31,8 +31,9 @@ too large. If its reader goes away, as with `| head`, it's 141.
 ## The study file
 
 It has one `[limits]` section, and one or more procedures and listeners. Levels and steps are whole
-numbers of dB. A chance is written `5%`, `0.05` or `1/20`, so a plain `1` means 100%. A `#` begins a
-comment, so a name can't have one.
+numbers of dB. A listener's chance is written `5%`, `0.05` or `1/20`, so a plain `1` means 100%. A
+limit needs its `%` unless it's a fraction or zero, so that a forgotten sign can't switch it off. A
+`#` begins a comment, so a name can't have one.
 
     [limits]                  # the most that's acceptable for any one listener
     wrong referral: 5%        # a child who should pass is referred

@@ -41,7 +41,7 @@ pub const study_text = """
   [limits]
   wrong referral: 5%
   wrong pass: 1/100
-  inconclusive: 0.1
+  inconclusive: 20%
 
   [procedure Standard]
   levels: 0 to 60

@@ -15,6 +15,8 @@ fn parse_level(text: Str) -> Level? { Level.of(try text.to_int()) }
 
 fn parse_count(text: Str) -> Count? { Count.of(try text.to_int()) }
 
+fn parse_chance(text: Str) -> Chance? { Chance.of(try fraction.read(text)) }
+
 fn parse_range(low: Str, high: Str) -> Levels? {
   (from, to) = (try parse_level(low), try parse_level(high))
   if from <= to { Levels { low: from, high: to } } else { none }
@@ -78,11 +80,20 @@ fn read_rule(setting: Setting) -> StoppingRule {
 }
 
 fn read_chance(setting: Setting) -> Chance {
-  if fraction.read(setting.value) is some(value) and Chance.of(value) is some(chance) {
-    return chance
+  parse_chance(setting.value)
+    else fail setting.mistake("has to be a chance from 0% to 100%, such as 5%, 0.05 or 1/20")
+}
+
+// A plain 1 may be 1% with its sign forgotten. Only 0 is the same either way.
+fn read_limit(setting: Setting) -> Chance {
+  is_plain = not setting.value.ends_with("%") and not setting.value.contains("/")
+  if parse_chance(setting.value) is some(limit) and (limit.is_zero() or not is_plain) {
+    return limit
   }
 
-  fail setting.mistake("has to be a chance from 0% to 100%, such as 5%, 0.05 or 1/20")
+  fail setting.mistake(
+    "has to be from 0% to 100% and needs its %, as in 5%, unless it's a fraction such as 1/20"
+  )
 }
 
 fn read_truth(setting: Setting) -> Truth {
@@ -97,9 +108,9 @@ fn read_limits(section: Section) -> Limits {
   if not section.name.is_empty() { fail section.mistake("can't have a name") }
   section.check_keys(key => Fault.all.any(fault => fault.label == key))
   Limits {
-    wrong_referral: read_chance(section.required(Fault.wrong_referral.label)),
-    wrong_pass: read_chance(section.required(Fault.wrong_pass.label)),
-    inconclusive: read_chance(section.required(Fault.inconclusive.label)),
+    wrong_referral: read_limit(section.required(Fault.wrong_referral.label)),
+    wrong_pass: read_limit(section.required(Fault.wrong_pass.label)),
+    inconclusive: read_limit(section.required(Fault.inconclusive.label)),
   }
 }
 

@@ -19,7 +19,7 @@ test "every setting lands in its field" {
   limits = Limits {
     wrong_referral: chance("5%"),
     wrong_pass: chance("1/100"),
-    inconclusive: chance("0.1"),
+    inconclusive: chance("20%"),
   }
 
   ann = Listener {
@@ -228,7 +228,7 @@ test "a level can't have two chances" {
 }
 
 test "no limit or truth is assumed" {
-  expect mistake_with("inconclusive: 0.1", "") == `1: [limits] needs a line for "inconclusive"`
+  expect mistake_with("inconclusive: 20%", "") == `1: [limits] needs a line for "inconclusive"`
   expect mistake_with("should: be referred", "") == `15: [listener Ann] needs a line for "should"`
   expect mistake_with("be referred", "fail") == `16: "should" has to be "pass" or "be referred"`
 }
