@@ -211,6 +211,14 @@ const quick = """
 
   """
 
+const well = """
+  [listener Well]
+  should: pass
+  lapse: 0.1
+  hears from 0: 1
+
+  """
+
 const loss = """
   [listener Loss]
   should: be referred
@@ -254,6 +262,88 @@ test "a forgotten % doesn't switch a limit off" with scenarios {
       == refusal("line 3: \"wrong pass\" {message}")
     expect run_command("-", input: quick.replace("referral: 20%", "referral: 0.5") + loss)
       == refusal("line 2: \"wrong referral\" {message}")
+  })
+}
+
+const well_table = """
+  Quick, with Well (should pass)
+    Threshold       Decision        Chance  Exactly
+    20 dB           pass           81.000%  81/100
+    30 dB           refer           8.100%  81/1000
+    above 30 dB     refer          10.900%  109/1000
+    cap reached     inconclusive    0.000%  0
+    total                         100.000%  1
+    wrong referral                 19.000%  19/100
+    expected tones                   1.990  199/100
+
+
+  """
+
+const loss_table = """
+  Quick, with Loss (should be referred)
+    Threshold       Decision        Chance  Exactly
+    20 dB           pass           10.000%  1/10
+    30 dB           refer          90.000%  9/10
+    cap reached     inconclusive    0.000%  0
+    total                         100.000%  1
+    wrong pass                     10.000%  1/10
+    expected tones                   2.900  29/10
+
+
+  """
+
+test "with no child who should be referred, the wrong pass rate is untried" with scenarios {
+  ending = """
+    Each rate below is that of the listener who fares worst.
+    Procedure  Average tones  Wrong referral  Wrong pass  Inconclusive  Meets limits
+    Quick              1.990         19.000%     untried        0.000%  yes
+    (limits)                         20.000%      2.000%        5.000%
+
+    Recommended: Quick, with 1.990 tones on average.
+    The wrong pass limit wasn't tried: no listener should be referred.
+
+    """
+
+  with_tool(() => {
+    expect run_command("-", input: quick + well) == CommandResult { stdout: well_table + ending }
+  })
+}
+
+test "with no child who should pass, the wrong referral rate is untried" with scenarios {
+  ending = """
+    Each rate below is that of the listener who fares worst.
+    Procedure  Average tones  Wrong referral  Wrong pass  Inconclusive  Meets limits
+    Quick              2.900         untried     10.000%        0.000%  no
+    (limits)                         20.000%      2.000%        5.000%
+
+    Quick is over the wrong pass limit for Loss: 10.000%
+
+    No procedure meets the limits for every listener.
+    The wrong referral limit wasn't tried: no listener should pass.
+
+    """
+
+  with_tool(() => {
+    expect run_command("-", input: quick + loss)
+      == CommandResult { exit_code: 1, stdout: loss_table + ending }
+  })
+}
+
+test "with both kinds of child, every limit is tried" with scenarios {
+  ending = """
+    Each rate below is that of the listener who fares worst.
+    Procedure  Average tones  Wrong referral  Wrong pass  Inconclusive  Meets limits
+    Quick              2.445         19.000%     10.000%        0.000%  yes
+    (limits)                         20.000%    100.000%        0.000%
+
+    Recommended: Quick, with 2.445 tones on average.
+
+    """
+
+  limited = quick.replace("20%", "1/5").replace("2%", "100%").replace("5%", "0")
+  with_tool(() => {
+    expect run_command("--max-histories 1000 -", input: limited + well + loss)
+      == CommandResult { stdout: well_table + loss_table + ending }
   })
 }
 
