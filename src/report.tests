@@ -124,6 +124,12 @@ fn SmallStudy.model_lines(self) -> List<Text> {
     "Procedure Average tones Wrong referral Wrong pass Inconclusive Meets limits",
   ]
 
+  is_tried = [
+    @pupils.any(pupil => pupil.should_pass),
+    @pupils.any(pupil => not pupil.should_pass),
+    true,
+  ]
+
   limits = @limits.map(ninths => ninths * all_ways / 9)
   for p in 0..@picks.size {
     var worst = [0; 3], tones = 0, meets = true
@@ -143,14 +149,23 @@ fn SmallStudy.model_lines(self) -> List<Text> {
     }
 
     average = rounded(tones, all_ways * @pupils.size)
-    comparison.push(
-      "P{p} {average} {worst.map(percent).join(" ")} " + if meets { "yes" } else { "no" }
-    )
+    rates =
+      List.filled_by(3, fault => if is_tried[fault] { percent(worst[fault]) } else { "untried" })
+    comparison.push("P{p} {average} {rates.join(" ")} " + if meets { "yes" } else { "no" })
     if meets { candidates.push(Candidate { name: "P{p}", tones }) }
   }
 
   comparison.push("(limits) " + limits.map(percent).join(" "))
-  lines + comparison + breaches + @model_verdict(candidates)
+  var ending = @model_verdict(candidates)
+  if not is_tried[0] {
+    ending.push("The wrong referral limit wasn't tried: no listener should pass.")
+  }
+
+  if not is_tried[1] {
+    ending.push("The wrong pass limit wasn't tried: no listener should be referred.")
+  }
+
+  lines + comparison + breaches + ending
 }
 
 test "the whole report is the model's" (small: SmallStudy) {

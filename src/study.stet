@@ -138,6 +138,13 @@ spec fn counts_as(outcome: Outcome, truth: Truth, pass_level: Level, fault: Faul
   }
 }
 
+// Some outcome would count toward this rate for this listener, however unlikely it is.
+pub spec fn Trial.could_have(self, procedure: Procedure, fault: Fault) -> Bool {
+  any outcome: Outcome {
+    counts_as(outcome, @listener.truth, procedure.pass_level, fault)
+  }
+}
+
 spec fn Trial.fault_weight(self, procedure: Procedure, fault: Fault) -> Int {
   @odds.weights.entry_list()
     .sum(entry => if counts_as(entry.key, @listener.truth, procedure.pass_level, fault) {

@@ -49,6 +49,8 @@ pub fn distribution(odds: Odds) -> List<Row> {
 pub fn worst_rate(assessment: Assessment, fault: Fault) -> Fraction {
   spec procedure = assessment.procedure
 
+  // There's only a number for a rate that some listener could have had.
+  claim any trial in assessment.trials { trial.could_have(procedure, fault) }
   claim every trial in assessment.trials { trial.stays_under(procedure, fault, result) }
   claim any trial in assessment.trials { trial.has_rate(procedure, fault, result) }
 
