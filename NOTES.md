@@ -1,9 +1,7 @@
 # Notes
 
 ## Open questions about the spec
-7. **Does a study need both a child who should pass and one who should be referred?** Here it
-   doesn't. With nobody to refer, the wrong pass rate is shown as 0.000%, and a procedure that
-   passes every threshold can be recommended. Such a study could be refused instead.
+None.
 
 ## Rules that must always hold
 1. Every chance and every expected length is exact: it's what I'd get by following each response
@@ -19,6 +17,7 @@
    procedure is ever dropped to make it fit.
 9. `--max-histories` never changes an answer. Any two runs of a study that finish print the same
    report, and a study that finishes under one N finishes under any larger one.
+10. I'm never shown a number for a rate that no listener could have had.
 
 ## Other rules that a user would notice
 - A threshold that's found on the last allowed tone counts. A test has "reached the cap" when it has

@@ -24,6 +24,10 @@ the chance of a wrong decision, and the expected number of tones. It ends like t
 
     Recommended: Raised floor, with 8.327 tones on average.
 
+You can study one kind of child alone. If no listener should be referred, each wrong pass rate is
+shown as `untried`, and a last line says that its limit wasn't tried. So is the wrong referral rate,
+if no listener should pass. The recommendation then goes by the other two limits.
+
 A file named `-` is standard input. The exit code is 0 if a procedure is recommended, 1 if none meets
 the limits, 2 for a mistake in the input, 3 if the output couldn't be written, and 4 if the study is
 too large. If its reader goes away, as with `| head`, it's 141.

@@ -72,7 +72,7 @@ fn comparison_text(assessments: [Assessment], limits: Limits) -> Text {
   for assessment in assessments {
     var row: List<Text> = [assessment.procedure.name, tones_text(assessment.average_tones())]
     for fault in Fault.all {
-      row.push(summary.worst_rate(assessment, fault).percent_text())
+      row.push(summary.worst_rate(assessment, fault)?.percent_text() else "untried")
     }
 
     row.push(if assessment.meets(limits) { "yes" } else { "no" })
@@ -111,6 +111,18 @@ fn recommendation_text(assessments: [Assessment], limits: Limits, recommended: S
   text
 }
 
+// Returns a line for each limit that no listener could have broken.
+fn untried_text(assessments: [Assessment]) -> Text {
+  var text = ""
+  for truth in Truth.all {
+    fault = wrong_decision(truth)
+    if assessments.any(assessment => assessment.tries(fault)) { continue }
+    text.add("The {fault.label} limit wasn't tried: no listener {truth_text(truth)}.\n")
+  }
+
+  text
+}
+
 pub fn text(assessments: [Assessment], limits: Limits, recommended: Size?, detail: Detail) -> Text {
   var paragraphs = List<Text>()
   for assessment in assessments {
@@ -123,5 +135,5 @@ pub fn text(assessments: [Assessment], limits: Limits, recommended: Size?, detai
   breaches = assessments.map(assessment => breaches_text(assessment, limits)).join("")
   if not breaches.is_empty() { paragraphs.push(breaches) }
   paragraphs.push(recommendation_text(assessments, limits, recommended))
-  paragraphs.join("\n")
+  paragraphs.join("\n") + untried_text(assessments)
 }

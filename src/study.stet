@@ -184,6 +184,15 @@ pub fn Trial.is_within(self, procedure: Procedure, limits: Limits, fault: Fault)
   @rate(procedure, fault).is_at_most(limits.on(fault))
 }
 
+// Returns false if there's no listener of the kind that this fault can happen to.
+pub fn Assessment.tries(self, fault: Fault) -> Bool {
+  claim result == any trial in @trials { trial.could_have(@procedure, fault) }
+
+  @trials.any(
+    trial => Decision.all.any(decision => fault_of(trial.listener.truth, decision) == fault)
+  )
+}
+
 pub fn Assessment.meets(self, limits: Limits) -> Bool {
   claim result == @is_eligible(limits)
 

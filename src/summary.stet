@@ -46,14 +46,21 @@ pub fn distribution(odds: Odds) -> List<Row> {
 }
 
 // The highest rate of this fault among the listeners.
-pub fn worst_rate(assessment: Assessment, fault: Fault) -> Fraction {
+pub fn worst_rate(assessment: Assessment, fault: Fault) -> Fraction? {
   spec procedure = assessment.procedure
 
   // There's only a number for a rate that some listener could have had.
-  claim any trial in assessment.trials { trial.could_have(procedure, fault) }
-  claim every trial in assessment.trials { trial.stays_under(procedure, fault, result) }
-  claim any trial in assessment.trials { trial.has_rate(procedure, fault, result) }
+  claim (result is not none)
+    == any trial in assessment.trials { trial.could_have(procedure, fault) }
+  claim if result is some(rate) {
+    every trial in assessment.trials { trial.stays_under(procedure, fault, rate) }
+  }
 
+  claim if result is some(rate) {
+    any trial in assessment.trials { trial.has_rate(procedure, fault, rate) }
+  }
+
+  if not assessment.tries(fault) { return none }
   rates = assessment.trials.map(trial => trial.rate(assessment.procedure, fault))
   var worst = 0
   for at, rate in rates {
