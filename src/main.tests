@@ -347,6 +347,13 @@ test "with both kinds of child, every limit is tried" with scenarios {
   })
 }
 
+test "a mistyped pass level is refused" with scenarios {
+  with_tool(() => {
+    expect run_command("-", input: quick.replace("\npass: 20", "\npass: 200") + well + loss)
+      == refusal(`line 13: "pass" has to be from 20 to 30`)
+  })
+}
+
 test "a comment that ends in a lone carriage return doesn't swallow the next setting"
     with scenarios {
   with_tool(() => {
