@@ -193,6 +193,14 @@ pub fn read(text: Str) -> Study {
     every listener in result.listeners { are_apart(listener.bands) }
   }
 
+  // Every level that a procedure names is one of its own.
+  claim if succeeds {
+    every procedure in result.procedures {
+      procedure.quietest <= procedure.start <= procedure.loudest
+        and procedure.quietest <= procedure.pass_level <= procedure.loudest
+    }
+  }
+
   var limits: Limits? = none, procedures = List<Procedure>(), listeners = List<Listener>()
   var headings = Set<(Text, Text)>()
   for section in sections.read(text) {

@@ -179,6 +179,23 @@ test "a number that's out of range is refused" {
   expect mistake_with("0 to 60", "60 to 0").starts_with(`7: "levels" has to go from quiet to loud`)
 }
 
+test "a start or a pass level is accepted just when it's among the levels" (real: RealProcedure) {
+  given = real.with_cap(20)
+  (low, high) = (given.quietest, given.loudest)
+  level = each(i32.min_value(), low - 1, low, low + 1, high - 1, high, high + 1, i32.max_value())
+  key = each("start", "pass")
+  text = procedure_text(Procedure { ..given, start: low, pass_level: low })
+      .replace("{key}: {low}", "{key}: {level}")
+    + "\n{study_text}"
+  if low <= level <= high {
+    expect read(text) succeeds
+  } else {
+    expect read(text) fails mistake
+      and mistake.line is some(line)
+      and text.lines()[line - 1] == "{key}: {level}"
+  }
+}
+
 test "a chance that's out of range is refused" {
   expect mistake_with("lapse: 10%", "lapse: " + each("10", "100.1%", "-1%", "3/2", "often"))
     == `17: "lapse" has to be a chance from 0% to 100%, such as 5%, 0.05 or 1/20`
