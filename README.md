@@ -53,7 +53,7 @@ limit needs its `%` unless it's a fraction or zero, so that a forgotten sign can
     stop: 2 of 3 ascending
     edge: 2                   # optional, and 2 if it's left out
     cap: 30                   # the most tones that may be played
-    pass: 20                  # the highest threshold that passes
+    pass: 20                  # the highest threshold that passes, from among the levels
 
     [listener Restless]
     should: pass              # or: be referred

@@ -55,8 +55,14 @@ fn parse_band_levels(key: Str) -> Levels? {
   }
 }
 
-fn read_level(setting: Setting) -> Level {
-  parse_level(setting.value) else fail setting.mistake("has to be a whole number of dB, such as 20")
+fn read_level(setting: Setting, levels: Levels) -> Level {
+  level = parse_level(setting.value)
+    else fail setting.mistake("has to be a whole number of dB, such as 20")
+  if not levels.has(level) {
+    fail setting.mistake("has to be from {levels.low} to {levels.high}")
+  }
+
+  level
 }
 
 fn read_count(setting: Setting) -> Count {
@@ -117,16 +123,11 @@ fn read_limits(section: Section) -> Limits {
 fn read_procedure(section: Section) -> Procedure {
   section.check_keys(key => procedure_keys.has(key))
   levels = read_range(section.required("levels"))
-  start = read_level(section.required("start"))
-  if not levels.has(start) {
-    fail section.required("start").mistake("has to be from {levels.low} to {levels.high}")
-  }
-
   Procedure {
     name: section.name,
     quietest: levels.low,
     loudest: levels.high,
-    start,
+    start: read_level(section.required("start"), levels),
     step_down: read_count(section.required("down")),
     step_up: read_count(section.required("up")),
     search_step: section.optional("search").map(setting => read_count(setting)),
@@ -134,7 +135,7 @@ fn read_procedure(section: Section) -> Procedure {
     edge_tones: section.optional("edge").map(setting => read_count(setting))
       else default_edge_tones,
     cap: read_count(section.required("cap")),
-    pass_level: read_level(section.required("pass")),
+    pass_level: read_level(section.required("pass"), levels),
   }
 }
 
