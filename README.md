@@ -111,8 +111,12 @@ Proved, for any levels, steps, cap and listeners:
   still running at the cap is counted as inconclusive.
 - The chances of the thresholds and of an inconclusive test total exactly one.
 - A listener's response chances follow the formula above, and no level has two `hears` chances.
-- A study is refused for a missing `hears` line just when a procedure has some chance of playing
-  that level to that listener, within its cap.
+- A study finishes just when no procedure has more than N merged histories running with any
+  listener, and none has a chance of playing a listener a level with no `hears` line, within its cap.
+  A refusal for either names a pair that really has that fault, and one that's too large is the first
+  pair that can't finish.
+- A study that finishes has those exact chances whatever N is, and isn't refused under a larger N.
+- An accepted procedure's start and pass level are among its levels.
 - Only a recorded threshold at or below the pass level is a pass, and each of the three rates adds
   up just the outcomes that it should.
 - A procedure's average length is the exact mean of the listeners' expected lengths.
@@ -122,7 +126,8 @@ Proved, for any levels, steps, cap and listeners:
 - The report is given one row for each threshold that can happen, from quiet to loud, and then one
   for the cap. Each has its exact chance, and together they total one.
 - It's also given the worst listener's rates, each broken limit once for each listener that it's
-  broken for, and just those other procedures that meet the limits and are exactly as short.
+  broken for, and just those other procedures that meet the limits and are exactly as short. It's
+  given no worst rate just when no listener is of the kind that could have it.
 - A study that's accepted only ends with exit code 0 or 1 if its whole report was printed. One that's
   refused prints no results.
 
@@ -131,11 +136,15 @@ Only tested:
   that lists every history: on small procedures with caps up to 11, on ones of real size with caps
   up to 40 for a child who only hesitates near their threshold, and on two with 15 levels and a cap
   of 20 for a child who guesses and lapses.
+- How many merged histories there are. The proofs about N go by the program's own merging, and that
+  count is compared with one from a list of every history, at caps up to 11.
 - The report's text: asking for the right procedure's and listener's numbers, putting each number
-  and name in its place, rounding, reducing fractions, and adding up the printed rows for the total.
-  Whole reports of generated studies are compared with the model's, word for word.
-- Reading the study file, refusing its other mistakes, and a refusal's message and exit code.
+  and name in its place, rounding, reducing fractions, adding up the printed rows for the total, and
+  saying which limit wasn't tried. So is that the text is the same under every N. Whole reports of generated studies are compared with the model's, word for word.
+- Reading the study file and `--max-histories`, refusing their other mistakes, such as a limit
+  without its `%`, and a refusal's message and exit code.
 
 Checked as it runs: that each division which should be exact leaves no remainder, and that no
 response chance is over one. If one of those failed, the program would stop with no results. The
-proofs don't say that a run finishes, or that it fits in memory.
+proofs don't say that a run finishes, or that it fits in memory. The memory above was measured by hand,
+on four cores.

@@ -62,7 +62,27 @@ spec fn MissingChance.is_gap_of(self, procedure: Procedure, listener: Listener) 
     and odds.gets_stuck(procedure, Responder.new(listener), @level)
 }
 
+// It names these two, and they really have more histories than the limit.
+spec fn TooLarge.is_true_of(self, procedure: Procedure, listener: Listener, limit: Int) -> Bool {
+  opaque
+
+  @procedure == procedure.name
+    and @listener == listener.name
+    and odds.peak_histories(procedure, Responder.new(listener)) > limit
+}
+
+// These two stay within the limit, and never meet a level that has no chance.
+spec fn can_finish(procedure: Procedure, listener: Listener, limit: Int) -> Bool {
+  opaque
+
+  odds.peak_histories(procedure, Responder.new(listener)) <= limit and every level: Level {
+    not odds.gets_stuck(procedure, Responder.new(listener), level)
+  }
+}
+
 fn run_trial(procedure: Procedure, listener: Listener, max_histories: HistoryLimit) -> Trial {
+  claim succeeds == can_finish(procedure, listener, max_histories)
+  claim if fails TooLarge(pair) { pair.is_true_of(procedure, listener, max_histories) }
   claim if fails MissingChance(missing) { missing.is_gap_of(procedure, listener) }
   claim if succeeds { result.is_exact(procedure, listener) }
 
@@ -88,8 +108,23 @@ spec fn Assessment.covers(self, procedure: Procedure, listeners: [Listener]) -> 
 }
 
 // The pairs of a procedure and a listener are numbered in the report's order.
-fn Study.run_pair(self, at: Size, max_histories: HistoryLimit) -> Trial {
-  run_trial(@procedures[at / @listeners.size], @listeners[at % @listeners.size], max_histories)
+fn Study.pair_count(self) -> Int { @procedures.size * @listeners.size }
+
+fn Study.procedure_of(self, pair: Int) -> read Procedure { @procedures[pair / @listeners.size] }
+
+fn Study.listener_of(self, pair: Int) -> read Listener { @listeners[pair % @listeners.size] }
+
+spec fn Study.can_finish_first(self, pairs: Int, limit: Int) -> Bool {
+  every at in 0..pairs { can_finish(@procedure_of(at), @listener_of(at), limit) }
+}
+
+proof fn pair_has_number(study: Study, p: Int, l: Int) {
+  spec pair = p * study.listeners.size + l
+
+  require 0 <= p < study.procedures.size and 0 <= l < study.listeners.size
+
+  claim 0 <= pair < study.procedures.size * study.listeners.size
+  claim pair / study.listeners.size == p and pair % study.listeners.size == l
 }
 
 // A parallel loop goes on after a failure, so pairs are run in batches, and a refusal only waits
@@ -97,13 +132,41 @@ fn Study.run_pair(self, at: Size, max_histories: HistoryLimit) -> Trial {
 const batch_size = 24
 
 fn Study.run_pairs(self, max_histories: HistoryLimit) -> List<Trial> {
-  pairs = @procedures.size * @listeners.size
+  claim if fails MissingChance(missing) {
+    any procedure in @procedures {
+      any listener in @listeners { missing.is_gap_of(procedure, listener) }
+    }
+  }
+
+  claim if fails TooLarge(pair) {
+    any at in 0..@pair_count() {
+      pair.is_true_of(@procedure_of(at), @listener_of(at), max_histories)
+        and @can_finish_first(at, max_histories)
+    }
+  }
+
+  claim succeeds == @can_finish_first(@pair_count(), max_histories)
+  claim if succeeds {
+    result.size == @pair_count()
+      and every at, trial in result { trial.is_exact(@procedure_of(at), @listener_of(at)) }
+  }
+
+  pairs = List.filled_by(@pair_count(), at => at)
   var trials = List<Trial>()
-  while trials.size < pairs {
-    done = trials.size
-    batch =
-      parallel.filled_by(min(batch_size, pairs - done), at => @run_pair(done + at, max_histories))
-    trials.append(batch)
+  while trials.size < pairs.size {
+    invariant trials.size <= pairs.size and @can_finish_first(trials.size, max_histories)
+    invariant every at, trial in trials { trial.is_exact(@procedure_of(at), @listener_of(at)) }
+
+    batch = pairs[trials.size..].first_items(batch_size)
+    found = parallel.map(batch, at => run_trial(@procedure_of(at), @listener_of(at), max_histories))
+    prove every at in trials.size..trials.size + batch.size {
+      can_finish(@procedure_of(at), @listener_of(at), max_histories)
+        and found[at - trials.size].is_exact(@procedure_of(at), @listener_of(at))
+    } by {
+      prove batch[at - trials.size] == at
+    }
+
+    trials.append(found)
   }
 
   trials
@@ -116,15 +179,43 @@ pub fn Study.assess(self, max_histories: HistoryLimit) -> List<Assessment> {
     }
   }
 
+  // It names the first pair that can't finish.
+  claim if fails TooLarge(pair) {
+    any at in 0..@pair_count() {
+      pair.is_true_of(@procedure_of(at), @listener_of(at), max_histories)
+        and @can_finish_first(at, max_histories)
+    }
+  }
+
+  claim succeeds == every procedure in @procedures {
+    every listener in @listeners { can_finish(procedure, listener, max_histories) }
+  }
+
   claim if succeeds {
     result.size == @procedures.size
       and every at, assessment in result { assessment.covers(@procedures[at], @listeners) }
   }
 
   trials = @run_pairs(max_histories)
+  prove every p, procedure in @procedures {
+    every l, listener in @listeners {
+      can_finish(procedure, listener, max_histories)
+        and trials[p * @listeners.size + l].is_exact(procedure, listener)
+    }
+  } by {
+    pair_has_number(self, p, l)
+    prove identical(@procedure_of(p * @listeners.size + l), procedure)
+    prove identical(@listener_of(p * @listeners.size + l), listener)
+  }
+
   List.filled_by(@procedures.size, at => {
     Assessment { procedure: @procedures[at], trials: trials.chunk(at, @listeners.size) }
   })
+}
+
+pub proof fn finishes_under_larger_limit(study: Study, limit: HistoryLimit, larger: HistoryLimit) {
+  require limit <= larger
+  claim if study.assess(limit) returns _ { not (study.assess(larger) fails _) }
 }
 
 // Says again, without `decision` or `fault_of`, which outcomes make up each rate.
@@ -187,6 +278,18 @@ pub fn Trial.is_within(self, procedure: Procedure, limits: Limits, fault: Fault)
 // Returns false if there's no listener of the kind that this fault can happen to.
 pub fn Assessment.tries(self, fault: Fault) -> Bool {
   claim result == any trial in @trials { trial.could_have(@procedure, fault) }
+
+  prove every trial in @trials {
+    trial.could_have(@procedure, fault)
+      == (counts_as(:no_response, trial.listener.truth, @procedure.pass_level, fault)
+        or counts_as(:inconclusive, trial.listener.truth, @procedure.pass_level, fault)
+        or counts_as(
+          :threshold(@procedure.pass_level),
+          trial.listener.truth,
+          @procedure.pass_level,
+          fault,
+        ))
+  }
 
   @trials.any(
     trial => Decision.all.any(decision => fault_of(trial.listener.truth, decision) == fault)
