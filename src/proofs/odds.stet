@@ -285,9 +285,7 @@ proof fn gaps_are_real(histories: Histories, tones: Int, stage: Stage) {
 
 proof fn exact_odds_have_no_gap(odds: Odds, procedure: Procedure, responder: Responder) {
   require every question: Question { odds.is_exact(procedure, responder, question) }
-  claim every level: Level { not gets_stuck(procedure, responder, level) } by {
-    prove weight_for(odds.weights.entry_list(), :stuck_at(level)) == 0
-  }
+  claim every level: Level { not gets_stuck(procedure, responder, level) }
 }
 
 proof fn running_at_cap(running: [MapEntry<Progress, Nat>], stage: Stage, question: Question) {
