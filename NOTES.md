@@ -1,7 +1,9 @@
 # Notes
 
 ## Open questions about the spec
-None.
+1. **Does the 3 GB have to hold for many thousands of listeners?** The histories' memory doesn't grow
+   with the listeners, but the report does, as nothing is printed until every pair is known to fit.
+   With caps of 100, some ten thousand listeners could pass 3 GB. Here such a study isn't refused.
 
 ## Rules that must always hold
 1. Every chance and every expected length is exact: it's what I'd get by following each response

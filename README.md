@@ -97,7 +97,8 @@ Standard in the example, with one listener:
 
 With the default N, the example's levels and listeners, and caps up to 100, the most that one pair
 was measured to take is 310 MB. No more than six pairs run at once, on any machine, so that's under
-2 GB. It grows in step with N, and with the number of digits in the listeners' chances.
+2 GB. It grows in step with N, and with the number of digits in the listeners' chances. The report is
+held until the end too, which adds about 0.2 MB for each listener at a cap of 100.
 
 ## What's proved, and what's only tested
 
@@ -111,10 +112,9 @@ Proved, for any levels, steps, cap and listeners:
   still running at the cap is counted as inconclusive.
 - The chances of the thresholds and of an inconclusive test total exactly one.
 - A listener's response chances follow the formula above, and no level has two `hears` chances.
-- A study finishes just when no procedure has more than N merged histories running with any
-  listener, and none has a chance of playing a listener a level with no `hears` line, within its cap.
-  A refusal for either names a pair that really has that fault, and one that's too large is the first
-  pair that can't finish.
+- A study that was read is refused just when some pair of a procedure and a listener has more than N
+  merged histories running, or has a chance of playing a level with no `hears` line within its cap.
+  The pair that's blamed really has that fault. If it's too large, no earlier pair has either fault.
 - A study that finishes has those exact chances whatever N is, and isn't refused under a larger N.
 - An accepted procedure's start and pass level are among its levels.
 - Only a recorded threshold at or below the pass level is a pass, and each of the three rates adds
@@ -140,11 +140,12 @@ Only tested:
   count is compared with one from a list of every history, at caps up to 11.
 - The report's text: asking for the right procedure's and listener's numbers, putting each number
   and name in its place, rounding, reducing fractions, adding up the printed rows for the total, and
-  saying which limit wasn't tried. So is that the text is the same under every N. Whole reports of generated studies are compared with the model's, word for word.
+  saying which limit wasn't tried. Whole reports of generated studies are compared with the model's,
+  word for word, and one study's is compared under several values of N.
 - Reading the study file and `--max-histories`, refusing their other mistakes, such as a limit
   without its `%`, and a refusal's message and exit code.
 
 Checked as it runs: that each division which should be exact leaves no remainder, and that no
 response chance is over one. If one of those failed, the program would stop with no results. The
-proofs don't say that a run finishes, or that it fits in memory. The memory above was measured by hand,
-on four cores.
+proofs don't say that a run finishes, or that it fits in memory. The memory above was measured by
+hand, on four cores.

@@ -213,6 +213,7 @@ pub fn Study.assess(self, max_histories: HistoryLimit) -> List<Assessment> {
   })
 }
 
+// Raising the limit never turns a study that finished into one that's refused.
 pub proof fn finishes_under_larger_limit(study: Study, limit: HistoryLimit, larger: HistoryLimit) {
   require limit <= larger
   claim if study.assess(limit) returns _ { not (study.assess(larger) fails _) }

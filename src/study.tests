@@ -86,7 +86,7 @@ test "a missing chance names its procedure, listener and level" {
   }
 }
 
-// The batches end partway through a procedure, and the last is short.
+// Enough listeners for a batch to end anywhere among one procedure's trials.
 type Crowd = Int where 1 <= it <= 2 * batch_size + 1
 
 test "each procedure gets every listener's trial, in order" (crowd: Crowd) {
