@@ -1,15 +1,14 @@
 # Notes
 
 ## Open questions about the spec
-1. **Does the 3 GB have to hold for many thousands of listeners?** The histories' memory doesn't grow
-   with the listeners, but the report does, as nothing is printed until every pair is known to fit.
-   With caps of 100, some ten thousand listeners could pass 3 GB. Here such a study isn't refused.
+None.
 
 ## Rules that must always hold
-1. Every chance and every expected length is exact: it's what I'd get by following each response
-   history on its own.
-2. The chances of the thresholds and of an inconclusive test total exactly one.
-3. A test that runs out of tones is inconclusive, and is never counted as a pass.
+1. Every chance and every expected length is exact: it's what I'd get by following each history
+   of replies and attention on its own.
+2. The chances of the thresholds, of giving up and of reaching the cap total exactly one.
+3. A test that runs out of tones or is given up is inconclusive, and is never counted as a pass or a
+   referral.
 4. A procedure that breaks any of my limits, for any one listener, is never recommended.
 5. If any procedures meet my limits, I'm recommended the shortest of them on average.
 6. A mistake or a gap in what I entered is refused, and never filled in by a guess. I needn't
@@ -20,6 +19,10 @@
 9. `--max-histories` never changes an answer. Any two runs of a study that finish print the same
    report, and a study that finishes under one N finishes under any larger one.
 10. I'm never shown a number for a rate that no listener could have had.
+11. Spells change how lapses bunch, never how common they are. For a child who's played every tone,
+    each tone's chance of a lapse is exactly what I entered.
+12. A study with no `lapse from tone`, `spell`, `guess in lapse` or `gives up from tone` gets the
+    report that it got before those settings existed.
 
 ## Other rules that a user would notice
 - A threshold that's found on the last allowed tone counts. A test has "reached the cap" when it has
@@ -29,8 +32,10 @@
   referred. I say which each listener is.
 - "Shortest on average" goes by the mean of the listeners' expected numbers of tones, with each
   listener counting equally.
-- A lapse is drawn afresh for each tone, so a child doesn't tire as the test goes on, and one lapse
-  doesn't make another likelier.
+- A spell that doesn't fit is refused even if the child has surely given up by that tone.
+- After a tone that's surely a lapse, a spell only fits if the next tone's chance is 1 - 1/spell. So
+  no spell fits a plain `lapse: 100%` that goes on to tone 2.
+- A `spell` is a number of tones, so it can't be written with a `%`.
 - A child who doesn't respond at the loudest level has a threshold "above" it, and is always referred.
 - A rate that exactly equals its limit meets it. Limits and lengths are compared exactly, so a rate
   can be over a limit that it equals once both are rounded.
@@ -52,7 +57,8 @@
   refused, even in a comment.
 - A whole number in a study has to fit in 32 bits, and each number in a chance may have up to 5,000
   digits. The N of `--max-histories` is written in digits alone, and may have any number of them.
-- Histories that are still running after the last allowed tone count toward N too.
+- Histories that are still running after the last allowed tone count toward N too. So do those that
+  the child is about to give up, even if that's certain.
 - A study that's too large and also lacks a `hears` line is refused for the first pair in the report's
   order that has either fault, and for whichever that pair meets at the earlier tone. So it's the
   same on every run and machine.

@@ -98,7 +98,8 @@ Standard in the example, with one listener:
 With the default N, the example's levels and listeners, and caps up to 100, the most that one pair
 was measured to take is 310 MB. No more than six pairs run at once, on any machine, so that's under
 2 GB. It grows in step with N, and with the number of digits in the listeners' chances. The report is
-held until the end too, which adds about 0.2 MB for each listener at a cap of 100.
+held until the end too, which adds about 0.2 MB for each listener at a cap of 100. So the example is
+only meant to stay under 3 GB with up to 1,000 listeners. A study with more isn't refused.
 
 ## What's proved, and what's only tested
 
