@@ -47,7 +47,7 @@ None.
 - The first tone is never ascending or a reversal. The reversal that ends a search counts like any
   other tone, and so does a tone that's repeated at the loudest level after a miss.
 - If one tone meets both the stopping rule and `edge`, the stopping rule gives the threshold.
-- `guess` and `lapse` are 0 if they're left out.
+- `guess`, `lapse` and `guess in lapse` are 0 if they're left out.
 - A setting that's unknown or repeated, a repeated heading and overlapping `hears` lines are all
   refused. Only one mistake is reported, not always the earliest, and no results are printed.
 - Two names are the same if they differ only in the kind or number of spaces between words, in

@@ -59,6 +59,7 @@ limit needs its `%` unless it's a fraction or zero, so that a forgotten sign can
     should: pass              # or: be referred
     lapse: 15%                # optional: the chance of not attending to a tone
     guess: 5%                 # optional: the chance of responding to an unheard tone
+    guess in lapse: 20%       # optional: the chance of responding during a lapse
     hears up to 0: 0%         # the chance of hearing each level, while attending
     hears 5 to 10: 50%
     hears 15: 95%
@@ -75,9 +76,10 @@ A step that would leave the levels stops at their edge. Under any rule, `edge` r
 the quietest level record that level. As many misses in a row at the loudest record a threshold above
 it, which is a referral.
 
-A child in a lapse doesn't respond, so the chance of a response is
-`(1 - lapse) × (hears + (1 - hears) × guess)`. Nothing is interpolated: if a listener can be played a
-level that has no `hears` line, the study is refused. NOTES.md has the finer points.
+A child who's attending responds with the chance `hears + (1 - hears) × guess`. One in a lapse
+responds with the chance `guess in lapse`, at any level. Nothing is interpolated: if a listener can be
+played a level that has no `hears` line, attending or not, the study is refused. NOTES.md has the
+finer points.
 
 ## How large a study can be
 

@@ -12,18 +12,27 @@ pub data Levels { low: Level, high: Level } where low <= high
 // The chance that the child, while paying attention, hears a tone at one of these levels.
 pub data Band { levels: Levels, chance: Chance }
 
-pub data Listener { name: Text, truth: Truth, guess: Chance, lapse: Chance, bands: List<Band> }
+pub data Listener {
+  name: Text,
+  truth: Truth,
+  // The chance of responding to a tone that wasn't heard, while paying attention.
+  guess: Chance,
+  lapse: Chance,
+  // The chance of responding during a lapse, at any level.
+  guess_in_lapse: Chance,
+  bands: List<Band>,
+}
 
 pub fn Levels.has(self, level: Level) -> Bool { @low <= level <= @high }
 
 pub fn Levels.overlaps(self, other: Levels) -> Bool { @low <= other.high and other.low <= @high }
 
-// A child in a lapse never responds. Otherwise they respond if they hear the tone, or else guess.
+// A child who's attending responds if they hear the tone, or else guess.
 fn Listener.response_chance(self, hears: Chance) -> Fraction {
-  claim (result.numerator.value(), result.denominator.value())
-    == (@responding(hears) * hears.denominator.value(), @ways(hears) * hears.denominator.value())
+  claim @responds_with(hears, result.numerator.value(), result.denominator.value())
 
-  opposite(@lapse).mul(hears.add(opposite(hears).mul(@guess)))
+  attending = opposite(@lapse).mul(hears.add(opposite(hears).mul(@guess)))
+  attending.add(@lapse.mul(@guess_in_lapse))
 }
 
 // The chances of a response and of a miss at some levels, as parts of a Responder's `scale`.
@@ -39,15 +48,18 @@ pub type Responder { pub readonly scale: Nat, pub readonly splits: List<Split> }
 // The denominator of a response chance.
 spec fn Listener.ways(self, hears: Fraction) -> Int {
   @lapse.denominator.value() * hears.denominator.value() * @guess.denominator.value()
+    * @guess_in_lapse.denominator.value()
 }
 
 // Its numerator, from the other side: the ways to pay attention, less those in which the child then
-// neither hears nor guesses.
+// neither hears nor guesses, and the ways to lapse and press anyway.
 spec fn Listener.responding(self, hears: Fraction) -> Int {
   attends = @lapse.denominator.value() - @lapse.numerator.value()
   not_heard = hears.denominator.value() - hears.numerator.value()
   not_guessed = @guess.denominator.value() - @guess.numerator.value()
-  attends * (hears.denominator.value() * @guess.denominator.value() - not_heard * not_guessed)
+  both = hears.denominator.value() * @guess.denominator.value()
+  attends * (both - not_heard * not_guessed) * @guess_in_lapse.denominator.value()
+    + @lapse.numerator.value() * both * @guess_in_lapse.numerator.value()
 }
 
 spec fn Listener.responds_with(self, hears: Fraction, weight: Int, scale: Int) -> Bool {
@@ -70,7 +82,7 @@ fn Listener.split(self, band: Band, scale: Nat) -> Split {
   proof cancel(
     response.value() * @ways(band.chance),
     @responding(band.chance) * scale.value(),
-    band.chance.denominator.value(),
+    chance.denominator.value(),
   )
   Split { levels: band.levels, response, miss }
 }

@@ -1,4 +1,4 @@
-import ./samples { band, child }
+import ./samples { band, chance, child }
 
 // Returns the chances of a response and of a miss.
 fn chances_at(listener: Listener, level: Level) -> Text? {
@@ -26,6 +26,12 @@ test "a lapse silences both hearing and guessing" {
 
   // 4/5 * (1/3 + 2/3 * 1/10)
   expect chances_at(Listener { ..restless, bands: [band(0, 0, "1/3")] }, 0) == "8/25 17/25"
+}
+
+test "a child in a lapse presses at random, whatever they could hear or would guess" {
+  presser = Listener { ..child(20, guess: "10%", lapse: "20%"), guess_in_lapse: chance("1/2") }
+  expect chances_at(presser, 15) == "9/50 41/50"
+  expect chances_at(presser, 25) == "9/10 1/10"
 }
 
 test "the scale is the least denominator that all the chances share" {

@@ -141,7 +141,7 @@ pub fn RealProcedure.with_cap(self, cap: Int) -> Procedure {
 type Thirds = Int where 0 <= it <= 3
 
 // `hears` is repeated up the levels, so hearing needn't improve as tones get louder.
-pub data SmallChild { guess: Thirds, lapse: Thirds, hears: [Thirds; 4] }
+pub data SmallChild { guess: Thirds, lapse: Thirds, guess_in_lapse: Thirds, hears: [Thirds; 4] }
 
 fn thirds(n: Thirds) -> Fraction {
   Fraction { numerator: Nat.from_u64(u64(n)), denominator: Nat.from_u64(3) }
@@ -159,6 +159,7 @@ pub fn SmallChild.listener(self) -> Listener {
     truth: :should_pass,
     guess: thirds(@guess),
     lapse: thirds(@lapse),
+    guess_in_lapse: thirds(@guess_in_lapse),
     bands,
   }
 }
@@ -170,8 +171,8 @@ pub fn SmallChild.ways_to_respond(self, level: Int) -> Int {
   for throw in 0..27 {
     attends = throw % 3 >= @lapse
     hears = throw / 3 % 3 < @hears[level.floor_mod(4)]
-    guesses = throw / 9 < @guess
-    if attends and (hears or guesses) { ways += 1 }
+    guesses = throw / 9 < if attends { @guess } else { @guess_in_lapse }
+    if (attends and hears) or guesses { ways += 1 }
   }
 
   ways
@@ -189,7 +190,14 @@ pub fn SteadyChild.listener(self) -> Listener {
     Band { levels: Levels { low: edges[at], high: edges[at + 1] - 1 }, chance: thirds(at) }
   })
 
-  Listener { name: "Steady", truth: :should_pass, guess: thirds(0), lapse: thirds(0), bands }
+  Listener {
+    name: "Steady",
+    truth: :should_pass,
+    guess: thirds(0),
+    lapse: thirds(0),
+    guess_in_lapse: thirds(0),
+    bands,
+  }
 }
 
 pub fn SteadyChild.ways_to_respond(self, level: Int) -> Int {

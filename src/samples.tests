@@ -16,6 +16,7 @@ pub fn child(threshold: Level, guess: Str = "0", lapse: Str = "0") -> Listener {
     truth: if threshold <= 20 { :should_pass } else { :should_be_referred },
     guess: chance(guess),
     lapse: chance(lapse),
+    guess_in_lapse: chance("0"),
     bands: [band(-200, threshold - 1, "0"), band(threshold, 200, "1")],
   }
 }

@@ -174,12 +174,15 @@ fn read_chance_or_zero(section: Section, key: Str) -> Chance {
 }
 
 fn read_listener(section: Section) -> Listener {
-  section.check_keys(key => key is "should" | "guess" | "lapse" or is_band_key(key))
+  section.check_keys(
+    key => key is "should" | "guess" | "lapse" | "guess in lapse" or is_band_key(key)
+  )
   Listener {
     name: section.name,
     truth: read_truth(section.required("should")),
     guess: read_chance_or_zero(section, "guess"),
     lapse: read_chance_or_zero(section, "lapse"),
+    guess_in_lapse: read_chance_or_zero(section, "guess in lapse"),
     bands: read_bands(section),
   }
 }

@@ -27,6 +27,7 @@ test "every setting lands in its field" {
     truth: :should_be_referred,
     guess: chance("0"),
     lapse: chance("10%"),
+    guess_in_lapse: chance("0"),
     bands: [
       band(i32.min_value(), 10, "0%"),
       band(15, 15, "25%"),
@@ -77,6 +78,7 @@ fn listener_text(given: Listener) -> Text {
     text.add("hears {levels.low} to {levels.high}: {chance_text(each_band.chance)}\n")
   }
 
+  text.add("guess in lapse: {chance_text(given.guess_in_lapse)}\n")
   text + "guess: {chance_text(given.guess)}\nlapse: {chance_text(given.lapse)}"
 }
 
@@ -95,7 +97,7 @@ test "a procedure and a listener read back as they were written" (
 
 // It has the optional settings too.
 const full_text: Text =
-  study_text.replace("cap: 20", "cap: 20\nsearch: 15\nedge: 3") + "\nguess: 2%"
+  study_text.replace("cap: 20", "cap: 20\nsearch: 15\nedge: 3") + "\nguess: 2%\nguess in lapse: 20%"
 
 type Slip = repeated | misspelled | no_value | extra_word | no_colon
 
