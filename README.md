@@ -58,6 +58,7 @@ limit needs its `%` unless it's a fraction or zero, so that a forgotten sign can
     [listener Restless]
     should: pass              # or: be referred
     lapse: 15%                # optional: the chance of not attending to a tone
+    lapse from tone 11: 30%   # optional: the same, from this tone on
     guess: 5%                 # optional: the chance of responding to an unheard tone
     guess in lapse: 20%       # optional: the chance of responding during a lapse
     hears up to 0: 0%         # the chance of hearing each level, while attending
@@ -80,6 +81,12 @@ A child who's attending responds with the chance `hears + (1 - hears) × guess`.
 responds with the chance `guess in lapse`, at any level. Nothing is interpolated: if a listener can be
 played a level that has no `hears` line, attending or not, the study is refused. NOTES.md has the
 finer points.
+
+## Restless children
+
+**Tiring.** Tones are numbered from 1. `lapse from tone T` holds from tone T until a line with a higher
+T takes over, and plain `lapse` covers the tones before those. There may be several lines, in any
+order, and the chance may rise or fall. T is at least 2, and may be past the cap.
 
 ## How large a study can be
 

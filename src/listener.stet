@@ -2,6 +2,7 @@
 import big { Nat }
 import ./fraction { Chance, Fraction, exact_quotient, opposite }
 import ./procedure { Level }
+import ./schedule { Schedule }
 
 // What a test ought to decide about this child.
 pub type Truth = should_pass | should_be_referred
@@ -17,7 +18,7 @@ pub data Listener {
   truth: Truth,
   // The chance of responding to a tone that wasn't heard, while paying attention.
   guess: Chance,
-  lapse: Chance,
+  lapse: Schedule<Chance>,
   // The chance of responding during a lapse, at any level.
   guess_in_lapse: Chance,
   bands: List<Band>,
@@ -28,42 +29,45 @@ pub fn Levels.has(self, level: Level) -> Bool { @low <= level <= @high }
 pub fn Levels.overlaps(self, other: Levels) -> Bool { @low <= other.high and other.low <= @high }
 
 // A child who's attending responds if they hear the tone, or else guess.
-fn Listener.response_chance(self, hears: Chance) -> Fraction {
-  claim @responds_with(hears, result.numerator.value(), result.denominator.value())
+fn Listener.response_chance(self, tone: Int, hears: Chance) -> Fraction {
+  claim @responds_with(tone, hears, result.numerator.value(), result.denominator.value())
 
-  attending = opposite(@lapse).mul(hears.add(opposite(hears).mul(@guess)))
-  attending.add(@lapse.mul(@guess_in_lapse))
+  lapse = @lapse.on(tone)
+  attending = opposite(lapse).mul(hears.add(opposite(hears).mul(@guess)))
+  attending.add(lapse.mul(@guess_in_lapse))
 }
 
-// The chances of a response and of a miss at some levels, as parts of a Responder's `scale`.
+// The chances of a response and of a miss at some levels, as parts of a Phase's `scale`.
 pub data Split { levels: Levels, response: Nat, miss: Nat }
 
-// A listener's chances over one denominator, so that following a history only takes whole numbers.
-pub type Responder { pub readonly scale: Nat, pub readonly splits: List<Split> }
+// A listener's chances during a run of tones in which they don't change. They're over one
+// denominator, so that following a history only takes whole numbers.
+pub type Phase { pub readonly scale: Nat, pub readonly splits: List<Split> }
   claim @scale.value() > 0
   claim every split in @splits {
     split.response.value() + split.miss.value() == @scale.value()
   }
 
 // The denominator of a response chance.
-spec fn Listener.ways(self, hears: Fraction) -> Int {
-  @lapse.denominator.value() * hears.denominator.value() * @guess.denominator.value()
+spec fn Listener.ways(self, tone: Int, hears: Fraction) -> Int {
+  @lapse.in_force(tone).denominator.value() * hears.denominator.value() * @guess.denominator.value()
     * @guess_in_lapse.denominator.value()
 }
 
 // Its numerator, from the other side: the ways to pay attention, less those in which the child then
 // neither hears nor guesses, and the ways to lapse and press anyway.
-spec fn Listener.responding(self, hears: Fraction) -> Int {
-  attends = @lapse.denominator.value() - @lapse.numerator.value()
+spec fn Listener.responding(self, tone: Int, hears: Fraction) -> Int {
+  lapse = @lapse.in_force(tone)
+  attends = lapse.denominator.value() - lapse.numerator.value()
   not_heard = hears.denominator.value() - hears.numerator.value()
   not_guessed = @guess.denominator.value() - @guess.numerator.value()
   both = hears.denominator.value() * @guess.denominator.value()
   attends * (both - not_heard * not_guessed) * @guess_in_lapse.denominator.value()
-    + @lapse.numerator.value() * both * @guess_in_lapse.numerator.value()
+    + lapse.numerator.value() * both * @guess_in_lapse.numerator.value()
 }
 
-spec fn Listener.responds_with(self, hears: Fraction, weight: Int, scale: Int) -> Bool {
-  weight * @ways(hears) == @responding(hears) * scale
+spec fn Listener.responds_with(self, tone: Int, hears: Fraction, weight: Int, scale: Int) -> Bool {
+  weight * @ways(tone, hears) == @responding(tone, hears) * scale
 }
 
 proof fn cancel(a: Int, b: Int, factor: Int) {
@@ -71,45 +75,58 @@ proof fn cancel(a: Int, b: Int, factor: Int) {
   claim a == b
 }
 
-fn Listener.split(self, band: Band, scale: Nat) -> Split {
+fn Listener.split(self, tone: Int, band: Band, scale: Nat) -> Split {
   claim result.levels == band.levels
-  claim @responds_with(band.chance, result.response.value(), scale.value())
+  claim @responds_with(tone, band.chance, result.response.value(), scale.value())
   claim result.response.value() + result.miss.value() == scale.value()
 
-  chance = @response_chance(band.chance)
+  chance = @response_chance(tone, band.chance)
   response = exact_quotient(chance.numerator.mul(scale), chance.denominator)
   miss = scale.checked_sub(response) else panic("a response chance is at most 1")
   proof cancel(
-    response.value() * @ways(band.chance),
-    @responding(band.chance) * scale.value(),
+    response.value() * @ways(tone, band.chance),
+    @responding(tone, band.chance) * scale.value(),
     chance.denominator.value(),
   )
   Split { levels: band.levels, response, miss }
 }
 
-pub fn Responder.new(listener: Listener) -> Responder {
-  claim result.splits.size == listener.bands.size
-  claim every at, split in result.splits {
-    split.levels == listener.bands[at].levels
-      and listener.responds_with(
-        listener.bands[at].chance,
-        split.response.value(),
-        result.scale.value(),
-      )
+// The phase has this listener's chances for this tone.
+spec fn Listener.is_in_phase(self, tone: Int, phase: Phase) -> Bool {
+  phase.splits.size == @bands.size and every at, split in phase.splits {
+    split.levels == @bands[at].levels
+      and @responds_with(tone, @bands[at].chance, split.response.value(), phase.scale.value())
   }
+}
+
+fn Listener.phase(self, tone: Int) -> Phase {
+  claim @is_in_phase(tone, result)
 
   var scale = Nat.from_u64(1)
-  for band in listener.bands {
-    denominator = listener.response_chance(band.chance).in_lowest_terms().denominator
+  for band in @bands {
+    denominator = @response_chance(tone, band.chance).in_lowest_terms().denominator
     scale = scale.mul(exact_quotient(denominator, scale.gcd(denominator)))
   }
 
-  splits = listener.bands.map(band => listener.split(band, scale))
-  Responder { scale, splits }
+  splits = @bands.map(band => @split(tone, band, scale))
+  Phase { scale, splits }
+}
+
+// A listener's chances for every tone.
+pub type Responder { pub readonly phases: Schedule<Phase> }
+
+pub fn Responder.new(listener: Listener) -> Responder {
+  claim every tone: Int {
+    if tone >= 1 { listener.is_in_phase(tone, result.phases.in_force(tone)) }
+  }
+
+  var phases = Schedule { first: listener.phase(1) }
+  for tone, _ in listener.lapse.changes { phases.changes[tone] = listener.phase(tone) }
+  Responder { phases }
 }
 
 // Returns none if the listener has no chance for this level.
-pub fn Responder.split_at(self, level: Level) -> read Split? {
+pub fn Phase.split_at(self, level: Level) -> read Split? {
   claim (result is none)
     == every split in @splits { level < split.levels.low or level > split.levels.high }
   claim if result is some(split) {

@@ -1,11 +1,12 @@
-import ./samples { band, chance, child }
+import ./samples { band, chance, changing, child }
 
 // Returns the chances of a response and of a miss.
-fn chances_at(listener: Listener, level: Level) -> Text? {
+fn chances_at(listener: Listener, level: Level, tone: Int = 1) -> Text? {
   responder = Responder.new(listener)
-  split = try responder.split_at(level)
-  response = Fraction { numerator: split.response, denominator: responder.scale }
-  miss = Fraction { numerator: split.miss, denominator: responder.scale }
+  phase = responder.phases.on(tone)
+  split = try phase.split_at(level)
+  response = Fraction { numerator: split.response, denominator: phase.scale }
+  miss = Fraction { numerator: split.miss, denominator: phase.scale }
   "{response.exact_text()} {miss.exact_text()}"
 }
 
@@ -34,9 +35,15 @@ test "a child in a lapse presses at random, whatever they could hear or would gu
   expect chances_at(presser, 25) == "9/10 1/10"
 }
 
+test "the chance of a lapse can rise and fall" {
+  tiring = Listener { ..child(20), lapse: changing("10%", [(5, "0"), (3, "1/3")]) }
+  expect List.filled_by(6, at => chances_at(tiring, 25, tone: at + 1) else "")
+    == ["9/10 1/10", "9/10 1/10", "2/3 1/3", "2/3 1/3", "1 0", "1 0"]
+}
+
 test "the scale is the least denominator that all the chances share" {
   bands = [band(0, 0, "1/4"), band(5, 5, "10/60"), band(10, 10, "1")]
-  expect Responder.new(Listener { ..child(0), bands }).scale == Nat.from_u64(12)
+  expect Responder.new(Listener { ..child(0), bands }).phases.first.scale == Nat.from_u64(12)
 }
 
 test "a level between two bands has no chance" {

@@ -1,9 +1,10 @@
 // A slow model of the whole computation, which keeps each history in full and merges nothing. It
 // shares types with the real code, and must never call its functions.
 import big { Nat }
-import ./fraction { Fraction }
+import ./fraction { Chance, Fraction }
 import ./listener { Band, Levels, Listener }
 import ./procedure { AscendingRule, Level, Outcome, Procedure, ReversalRule, StoppingRule }
+import ./schedule { Schedule }
 
 pub data Tone { level: Int, responded: Bool }
 
@@ -140,8 +141,39 @@ pub fn RealProcedure.with_cap(self, cap: Int) -> Procedure {
 
 type Thirds = Int where 0 <= it <= 3
 
+type EarlyTone = Int where 2 <= it <= 7
+
+// A line such as "lapse from tone 3: 2/3".
+pub data Line { tone: EarlyTone, chance: Thirds }
+
+// Of two lines for one tone, only the last is written.
+fn schedule_of(first: Thirds, lines: [Line]) -> Schedule<Chance> {
+  var written = Schedule<Chance> { first: thirds(first) }
+  for line in lines { written.changes[line.tone] = thirds(line.chance) }
+  written
+}
+
+fn chance_on(tone: Int, first: Thirds, lines: [Line]) -> Thirds {
+  var chance = first
+  for passed in 2..=tone {
+    for line in lines {
+      if line.tone == passed { chance = line.chance }
+    }
+  }
+
+  chance
+}
+
+type Lines = List<Line> where it.size <= 3
+
 // `hears` is repeated up the levels, so hearing needn't improve as tones get louder.
-pub data SmallChild { guess: Thirds, lapse: Thirds, guess_in_lapse: Thirds, hears: [Thirds; 4] }
+pub data SmallChild {
+  guess: Thirds,
+  lapse: Thirds,
+  tiring: Lines,
+  guess_in_lapse: Thirds,
+  hears: [Thirds; 4],
+}
 
 fn thirds(n: Thirds) -> Fraction {
   Fraction { numerator: Nat.from_u64(u64(n)), denominator: Nat.from_u64(3) }
@@ -158,7 +190,7 @@ pub fn SmallChild.listener(self) -> Listener {
     name: "Small",
     truth: :should_pass,
     guess: thirds(@guess),
-    lapse: thirds(@lapse),
+    lapse: schedule_of(@lapse, @tiring),
     guess_in_lapse: thirds(@guess_in_lapse),
     bands,
   }
@@ -166,10 +198,10 @@ pub fn SmallChild.listener(self) -> Listener {
 
 // Throws a three-sided die each for attention, hearing and guessing, and counts the ways to
 // respond.
-pub fn SmallChild.ways_to_respond(self, level: Int) -> Int {
+pub fn SmallChild.ways_to_respond(self, tone: Int, level: Int) -> Int {
   var ways = 0
   for throw in 0..27 {
-    attends = throw % 3 >= @lapse
+    attends = throw % 3 >= chance_on(tone, @lapse, @tiring)
     hears = throw / 3 % 3 < @hears[level.floor_mod(4)]
     guesses = throw / 9 < if attends { @guess } else { @guess_in_lapse }
     if (attends and hears) or guesses { ways += 1 }
@@ -194,7 +226,7 @@ pub fn SteadyChild.listener(self) -> Listener {
     name: "Steady",
     truth: :should_pass,
     guess: thirds(0),
-    lapse: thirds(0),
+    lapse: schedule_of(0, []),
     guess_in_lapse: thirds(0),
     bands,
   }
@@ -214,7 +246,7 @@ const max_histories = 500_000
 
 pub data TooManyHistories {}
 
-pub fn count_histories(procedure: Procedure, ways_to_respond: fn(Int) -> Int) -> Counts {
+pub fn count_histories(procedure: Procedure, ways_to_respond: fn(Int, Int) -> Int) -> Counts {
   powers = List.filled_by(procedure.cap + 1, tones => Nat.from_u64(27).pow(tones))
   var counts = Counts { all_ways: powers[procedure.cap] }
   var unexplored: List<(List<Tone>, Nat)> = [([], powers[0])], explored = 0
@@ -233,7 +265,7 @@ pub fn count_histories(procedure: Procedure, ways_to_respond: fn(Int) -> Int) ->
     }
 
     level = level_after(procedure, history)
-    responding = ways_to_respond(level)
+    responding = ways_to_respond(history.size + 1, level)
     unexplored.push((history + [Tone { level, responded: true }], times(ways, responding)))
     unexplored.push((history + [Tone { level, responded: false }], times(ways, 27 - responding)))
   }

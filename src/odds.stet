@@ -1,10 +1,11 @@
 // Follows every response history of one listener under one procedure, a tone at a time.
 //
-// After n tones, each chance is a whole number, its *weight*, over the listener's scale to the
-// power n. Histories that leave a test with equal Progress are merged by adding their weights.
+// After n tones, each chance is a whole number, its *weight*, over the product of the listener's
+// scales for those tones. Histories that leave a test with equal Progress are merged by adding
+// their weights.
 import big { Nat }
 import ./fraction { Fraction }
-import ./listener { Responder, Split }
+import ./listener { Phase, Responder, Split }
 import ./procedure { Level, Outcome, Procedure, Progress, Reply, Test, Tone, after_returns }
 
 part unmerged, proofs/odds
@@ -63,6 +64,13 @@ pub fn Odds.expected_tones(self) -> Fraction { @value_of(@tones) }
 // A point in the test, which all the running histories have reached.
 type Stage { procedure: Procedure, responder: Responder, tones_left: Size }
 
+// The listener's chances for the next tone.
+fn Stage.next_phase(self) -> read Phase {
+  claim identical(result, @phase())
+
+  @responder.phases.on(@procedure.cap - @tones_left + 1)
+}
+
 // The weights of the tests that are still running, and of those that have ended.
 type Histories { running: Map<Progress, Nat>, ended: Map<Outcome, Nat> }
   claim are_possible(@running.entry_list()) and are_possible(@ended.entry_list())
@@ -113,26 +121,26 @@ fn scaled(ended: Map<Outcome, Nat>, factor: Nat) -> Map<Outcome, Nat> {
 }
 
 // Adds the two histories that follow from a running test.
-fn Histories.add_replies(edit self, stage: Stage, progress: Progress, weight: Nat) {
+fn Histories.add_replies(edit self, stage: Stage, phase: Phase, progress: Progress, weight: Nat) {
   require stage.tones_left > 0
+  proved require identical(phase, stage.phase())
   claim if fails UncoveredLevel { level } {
-    level == progress.level and stage.responder.split_at(level) is none
+    level == progress.level and stage.phase().split_at(level) is none
   }
 
   claim if succeeds {
-    @total() == (old self).total() + weight.value() * stage.responder.scale.value()
+    @total() == (old self).total() + weight.value() * stage.phase().scale.value()
       and plays_one(old self, self, stage, progress, weight.value())
   }
 
-  split = stage.responder.split_at(progress.level)
-    else fail UncoveredLevel { level: progress.level }
+  split = phase.split_at(progress.level) else fail UncoveredLevel { level: progress.level }
   later = stage.tones_left - 1
   @add(stage.procedure.after(progress, :response, later), weight.mul(split.response))
   spec between = self
   @add(stage.procedure.after(progress, :miss, later), weight.mul(split.miss))
 
   // The two replies share out all of this history's weight.
-  prove split.response.value() + split.miss.value() == stage.responder.scale.value()
+  prove split.response.value() + split.miss.value() == stage.phase().scale.value()
   proof both_replies_play_one(old self, between, self, stage, progress, weight.value(), split)
 }
 
@@ -140,16 +148,17 @@ fn Histories.add_replies(edit self, stage: Stage, progress: Progress, weight: Na
 fn Histories.after_tone(self, stage: Stage) -> Histories {
   require stage.tones_left > 0
   claim if fails UncoveredLevel { level } {
-    stage.responder.split_at(level) is none
+    stage.phase().split_at(level) is none
       and any progress, _ in @running { progress.level == level }
   }
 
   claim if succeeds {
-    result.total() == @total() * stage.responder.scale.value()
+    result.total() == @total() * stage.phase().scale.value()
       and keeps_answers(self, result, stage, @running.entry_list())
   }
 
-  scale = stage.responder.scale
+  phase = stage.next_phase()
+  scale = phase.scale
   var next = Histories { running: Map(), ended: scaled(@ended, scale) }
   spec var played: [MapEntry<Progress, Nat>] = []
   for progress, weight in @running {
@@ -158,7 +167,7 @@ fn Histories.after_tone(self, stage: Stage) -> Histories {
     invariant keeps_answers(self, next, stage, played)
 
     spec before = next
-    next.add_replies(stage, progress, weight)
+    next.add_replies(stage, phase, progress, weight)
     spec entry = MapEntry { key: progress, value: weight }
     proof one_more_keeps_answers(self, before, next, stage, played, entry)
     spec played = played + [entry]
@@ -210,7 +219,7 @@ pub fn follow(procedure: Procedure, responder: Responder, max_histories: History
 
   // It refuses just when this listener can really be played a level that they have no chance for.
   claim if fails UncoveredLevel { level } {
-    responder.split_at(level) is none and gets_stuck(procedure, responder, level)
+    responder.phases.first.split_at(level) is none and gets_stuck(procedure, responder, level)
   }
 
   claim if succeeds {
@@ -228,7 +237,7 @@ pub fn follow(procedure: Procedure, responder: Responder, max_histories: History
     invariant identical(stage.procedure, procedure) and identical(stage.responder, responder)
     invariant stage.tones_left <= procedure.cap
     invariant histories.total() == denominator.value() and denominator.value() > 0
-    invariant denominator.value() == responder.scale.value().power(procedure.cap - stage.tones_left)
+    invariant denominator.value() * stage.one() == stage.start().one()
     invariant is_on_course(histories, tones.value(), stage)
     invariant histories.running.size <= max_histories
     invariant (histories.peak(stage) > max_histories)
@@ -239,8 +248,9 @@ pub fn follow(procedure: Procedure, responder: Responder, max_histories: History
     proof gaps_are_real(before, tones_before, stage)
 
     // Each test that's still running gets one tone longer.
-    tones = tones.add(histories.running_weight()).mul(responder.scale)
-    denominator = denominator.mul(responder.scale)
+    scale = stage.next_phase().scale
+    tones = tones.add(histories.running_weight()).mul(scale)
+    denominator = denominator.mul(scale)
     histories = histories.after_tone(stage)
     if histories.running.size > max_histories { fail TooManyHistories {} }
 

@@ -95,7 +95,8 @@ test "the odds are those of listing every history" (
   small_child: SmallChild,
 ) {
   procedure = small.with_cap(cap)
-  expected = model.count_histories(procedure, level => small_child.ways_to_respond(level))
+  expected =
+    model.count_histories(procedure, (tone, level) => small_child.ways_to_respond(tone, level))
   expect_counts(odds_for(procedure, small_child.listener()), expected)
 }
 
@@ -105,7 +106,7 @@ fn most_running(procedure: Procedure, small_child: SmallChild) -> Int {
   for tones_left in reverse 0..Int(procedure.cap) {
     var next = List<Progress>()
     for progress in unmerged {
-      responding = small_child.ways_to_respond(progress.level)
+      responding = small_child.ways_to_respond(procedure.cap - tones_left, progress.level)
       for (reply, ways) in [(Reply.response, responding), (Reply.miss, 27 - responding)] {
         if ways > 0 and procedure.after(progress, reply, tones_left) is :running(later) {
           next.push(later)
@@ -127,7 +128,8 @@ test "a limit refuses just when more histories are running, and never changes th
 ) {
   procedure = small.with_cap(cap)
   responder = Responder.new(small_child.listener())
-  expected = model.count_histories(procedure, level => small_child.ways_to_respond(level))
+  expected =
+    model.count_histories(procedure, (tone, level) => small_child.ways_to_respond(tone, level))
   most = most_running(procedure, small_child)
   for limit in [1, max(most - 1, 1), most, most + 1, Int.max_value()] {
     if limit < most {
@@ -154,7 +156,10 @@ test "a steady child's odds are the model's, with real levels, steps and caps" (
   // A rule such as 3 of 3 can leave millions of histories, and is then compared at a lower cap.
   var procedure = real.with_cap(cap)
   loop {
-    expected = model.count_histories(procedure, level => steady.ways_to_respond(level)) catch _ {
+    expected = model.count_histories(
+      procedure,
+      (_, level) => steady.ways_to_respond(level),
+    ) catch _ {
       procedure.cap -= 5
       continue
     }
@@ -168,7 +173,7 @@ test "a restless child's odds are the model's, over 15 levels and 20 tones" {
   set_time_limit(120s)
   rule: StoppingRule = each(standard().rule, :reversals(ReversalRule { reversals: 4, averaged: 2 }))
   procedure = Procedure { ..standard(), loudest: 70, cap: 20, rule }
-  expected = model.count_histories(procedure, level => if level >= 25 { 18 } else { 6 })
+  expected = model.count_histories(procedure, (_, level) => if level >= 25 { 18 } else { 6 })
   expect_counts(odds_for(procedure, child(25, guess: "1/3", lapse: "1/3")), expected)
 }
 

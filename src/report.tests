@@ -70,7 +70,8 @@ fn out_of_all_ways(count: Nat?, cap: Int) -> Int {
 }
 
 fn model_trial(procedure: Procedure, pupil: Pupil) -> ModelTrial {
-  counts = model.count_histories(procedure, level => pupil.child.ways_to_respond(level))
+  counts =
+    model.count_histories(procedure, (tone, level) => pupil.child.ways_to_respond(tone, level))
   var lines: List<Text> = ["Threshold Decision Chance Exactly"], passed = 0
   for level in procedure.quietest..=procedure.loudest {
     ways = out_of_all_ways(counts.outcomes.get(:threshold(level)), procedure.cap)

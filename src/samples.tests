@@ -2,8 +2,16 @@
 import ./fraction { Chance }
 import ./listener { Band, Levels, Listener }
 import ./procedure { AscendingRule, Level, Procedure }
+import ./schedule { LaterTone, Schedule }
 
 pub fn chance(text: Str) -> Chance { fraction.read(text) else panic("that's a chance") }
+
+pub fn changing(first: Str, changes: [(LaterTone, Str)] = []) -> Schedule<Chance> {
+  Schedule {
+    first: chance(first),
+    changes: Map.of(changes, ((tone, text)) => (tone, chance(text))),
+  }
+}
 
 pub fn band(low: Level, high: Level, hears: Str) -> Band {
   Band { levels: Levels { low, high }, chance: chance(hears) }
@@ -15,7 +23,7 @@ pub fn child(threshold: Level, guess: Str = "0", lapse: Str = "0") -> Listener {
     name: "Hears {threshold}",
     truth: if threshold <= 20 { :should_pass } else { :should_be_referred },
     guess: chance(guess),
-    lapse: chance(lapse),
+    lapse: changing(lapse),
     guess_in_lapse: chance("0"),
     bands: [band(-200, threshold - 1, "0"), band(threshold, 200, "1")],
   }

@@ -2,10 +2,13 @@
 import ./fraction { Chance }
 import ./listener { Band, Levels, Listener, Truth }
 import ./procedure { AscendingRule, Count, Level, Procedure, ReversalRule, StoppingRule }
+import ./schedule { LaterTone, Schedule }
 import ./sections { Mistake, Section, Setting }
 import ./study { Fault, Limits, Study }
 
 const default_edge_tones: Count = 2
+
+const listener_keys: List<Text> = ["should", "guess", "lapse", "guess in lapse"]
 
 const procedure_keys: List<Text> = [
   "levels", "start", "down", "up", "search", "stop", "edge", "cap", "pass",
@@ -42,6 +45,12 @@ fn parse_reversals(count: Str, last: Str) -> StoppingRule? {
   (reversals, averaged) = (try parse_count(count), try parse_count(last))
   if averaged > reversals { return none }
   :reversals(ReversalRule { reversals, averaged })
+}
+
+fn is_change_key(key: Str, name: Str) -> Bool { key.starts_with("{name} from") }
+
+fn parse_change_tone(key: Str, name: Str) -> LaterTone? {
+  LaterTone.of(try parse_count(try key.strip_prefix("{name} from tone ")))
 }
 
 // Reads a key such as "hears 20 to 30".
@@ -173,15 +182,36 @@ fn read_chance_or_zero(section: Section, key: Str) -> Chance {
   if section.optional(key) is some(setting) { read_chance(setting) } else { fraction.whole(0) }
 }
 
+// Reads the lines such as "lapse from tone 11", where `name` is "lapse".
+fn read_changes(section: Section, name: Str) -> Map<LaterTone, Chance> {
+  var changes = Map<LaterTone, Chance>()
+  for setting in section.settings {
+    if not is_change_key(setting.key, name) { continue }
+    tone = parse_change_tone(setting.key, name) else fail setting.mistake(
+      "has to be like \"{name} from tone 11\", with a whole number from 2 to {i32.max_value()}"
+    )
+
+    if changes.has(tone) { fail setting.mistake("has the same tone as an earlier line") }
+    changes[tone] = read_chance(setting)
+  }
+
+  changes
+}
+
+fn is_listener_key(key: Str) -> Bool {
+  listener_keys.has(key) or is_band_key(key) or is_change_key(key, "lapse")
+}
+
 fn read_listener(section: Section) -> Listener {
-  section.check_keys(
-    key => key is "should" | "guess" | "lapse" | "guess in lapse" or is_band_key(key)
-  )
+  section.check_keys(is_listener_key)
   Listener {
     name: section.name,
     truth: read_truth(section.required("should")),
     guess: read_chance_or_zero(section, "guess"),
-    lapse: read_chance_or_zero(section, "lapse"),
+    lapse: Schedule {
+      first: read_chance_or_zero(section, "lapse"),
+      changes: read_changes(section, "lapse"),
+    },
     guess_in_lapse: read_chance_or_zero(section, "guess in lapse"),
     bands: read_bands(section),
   }

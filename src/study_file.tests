@@ -1,6 +1,6 @@
 import unicode
 import ./model { RealProcedure, SmallChild }
-import ./samples { band, chance, standard, study_text }
+import ./samples { band, chance, changing, standard, study_text }
 
 fn read_with(old_text: Str, new_text: Str) -> Study {
   expect study_text.contains(old_text)
@@ -26,7 +26,7 @@ test "every setting lands in its field" {
     name: "Ann",
     truth: :should_be_referred,
     guess: chance("0"),
-    lapse: chance("10%"),
+    lapse: changing("10%"),
     guess_in_lapse: chance("0"),
     bands: [
       band(i32.min_value(), 10, "0%"),
@@ -78,8 +78,12 @@ fn listener_text(given: Listener) -> Text {
     text.add("hears {levels.low} to {levels.high}: {chance_text(each_band.chance)}\n")
   }
 
+  for tone, lapse in given.lapse.changes {
+    text.add("lapse from tone {tone}: {chance_text(lapse)}\n")
+  }
+
   text.add("guess in lapse: {chance_text(given.guess_in_lapse)}\n")
-  text + "guess: {chance_text(given.guess)}\nlapse: {chance_text(given.lapse)}"
+  text + "guess: {chance_text(given.guess)}\nlapse: {chance_text(given.lapse.first)}"
 }
 
 test "a procedure and a listener read back as they were written" (
@@ -96,8 +100,8 @@ test "a procedure and a listener read back as they were written" (
 }
 
 // It has the optional settings too.
-const full_text: Text =
-  study_text.replace("cap: 20", "cap: 20\nsearch: 15\nedge: 3") + "\nguess: 2%\nguess in lapse: 20%"
+const full_text: Text = study_text.replace("cap: 20", "cap: 20\nsearch: 15\nedge: 3")
+  + "\nguess: 2%\nguess in lapse: 20%\nlapse from tone 11: 30%"
 
 type Slip = repeated | misspelled | no_value | extra_word | no_colon
 
@@ -237,8 +241,30 @@ test "a limit may be a fraction or a plain zero, and a listener's chance any pla
     expect read(limits_text(fault, value)).limits.on(fault) == chance(value)
   }
 
-  expect read_with("lapse: 10%", "lapse: 0.1").listeners[0].lapse == chance("0.1")
+  expect read_with("lapse: 10%", "lapse: 0.1").listeners[0].lapse == changing("0.1")
   expect read_with("100%", "1").listeners[0].bands[3].chance == chance("1")
+}
+
+const change_names: List<Text> = ["lapse"]
+
+test "a change's tone is a whole number of at least 2" {
+  name = each(change_names)
+  for ending in [
+    "tone 1", "tone 0", "tone -3", "tone 2.5", "tone 2147483648", "tone", "tone3", "3",
+  ] {
+    expect mistake_with("lapse: 10%", "{name} from {ending}: 5%")
+      == "17: \"{name} from {ending}\" has to be like \"{name} from tone 11\", with a whole number "
+        + "from 2 to 2147483647"
+  }
+
+  expect read_with("lapse: 10%", "{name} from tone {each(2, i32.max_value())}: 5%") succeeds
+}
+
+test "a tone can't have two chances, however it's written" {
+  name = each(change_names)
+  again = each("tone 4", "tone 04", "tone +4", "TONE  4")
+  expect read_with("lapse: 10%", "{name} from tone 4: 5%\n{name} from {again}: 5%") fails mistake
+    and mistake.line == 18
 }
 
 test "a level can't have two chances" {

@@ -7,7 +7,16 @@ part of odds
 pub type Question = chance_of(Outcome) | length | stuck_at(Level)
 
 // Each answer is a whole number over this denominator.
-spec fn Stage.one(self) -> Int { @responder.scale.value().power(@tones_left) }
+spec fn Stage.one(self) -> Int {
+  decreases @tones_left
+  claim result > 0
+
+  if @tones_left == 0 { 1 } else { @phase().scale.value() * @later().one() }
+}
+
+spec fn Stage.phase(self) -> Phase { @responder.phases.in_force(@procedure.cap - @tones_left + 1) }
+
+spec fn Stage.start(self) -> Stage { Stage { ..self, tones_left: @procedure.cap } }
 
 spec fn Stage.later(self) -> Stage { Stage { ..self, tones_left: max(@tones_left - 1, 0) } }
 
@@ -27,8 +36,7 @@ spec fn Stage.unmerged_answer(self, history: [Tone], question: Question) -> Int 
   }
 
   level = @procedure.level_after(history)
-  split = @responder.split_at(level)
-    else return if question == :stuck_at(level) { @one() } else { 0 }
+  split = @phase().split_at(level) else return if question == :stuck_at(level) { @one() } else { 0 }
   responded = @later().unmerged_answer(@procedure.extended(history, :response), question)
   missed = @later().unmerged_answer(@procedure.extended(history, :miss), question)
   this_tone = if question is :length { @one() } else { 0 }

@@ -21,7 +21,7 @@ spec fn Stage.answer(self, test: Test?, question: Question) -> Int {
         return if question == :chance_of(:inconclusive) { 1 } else { 0 }
       }
 
-      split = @responder.split_at(progress.level)
+      split = @phase().split_at(progress.level)
         else return if question == :stuck_at(progress.level) { @one() } else { 0 }
       responded = @later().answer(@known_after(progress, :response), question)
       missed = @later().answer(@known_after(progress, :miss), question)
@@ -219,7 +219,7 @@ proof fn both_replies_play_one(
   weight: Int,
   split: Split,
 ) {
-  require stage.tones_left > 0 and stage.responder.split_at(progress.level) == split
+  require stage.tones_left > 0 and stage.phase().split_at(progress.level) == split
 
   spec responded = stage.known_after(progress, :response)
   spec missed = stage.known_after(progress, :miss)
@@ -260,8 +260,7 @@ proof fn tone_stays_on_course(
 ) {
   require stage.tones_left > 0 and is_on_course(before, tones_before, stage)
   require keeps_answers(before, after, stage, before.running.entry_list())
-  require tones
-    == (tones_before + total(before.running.entry_list())) * stage.responder.scale.value()
+  require tones == (tones_before + total(before.running.entry_list())) * stage.phase().scale.value()
   claim is_on_course(after, tones, stage.later())
 }
 
@@ -272,7 +271,7 @@ proof fn gaps_are_real(histories: Histories, tones: Int, stage: Stage) {
   require stage.tones_left > 0 and is_on_course(histories, tones, stage)
 
   claim every entry in running {
-    if stage.responder.split_at(entry.key.level) is none {
+    if stage.phase().split_at(entry.key.level) is none {
       gets_stuck(stage.procedure, stage.responder, entry.key.level)
     }
   } by {
@@ -297,19 +296,18 @@ proof fn running_at_cap(running: [MapEntry<Progress, Nat>], stage: Stage, questi
 proof fn ends_exact(last: Histories, odds: Odds, stage: Stage) {
   spec ended = last.ended.entry_list()
   spec running = last.running.entry_list()
-  spec played = stage.procedure.cap - stage.tones_left
 
-  require played >= 0 and (stage.tones_left == 0 or last.running.is_empty())
+  require stage.tones_left <= stage.procedure.cap
+    and (stage.tones_left == 0 or last.running.is_empty())
   require is_on_course(last, odds.tones.value(), stage)
   require is_merged(ended, odds.weights.entry_list(), :inconclusive, total(running))
-  require odds.denominator.value() == stage.responder.scale.value().power(played)
+  require odds.denominator.value() * stage.one() == stage.start().one()
 
   claim every question: Question { odds.is_exact(stage.procedure, stage.responder, question) } by {
     start = Stage { ..stage, tones_left: stage.procedure.cap }
     forgetting_keeps_answer(start, Test.running(stage.procedure.begin()), [], question)
     if stage.tones_left == 0 { running_at_cap(running, stage, question) }
     merging_adds_weight(ended, odds.weights.entry_list(), :inconclusive, total(running), question)
-    power_of_sum(stage.responder.scale.value(), played, stage.tones_left)
     prove weight_for(ended, :length) == 0
   }
 }
