@@ -69,7 +69,7 @@ pub fn outcome_after(procedure: Procedure, history: [Tone]) -> Outcome? {
     }
   }
 
-  if history.size == procedure.cap { :inconclusive } else { none }
+  if history.size == procedure.cap { :cap_reached } else { none }
 }
 
 type Few = i32 where 1 <= it <= 3

@@ -181,13 +181,13 @@ fn Histories.at_cap(take self) -> Map<Outcome, Nat> {
   claim is_merged(
     (old @ended).entry_list(),
     result.entry_list(),
-    :inconclusive,
+    :cap_reached,
     total((old @running).entry_list()),
   )
   claim total(result.entry_list()) == (old self).total()
 
   unfinished = @running_weight()
-  merge(edit @ended, :inconclusive, unfinished)
+  merge(edit @ended, :cap_reached, unfinished)
   @ended
 }
 

@@ -25,7 +25,7 @@ test "a threshold on the last allowed tone counts" {
 
 test "a test that needs one more tone is inconclusive, however well it was going" {
   odds = odds_for(Procedure { ..standard(), cap: 4 }, child(0))
-  expect odds.exact(:inconclusive) == "1"
+  expect odds.exact(:cap_reached) == "1"
   expect odds.expected_tones().exact_text() == "4"
 }
 
@@ -38,7 +38,7 @@ test "three coin tosses, worked by hand" {
   expect odds.exact(:threshold(25)) == "1/8"
   expect odds.exact(:threshold(35)) == "1/4"
   expect odds.exact(:threshold(40)) == "1/8"
-  expect odds.exact(:inconclusive) == "1/2"
+  expect odds.exact(:cap_reached) == "1/2"
   expect odds.expected_tones().exact_text() == "11/4"
 }
 
@@ -58,7 +58,7 @@ test "a level needs a chance only if this listener can be played it" {
 test "a level needs no chance if the cap comes first" {
   // The fourth tone would be 15.
   sparse = Listener { ..child(25), bands: [band(20, 20, "0"), band(25, 30, "1")] }
-  expect odds_for(Procedure { ..standard(), cap: 3 }, sparse).exact(:inconclusive) == "1"
+  expect odds_for(Procedure { ..standard(), cap: 3 }, sparse).exact(:cap_reached) == "1"
   expect odds_for(Procedure { ..standard(), cap: 4 }, sparse) fails UncoveredLevel { level: 15 }
 }
 

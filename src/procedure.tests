@@ -116,7 +116,7 @@ test "only a threshold at or below the pass level passes" {
   expect standard().decision(:threshold(20)) == :pass
   expect standard().decision(:threshold(21)) == :refer
   expect standard().decision(:no_response) == :refer
-  expect standard().decision(:inconclusive) == :inconclusive
+  expect standard().decision(:cap_reached) == :inconclusive
 }
 
 test "a response is forgotten just when its level is out of reach" {
@@ -141,7 +141,7 @@ fn expect_histories_as_modeled(roomy: Procedure, seed: u64) {
 
     outcome = match played(Procedure { ..roomy, cap: i32(history.size) }, replies) {
       :ended(ending) => ending
-      :running(_) => Outcome.inconclusive
+      :running(_) => Outcome.cap_reached
     }
 
     expect model.outcome_after(roomy, history) == outcome

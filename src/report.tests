@@ -86,7 +86,7 @@ fn model_trial(procedure: Procedure, pupil: Pupil) -> ModelTrial {
     lines.push(chance_line("above {procedure.loudest} dB refer", silent))
   }
 
-  capped = out_of_all_ways(counts.outcomes.get(:inconclusive), procedure.cap)
+  capped = out_of_all_ways(counts.outcomes.get(:cap_reached), procedure.cap)
   lines.push(chance_line("cap reached inconclusive", capped))
   lines.push("total 100.000% 1")
 

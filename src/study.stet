@@ -226,7 +226,7 @@ spec fn counts_as(outcome: Outcome, truth: Truth, pass_level: Level, fault: Faul
       and (outcome == :no_response or (outcome is :threshold(level) and level > pass_level))
     :wrong_pass =>
       truth == :should_be_referred and outcome is :threshold(level) and level <= pass_level
-    :inconclusive => outcome == :inconclusive
+    :inconclusive => outcome == :cap_reached
   }
 }
 
@@ -283,7 +283,7 @@ pub fn Assessment.tries(self, fault: Fault) -> Bool {
   prove every trial in @trials {
     trial.could_have(@procedure, fault)
       == (counts_as(:no_response, trial.listener.truth, @procedure.pass_level, fault)
-        or counts_as(:inconclusive, trial.listener.truth, @procedure.pass_level, fault)
+        or counts_as(:cap_reached, trial.listener.truth, @procedure.pass_level, fault)
         or counts_as(
           :threshold(@procedure.pass_level),
           trial.listener.truth,

@@ -11,8 +11,8 @@ pub data Row { outcome: Outcome, weight: Nat }
 spec fn comes_before(a: Outcome, b: Outcome) -> Bool {
   match a {
     :threshold(level) => if b is :threshold(other) { level < other } else { true }
-    :no_response => b == :inconclusive
-    :inconclusive => false
+    :no_response => b == :cap_reached
+    :cap_reached => false
   }
 }
 
@@ -20,25 +20,25 @@ fn rank(outcome: Outcome) -> (Int, Int) {
   match outcome {
     :threshold(level) => (0, level)
     :no_response => (1, 0)
-    :inconclusive => (2, 0)
+    :cap_reached => (2, 0)
   }
 }
 
-// The thresholds that can happen, from quiet to loud, and then an inconclusive test in any case.
+// The thresholds that can happen, from quiet to loud, and then the cap in any case.
 pub fn distribution(odds: Odds) -> List<Row> {
   claim every outcome: Outcome {
     result.any(row => row.outcome == outcome)
-      == (odds.weights.has(outcome) or outcome == :inconclusive)
+      == (odds.weights.has(outcome) or outcome == :cap_reached)
   }
 
   claim every row in result { row.weight.value() == odds.weight_of(row.outcome) }
-  claim every row in result { row.weight.value() > 0 or row.outcome == :inconclusive }
+  claim every row in result { row.weight.value() > 0 or row.outcome == :cap_reached }
   claim every at in 1..result.size { comes_before(result[at - 1].outcome, result[at].outcome) }
   claim result.sum(row => row.weight.value()) == odds.denominator.value()
 
   var rows = odds.weights.entry_list().map(entry => Row { outcome: entry.key, weight: entry.value })
-  if not odds.weights.has(:inconclusive) {
-    rows.push(Row { outcome: :inconclusive, weight: Nat.zero() })
+  if not odds.weights.has(:cap_reached) {
+    rows.push(Row { outcome: :cap_reached, weight: Nat.zero() })
   }
 
   rows.sort_by(row => rank(row.outcome))

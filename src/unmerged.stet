@@ -32,7 +32,7 @@ spec fn Stage.unmerged_answer(self, history: [Tone], question: Question) -> Int 
 
   // A test that's still running at the cap is inconclusive, and nothing else.
   if @tones_left == 0 {
-    return if question == :chance_of(:inconclusive) { 1 } else { 0 }
+    return if question == :chance_of(:cap_reached) { 1 } else { 0 }
   }
 
   level = @procedure.level_after(history)

@@ -18,7 +18,7 @@ spec fn Stage.answer(self, test: Test?, question: Question) -> Int {
     some(:ended(outcome)) => if question == :chance_of(outcome) { @one() } else { 0 }
     some(:running(progress)) => {
       if @tones_left == 0 {
-        return if question == :chance_of(:inconclusive) { 1 } else { 0 }
+        return if question == :chance_of(:cap_reached) { 1 } else { 0 }
       }
 
       split = @phase().split_at(progress.level)
@@ -290,7 +290,7 @@ proof fn exact_odds_have_no_gap(odds: Odds, procedure: Procedure, responder: Res
 proof fn running_at_cap(running: [MapEntry<Progress, Nat>], stage: Stage, question: Question) {
   require stage.tones_left == 0
   claim running_answer(running, stage, question)
-    == if question == :chance_of(:inconclusive) { total(running) } else { 0 }
+    == if question == :chance_of(:cap_reached) { total(running) } else { 0 }
 }
 
 proof fn ends_exact(last: Histories, odds: Odds, stage: Stage) {
@@ -300,14 +300,14 @@ proof fn ends_exact(last: Histories, odds: Odds, stage: Stage) {
   require stage.tones_left <= stage.procedure.cap
     and (stage.tones_left == 0 or last.running.is_empty())
   require is_on_course(last, odds.tones.value(), stage)
-  require is_merged(ended, odds.weights.entry_list(), :inconclusive, total(running))
+  require is_merged(ended, odds.weights.entry_list(), :cap_reached, total(running))
   require odds.denominator.value() * stage.one() == stage.start().one()
 
   claim every question: Question { odds.is_exact(stage.procedure, stage.responder, question) } by {
     start = Stage { ..stage, tones_left: stage.procedure.cap }
     forgetting_keeps_answer(start, Test.running(stage.procedure.begin()), [], question)
     if stage.tones_left == 0 { running_at_cap(running, stage, question) }
-    merging_adds_weight(ended, odds.weights.entry_list(), :inconclusive, total(running), question)
+    merging_adds_weight(ended, odds.weights.entry_list(), :cap_reached, total(running), question)
     prove weight_for(ended, :length) == 0
   }
 }
