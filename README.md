@@ -42,7 +42,7 @@ limit needs its `%` unless it's a fraction or zero, so that a forgotten sign can
     [limits]                  # the most that's acceptable for any one listener
     wrong referral: 5%        # a child who should pass is referred
     wrong pass: 2%            # a child who should be referred passes
-    inconclusive: 5%          # the test runs out of tones
+    inconclusive: 5%          # the test runs out of tones, or the child gives up
 
     [procedure Standard]
     levels: 0 to 70           # the quietest and loudest tones
@@ -61,6 +61,7 @@ limit needs its `%` unless it's a fraction or zero, so that a forgotten sign can
     lapse from tone 11: 30%   # optional: the same, from this tone on
     guess: 5%                 # optional: the chance of responding to an unheard tone
     guess in lapse: 20%       # optional: the chance of responding during a lapse
+    gives up from tone 16: 5% # optional: the chance of refusing to go on, before each tone
     hears up to 0: 0%         # the chance of hearing each level, while attending
     hears 5 to 10: 50%
     hears 15: 95%
@@ -87,6 +88,12 @@ finer points.
 **Tiring.** Tones are numbered from 1. `lapse from tone T` holds from tone T until a line with a higher
 T takes over, and plain `lapse` covers the tones before those. There may be several lines, in any
 order, and the chance may rise or fall. T is at least 2, and may be past the cap.
+
+**Giving up.** Before tone T and each later one, the child refuses to go on with the chance that
+`gives up from tone T` gives, whether attending or not. Its lines work like those for tiring, and the
+chance is 0 before the first. A test that has found its threshold or reached its cap can't be given
+up. One that's given up is inconclusive, and is as long as the tones that were played. It has a row,
+`gave up`, if it can happen.
 
 ## How large a study can be
 

@@ -21,6 +21,8 @@ pub data Listener {
   lapse: Schedule<Chance>,
   // The chance of responding during a lapse, at any level.
   guess_in_lapse: Chance,
+  // The chance of refusing to go on, just before a tone.
+  gives_up: Schedule<Chance>,
   bands: List<Band>,
 }
 
@@ -37,15 +39,20 @@ fn Listener.response_chance(self, tone: Int, hears: Chance) -> Fraction {
   attending.add(lapse.mul(@guess_in_lapse))
 }
 
-// The chances of a response and of a miss at some levels, as parts of a Phase's `scale`.
+// The chances of a response and of a miss at some levels, as parts of a Phase's `goes_on`.
 pub data Split { levels: Levels, response: Nat, miss: Nat }
 
 // A listener's chances during a run of tones in which they don't change. They're over one
 // denominator, so that following a history only takes whole numbers.
-pub type Phase { pub readonly scale: Nat, pub readonly splits: List<Split> }
-  claim @scale.value() > 0
+pub type Phase {
+  pub readonly scale: Nat,
+  pub readonly gives_up: Nat,
+  pub readonly goes_on: Nat,
+  pub readonly splits: List<Split>,
+}
+  claim @gives_up.value() + @goes_on.value() == @scale.value() and @scale.value() > 0
   claim every split in @splits {
-    split.response.value() + split.miss.value() == @scale.value()
+    split.response.value() + split.miss.value() == @goes_on.value()
   }
 
 // The denominator of a response chance.
@@ -75,17 +82,17 @@ proof fn cancel(a: Int, b: Int, factor: Int) {
   claim a == b
 }
 
-fn Listener.split(self, tone: Int, band: Band, scale: Nat) -> Split {
+fn Listener.split(self, tone: Int, band: Band, goes_on: Nat) -> Split {
   claim result.levels == band.levels
-  claim @responds_with(tone, band.chance, result.response.value(), scale.value())
-  claim result.response.value() + result.miss.value() == scale.value()
+  claim @responds_with(tone, band.chance, result.response.value(), goes_on.value())
+  claim result.response.value() + result.miss.value() == goes_on.value()
 
   chance = @response_chance(tone, band.chance)
-  response = exact_quotient(chance.numerator.mul(scale), chance.denominator)
-  miss = scale.checked_sub(response) else panic("a response chance is at most 1")
+  response = exact_quotient(chance.numerator.mul(goes_on), chance.denominator)
+  miss = goes_on.checked_sub(response) else panic("a response chance is at most 1")
   proof cancel(
     response.value() * @ways(tone, band.chance),
-    @responding(tone, band.chance) * scale.value(),
+    @responding(tone, band.chance) * goes_on.value(),
     chance.denominator.value(),
   )
   Split { levels: band.levels, response, miss }
@@ -93,23 +100,31 @@ fn Listener.split(self, tone: Int, band: Band, scale: Nat) -> Split {
 
 // The phase has this listener's chances for this tone.
 spec fn Listener.is_in_phase(self, tone: Int, phase: Phase) -> Bool {
-  phase.splits.size == @bands.size and every at, split in phase.splits {
-    split.levels == @bands[at].levels
-      and @responds_with(tone, @bands[at].chance, split.response.value(), phase.scale.value())
-  }
+  @gives_up.in_force(tone).stands_for(phase.gives_up.value(), phase.scale.value())
+    and phase.splits.size == @bands.size
+    and every at, split in phase.splits {
+      split.levels == @bands[at].levels
+        and @responds_with(tone, @bands[at].chance, split.response.value(), phase.goes_on.value())
+    }
 }
 
 fn Listener.phase(self, tone: Int) -> Phase {
   claim @is_in_phase(tone, result)
 
-  var scale = Nat.from_u64(1)
+  var common = Nat.from_u64(1)
   for band in @bands {
     denominator = @response_chance(tone, band.chance).in_lowest_terms().denominator
-    scale = scale.mul(exact_quotient(denominator, scale.gcd(denominator)))
+    common = common.mul(exact_quotient(denominator, common.gcd(denominator)))
   }
 
-  splits = @bands.map(band => @split(tone, band, scale))
-  Phase { scale, splits }
+  leaving = @gives_up.on(tone).in_lowest_terms()
+  goes_on = opposite(leaving).numerator.mul(common)
+  Phase {
+    scale: leaving.denominator.mul(common),
+    gives_up: leaving.numerator.mul(common),
+    goes_on,
+    splits: @bands.map(band => @split(tone, band, goes_on)),
+  }
 }
 
 // A listener's chances for every tone.
@@ -121,7 +136,10 @@ pub fn Responder.new(listener: Listener) -> Responder {
   }
 
   var phases = Schedule { first: listener.phase(1) }
-  for tone, _ in listener.lapse.changes { phases.changes[tone] = listener.phase(tone) }
+  for tone in listener.lapse.changes.keys() + listener.gives_up.changes.keys() {
+    phases.changes[tone] = listener.phase(tone)
+  }
+
   Responder { phases }
 }
 

@@ -141,14 +141,19 @@ pub fn RealProcedure.with_cap(self, cap: Int) -> Procedure {
 
 type Thirds = Int where 0 <= it <= 3
 
+// It's over 1, like a chance that's left out of a study.
+fn zero() -> Chance {
+  Fraction { numerator: Nat.zero(), denominator: Nat.from_u64(1) }
+}
+
 type EarlyTone = Int where 2 <= it <= 7
 
 // A line such as "lapse from tone 3: 2/3".
 pub data Line { tone: EarlyTone, chance: Thirds }
 
 // Of two lines for one tone, only the last is written.
-fn schedule_of(first: Thirds, lines: [Line]) -> Schedule<Chance> {
-  var written = Schedule<Chance> { first: thirds(first) }
+fn schedule_of(first: Chance, lines: [Line]) -> Schedule<Chance> {
+  var written = Schedule<Chance> { first }
   for line in lines { written.changes[line.tone] = thirds(line.chance) }
   written
 }
@@ -190,8 +195,9 @@ pub fn SmallChild.listener(self) -> Listener {
     name: "Small",
     truth: :should_pass,
     guess: thirds(@guess),
-    lapse: schedule_of(@lapse, @tiring),
+    lapse: schedule_of(thirds(@lapse), @tiring),
     guess_in_lapse: thirds(@guess_in_lapse),
+    gives_up: schedule_of(zero(), []),
     bands,
   }
 }
@@ -226,8 +232,9 @@ pub fn SteadyChild.listener(self) -> Listener {
     name: "Steady",
     truth: :should_pass,
     guess: thirds(0),
-    lapse: schedule_of(0, []),
+    lapse: schedule_of(zero(), []),
     guess_in_lapse: thirds(0),
+    gives_up: schedule_of(zero(), []),
     bands,
   }
 }
@@ -236,10 +243,17 @@ pub fn SteadyChild.ways_to_respond(self, level: Int) -> Int {
   9 * ((level - @threshold).floor_div(5) + 2).clamp(0, 3)
 }
 
-// Counts out of `all_ways`, which is the 27 to the power `cap` ways that the dice can fall.
+// Counts out of `all_ways`, which is the number of ways that the dice for all the tones can fall.
 pub data Counts { all_ways: Nat, outcomes: Map<Outcome, Nat> = Map(), tones: Nat = Nat.zero() }
 
 fn times(number: Nat, factor: Int) -> Nat { number.mul(Nat.from_u64(u64(factor))) }
+
+fn Counts.record(edit self, outcome: Outcome, ways: Nat, tones: Int) {
+  if ways.is_zero() { return }
+  edit count = @outcomes.get_or_insert(outcome, Nat.zero())
+  count = count.add(ways)
+  @tones = @tones.add(times(ways, tones))
+}
 
 // The model gives up at this many, which takes it about a second.
 const max_histories = 500_000
@@ -257,10 +271,7 @@ pub fn count_histories(procedure: Procedure, ways_to_respond: fn(Int, Int) -> In
 
     if outcome_after(procedure, history) is some(outcome) {
       // The dice for the tones that weren't played can fall in any way.
-      in_full = ways.mul(powers[procedure.cap - history.size])
-      edit count = counts.outcomes.get_or_insert(outcome, Nat.zero())
-      count = count.add(in_full)
-      counts.tones = counts.tones.add(times(in_full, history.size))
+      counts.record(outcome, ways.mul(powers[procedure.cap - history.size]), history.size)
       continue
     }
 
@@ -271,4 +282,74 @@ pub fn count_histories(procedure: Procedure, ways_to_respond: fn(Int, Int) -> In
   }
 
   counts
+}
+
+// A child who may also give up.
+pub data RestlessChild { small: SmallChild, giving_up: Lines }
+
+pub fn RestlessChild.listener(self) -> Listener {
+  Listener { ..@small.listener(), gives_up: schedule_of(zero(), @giving_up) }
+}
+
+// Each tone has dice for giving up, attention, hearing and guessing.
+const attention_sides = 3
+pub const throws_per_tone = 3 * attention_sides * 3 * 3
+
+fn RestlessChild.ways_to_lapse(self, tone: Int) -> Int {
+  chance_on(tone, @small.lapse, @small.tiring)
+}
+
+// Out of the 9 throws for hearing and guessing.
+fn RestlessChild.ways_to_respond(self, level: Int, is_lapse: Bool) -> Int {
+  if is_lapse { return 3 * @small.guess_in_lapse }
+  hears = @small.hears[level.floor_mod(4)]
+  3 * hears + (3 - hears) * @small.guess
+}
+
+// One history of replies and attention, with the number of ways that it can come about.
+data Path { tones: List<Tone>, lapses: List<Bool>, ways: Nat }
+
+// `running` has the replies of each history that wasn't ended by a threshold or given up before its
+// last tone, and `played` has the levels of all the tones.
+pub data Listing { counts: Counts, running: List<List<Tone>> = [], played: Set<Int> = Set() }
+
+// Lists each history of replies and attention on its own.
+pub fn RestlessChild.list_histories(self, procedure: Procedure) -> Listing {
+  powers = List.filled_by(procedure.cap + 1, tones => Nat.from_u64(throws_per_tone).pow(tones))
+  var listing = Listing { counts: Counts { all_ways: powers[procedure.cap] } }
+  var unexplored: List<Path> = [Path { tones: [], lapses: [], ways: powers[0] }]
+  while unexplored.pop() is some(path) {
+    if path.ways.is_zero() { continue }
+    played = path.tones.size
+    outcome = outcome_after(procedure, path.tones)
+    if outcome is none or outcome == :cap_reached { listing.running.push(path.tones) }
+
+    in_full = path.ways.mul(powers[procedure.cap - played])
+    if outcome is some(ending) {
+      listing.counts.record(ending, in_full, played)
+      continue
+    }
+
+    tone = played + 1
+    leaves = chance_on(tone, 0, @giving_up)
+    unplayed = times(powers[procedure.cap - tone], leaves * throws_per_tone / 3)
+    listing.counts.record(:gave_up, path.ways.mul(unplayed), played)
+    if leaves == 3 { continue }
+
+    level = level_after(procedure, path.tones)
+    _ = listing.played.add(level)
+    lapsing = @ways_to_lapse(tone)
+    for (is_lapse, attention) in [(true, lapsing), (false, attention_sides - lapsing)] {
+      responding = @ways_to_respond(level, is_lapse)
+      for (responded, reply) in [(true, responding), (false, 9 - responding)] {
+        unexplored.push(Path {
+          tones: path.tones + [Tone { level, responded }],
+          lapses: path.lapses + [is_lapse],
+          ways: times(path.ways, (3 - leaves) * attention * reply),
+        })
+      }
+    }
+  }
+
+  listing
 }

@@ -27,7 +27,7 @@ pub type Odds {
   pub readonly tones: Nat,
   pub readonly denominator: Nat,
 }
-  // The chances of the thresholds and of an inconclusive test total exactly one.
+  // The chances of the thresholds, of giving up and of reaching the cap total exactly one.
   claim total(@weights.entry_list()) == @denominator.value() and @denominator.value() > 0
   // Only the outcomes that can happen have an entry.
   claim are_possible(@weights.entry_list())
@@ -129,7 +129,7 @@ fn Histories.add_replies(edit self, stage: Stage, phase: Phase, progress: Progre
   }
 
   claim if succeeds {
-    @total() == (old self).total() + weight.value() * stage.phase().scale.value()
+    @total() == (old self).total() + weight.value() * stage.phase().goes_on.value()
       and plays_one(old self, self, stage, progress, weight.value())
   }
 
@@ -140,11 +140,11 @@ fn Histories.add_replies(edit self, stage: Stage, phase: Phase, progress: Progre
   @add(stage.procedure.after(progress, :miss, later), weight.mul(split.miss))
 
   // The two replies share out all of this history's weight.
-  prove split.response.value() + split.miss.value() == stage.phase().scale.value()
+  prove split.response.value() + split.miss.value() == stage.phase().goes_on.value()
   proof both_replies_play_one(old self, between, self, stage, progress, weight.value(), split)
 }
 
-// Plays one tone in each test that's still running.
+// Plays one tone in each test that's still running, unless the child gives up first.
 fn Histories.after_tone(self, stage: Stage) -> Histories {
   require stage.tones_left > 0
   claim if fails UncoveredLevel { level } {
@@ -158,12 +158,19 @@ fn Histories.after_tone(self, stage: Stage) -> Histories {
   }
 
   phase = stage.next_phase()
-  scale = phase.scale
-  var next = Histories { running: Map(), ended: scaled(@ended, scale) }
+  var next = Histories { running: Map(), ended: scaled(@ended, phase.scale) }
+  if not phase.gives_up.is_zero() {
+    next.add(:ended(:gave_up), @running_weight().mul(phase.gives_up))
+  }
+
+  // A tone that's never played needs no chance for its level.
+  if phase.goes_on.is_zero() { return next }
+
   spec var played: [MapEntry<Progress, Nat>] = []
   for progress, weight in @running {
     invariant identical(played + _rest.entry_list(), @running.entry_list())
-    invariant next.total() == (total(@ended.entry_list()) + total(played)) * scale.value()
+    invariant next.total() + total(_rest.entry_list()) * phase.goes_on.value()
+      == @total() * phase.scale.value()
     invariant keeps_answers(self, next, stage, played)
 
     spec before = next
@@ -247,10 +254,10 @@ pub fn follow(procedure: Procedure, responder: Responder, max_histories: History
     spec tones_before = tones.value()
     proof gaps_are_real(before, tones_before, stage)
 
-    // Each test that's still running gets one tone longer.
-    scale = stage.next_phase().scale
-    tones = tones.add(histories.running_weight()).mul(scale)
-    denominator = denominator.mul(scale)
+    // Each test that's still running gets one tone longer, if the child goes on.
+    phase = stage.next_phase()
+    tones = tones.mul(phase.scale).add(histories.running_weight().mul(phase.goes_on))
+    denominator = denominator.mul(phase.scale)
     histories = histories.after_tone(stage)
     if histories.running.size > max_histories { fail TooManyHistories {} }
 

@@ -1,7 +1,7 @@
 import ./listener { Listener }
-import ./model { Counts, RealProcedure, SmallChild, SmallProcedure, SteadyChild }
+import ./model { Counts, RealProcedure, RestlessChild, SmallChild, SmallProcedure, SteadyChild }
 import ./procedure { AscendingRule, ReversalRule, StoppingRule }
-import ./samples { band, child, standard }
+import ./samples { band, changing, child, standard }
 
 fn odds_for(procedure: Procedure, listener: Listener) -> Odds {
   follow(procedure, Responder.new(listener), default_max_histories)
@@ -66,6 +66,21 @@ test "a level needs a chance however seldom it's played" {
   bands = [band(15, 20, "0"), band(25, 55, "1")]
   rare = Listener { ..child(25, lapse: "1/1000000000000"), bands }
   expect odds_for(standard(), rare) fails UncoveredLevel { level: 60 }
+}
+
+test "a test that's given up is as long as the tones that were played" {
+  // This child would take 6 tones.
+  leaving = Listener { ..child(25), gives_up: changing("0", [(3, "1/2"), (4, "0")]) }
+  odds = odds_for(standard(), leaving)
+  expect odds.exact(:gave_up) == "1/2" and odds.exact(:threshold(25)) == "1/2"
+  expect odds.expected_tones().exact_text() == "4"
+}
+
+test "a test that has found its threshold or reached its cap can't be given up" {
+  leaving = Listener { ..child(25), gives_up: changing("0", [(7, "1")]) }
+  expect odds_for(standard(), leaving).weights.keys() == [Outcome.threshold(25)]
+  expect odds_for(Procedure { ..standard(), cap: 6, start: 60 }, leaving).weights.keys()
+    == [Outcome.cap_reached]
 }
 
 test "far more histories than could be listed still total exactly one" {
@@ -198,4 +213,33 @@ test "the largest numbers that can be entered don't overflow" {
 
   coin = Listener { ..child(0), bands: [band(i32.min_value(), most, "1/2")] }
   expect odds_for(extreme, coin).chance_of(_ => true).exact_text() == "1"
+}
+
+// With attention listed too, every tone may multiply the histories by four.
+type RestlessCap = Int where 1 <= it <= 7
+
+test "a restless child's odds are those of listing every history of replies and attention" (
+  small: SmallProcedure,
+  cap: RestlessCap,
+  restless: RestlessChild,
+) {
+  procedure = small.with_cap(cap)
+  expect_counts(odds_for(procedure, restless.listener()), restless.list_histories(procedure).counts)
+}
+
+test "a restless child needs a chance for just the levels that they can be played" (
+  small: SmallProcedure,
+  cap: RestlessCap,
+  restless: RestlessChild,
+) {
+  procedure = small.with_cap(cap)
+  listing = restless.list_histories(procedure)
+  var sparse = restless.listener()
+  sparse.bands.retain(kept => listing.played.has(kept.levels.low))
+  expect_counts(odds_for(procedure, sparse), listing.counts)
+  for missing in listing.played {
+    bands = sparse.bands.filter(kept => kept.levels.low != missing)
+    expect odds_for(procedure, Listener { ..sparse, bands }) fails UncoveredLevel { level }
+      and level == missing
+  }
 }

@@ -37,7 +37,7 @@ pub data ReversalRule { reversals: Count, averaged: Count } where averaged <= re
 pub type Reply = response | miss
 
 // `no_response` is a threshold above the loudest level.
-pub type Outcome = threshold(Level) | no_response | cap_reached
+pub type Outcome = threshold(Level) | no_response | gave_up | cap_reached
 
 pub type Decision = pass | refer | inconclusive
 
@@ -75,12 +75,12 @@ pub fn Procedure.begin(self) -> Progress {
 pub fn Procedure.decision(self, outcome: Outcome) -> Decision {
   // Nobody passes without a recorded threshold that's good enough.
   claim (result == :pass) == (outcome is :threshold(level) and level <= @pass_level)
-  claim (result == :inconclusive) == (outcome == :cap_reached)
+  claim (result == :inconclusive) == (outcome == :gave_up or outcome == :cap_reached)
 
   match outcome {
     :threshold(level) => if level <= @pass_level { :pass } else { :refer }
     :no_response => :refer
-    :cap_reached => :inconclusive
+    :gave_up | :cap_reached => :inconclusive
   }
 }
 

@@ -16,6 +16,7 @@ fn outcome_text(procedure: Procedure, outcome: Outcome) -> Text {
   match outcome {
     :threshold(level) => "{level} dB"
     :no_response => "above {procedure.loudest} dB"
+    :gave_up => "gave up"
     :cap_reached => "cap reached"
   }
 }

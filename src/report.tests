@@ -1,12 +1,12 @@
 // Compares the whole report, word for word, with one that's written from the model's counts.
 import big { Nat }
 import ./listener { Listener }
-import ./model { SmallChild, SmallProcedure }
+import ./model { RestlessChild, SmallProcedure }
 import ./odds
 
 // Every count here is out of this many ways, whatever the procedure's cap.
 const longest_cap = 6
-const all_ways: Int = 27.pow(longest_cap)
+const all_ways: Int = model.throws_per_tone.pow(longest_cap)
 
 type Cap = Int where 1 <= it <= longest_cap
 type PassLevel = i32 where -3 <= it <= 3
@@ -14,7 +14,7 @@ type Pick = Int where 0 <= it <= 2
 type Ninths = Int where 0 <= it <= 9
 
 data Design { small: SmallProcedure, cap: Cap, pass_level: PassLevel }
-data Pupil { child: SmallChild, should_pass: Bool }
+data Pupil { child: RestlessChild, should_pass: Bool }
 
 // Picking from three designs makes ties common, and a rate often equals a limit that's in ninths.
 data SmallStudy { designs: [Design; 3], picks: Picks, pupils: Pupils, limits: [Ninths; 3] }
@@ -66,12 +66,12 @@ data ModelTrial { lines: List<Text>, faults: [Int; 3], tones: Int }
 
 fn out_of_all_ways(count: Nat?, cap: Int) -> Int {
   ways = count else return 0
-  (ways.to_integer().to_int() else panic("the cap is short")) * 27.pow(longest_cap - cap)
+  (ways.to_integer().to_int() else panic("the cap is short"))
+    * model.throws_per_tone.pow(longest_cap - cap)
 }
 
 fn model_trial(procedure: Procedure, pupil: Pupil) -> ModelTrial {
-  counts =
-    model.count_histories(procedure, (tone, level) => pupil.child.ways_to_respond(tone, level))
+  counts = pupil.child.list_histories(procedure).counts
   var lines: List<Text> = ["Threshold Decision Chance Exactly"], passed = 0
   for level in procedure.quietest..=procedure.loudest {
     ways = out_of_all_ways(counts.outcomes.get(:threshold(level)), procedure.cap)
@@ -86,13 +86,16 @@ fn model_trial(procedure: Procedure, pupil: Pupil) -> ModelTrial {
     lines.push(chance_line("above {procedure.loudest} dB refer", silent))
   }
 
+  gave_up = out_of_all_ways(counts.outcomes.get(:gave_up), procedure.cap)
+  if gave_up > 0 { lines.push(chance_line("gave up inconclusive", gave_up)) }
+
   capped = out_of_all_ways(counts.outcomes.get(:cap_reached), procedure.cap)
   lines.push(chance_line("cap reached inconclusive", capped))
   lines.push("total 100.000% 1")
 
-  var faults = [0, 0, capped]
+  var faults = [0, 0, gave_up + capped]
   (wrong, wrong_ways) = if pupil.should_pass {
-    (0, all_ways - passed - capped)
+    (0, all_ways - passed - gave_up - capped)
   } else {
     (1, passed)
   }

@@ -25,6 +25,7 @@ pub fn child(threshold: Level, guess: Str = "0", lapse: Str = "0") -> Listener {
     guess: chance(guess),
     lapse: changing(lapse),
     guess_in_lapse: chance("0"),
+    gives_up: changing("0"),
     bands: [band(-200, threshold - 1, "0"), band(threshold, 200, "1")],
   }
 }

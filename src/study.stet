@@ -226,7 +226,7 @@ spec fn counts_as(outcome: Outcome, truth: Truth, pass_level: Level, fault: Faul
       and (outcome == :no_response or (outcome is :threshold(level) and level > pass_level))
     :wrong_pass =>
       truth == :should_be_referred and outcome is :threshold(level) and level <= pass_level
-    :inconclusive => outcome == :cap_reached
+    :inconclusive => outcome == :gave_up or outcome == :cap_reached
   }
 }
 

@@ -1,5 +1,5 @@
 import ./procedure { AscendingRule }
-import ./samples { band, chance, child, standard }
+import ./samples { band, chance, changing, child, standard }
 
 fn limits_of(wrong_referral: Str, wrong_pass: Str, inconclusive: Str) -> Limits {
   Limits {
@@ -37,6 +37,11 @@ test "a lapse can refer wrongly, and a guess can pass wrongly" {
 
 test "an inconclusive test is neither a pass nor a referral" {
   expect rates(Procedure { ..standard(), cap: 2 }, child(each(10, 40))) == "0 0 1"
+}
+
+test "giving up counts with the cap, and is neither a pass nor a referral" {
+  leaving = Listener { ..child(each(10, 40)), gives_up: changing("0", [(2, "1/3")]) }
+  expect rates(Procedure { ..standard(), cap: 2 }, leaving) == "0 0 1"
 }
 
 test "the average gives each listener the same weight" {

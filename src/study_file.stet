@@ -199,7 +199,10 @@ fn read_changes(section: Section, name: Str) -> Map<LaterTone, Chance> {
 }
 
 fn is_listener_key(key: Str) -> Bool {
-  listener_keys.has(key) or is_band_key(key) or is_change_key(key, "lapse")
+  listener_keys.has(key)
+    or is_band_key(key)
+    or is_change_key(key, "lapse")
+    or is_change_key(key, "gives up")
 }
 
 fn read_listener(section: Section) -> Listener {
@@ -213,6 +216,7 @@ fn read_listener(section: Section) -> Listener {
       changes: read_changes(section, "lapse"),
     },
     guess_in_lapse: read_chance_or_zero(section, "guess in lapse"),
+    gives_up: Schedule { first: fraction.whole(0), changes: read_changes(section, "gives up") },
     bands: read_bands(section),
   }
 }

@@ -1,5 +1,5 @@
 import unicode
-import ./model { RealProcedure, SmallChild }
+import ./model { RealProcedure, RestlessChild }
 import ./samples { band, chance, changing, standard, study_text }
 
 fn read_with(old_text: Str, new_text: Str) -> Study {
@@ -28,6 +28,7 @@ test "every setting lands in its field" {
     guess: chance("0"),
     lapse: changing("10%"),
     guess_in_lapse: chance("0"),
+    gives_up: changing("0"),
     bands: [
       band(i32.min_value(), 10, "0%"),
       band(15, 15, "25%"),
@@ -82,6 +83,10 @@ fn listener_text(given: Listener) -> Text {
     text.add("lapse from tone {tone}: {chance_text(lapse)}\n")
   }
 
+  for tone, leaves in given.gives_up.changes {
+    text.add("gives up from tone {tone}: {chance_text(leaves)}\n")
+  }
+
   text.add("guess in lapse: {chance_text(given.guess_in_lapse)}\n")
   text + "guess: {chance_text(given.guess)}\nlapse: {chance_text(given.lapse.first)}"
 }
@@ -90,7 +95,7 @@ test "a procedure and a listener read back as they were written" (
   real: RealProcedure,
   cap: Count,
   pass_above: u8,
-  child: SmallChild,
+  child: RestlessChild,
 ) {
   pass_level = real.quietest + i32(pass_above) % (real.span + 1)
   written = Procedure { ..real.with_cap(cap), pass_level }
@@ -101,7 +106,7 @@ test "a procedure and a listener read back as they were written" (
 
 // It has the optional settings too.
 const full_text: Text = study_text.replace("cap: 20", "cap: 20\nsearch: 15\nedge: 3")
-  + "\nguess: 2%\nguess in lapse: 20%\nlapse from tone 11: 30%"
+  + "\nguess: 2%\nguess in lapse: 20%\nlapse from tone 11: 30%\ngives up from tone 16: 5%"
 
 type Slip = repeated | misspelled | no_value | extra_word | no_colon
 
@@ -245,7 +250,7 @@ test "a limit may be a fraction or a plain zero, and a listener's chance any pla
   expect read_with("100%", "1").listeners[0].bands[3].chance == chance("1")
 }
 
-const change_names: List<Text> = ["lapse"]
+const change_names: List<Text> = ["lapse", "gives up"]
 
 test "a change's tone is a whole number of at least 2" {
   name = each(change_names)
@@ -281,6 +286,7 @@ test "no limit or truth is assumed" {
 
 test "a misspelled setting isn't skipped" {
   expect mistake_with("lapse", "laps") == `17: "laps" isn't a setting of [listener]`
+  expect mistake_with("lapse", "gives up") == `17: "gives up" isn't a setting of [listener]`
   expect mistake_with("cap", "caps") == `12: "caps" isn't a setting of [procedure]`
   expect mistake_with("wrong pass", "miss") == `3: "miss" isn't a setting of [limits]`
 }

@@ -11,7 +11,8 @@ pub data Row { outcome: Outcome, weight: Nat }
 spec fn comes_before(a: Outcome, b: Outcome) -> Bool {
   match a {
     :threshold(level) => if b is :threshold(other) { level < other } else { true }
-    :no_response => b == :cap_reached
+    :no_response => b == :gave_up or b == :cap_reached
+    :gave_up => b == :cap_reached
     :cap_reached => false
   }
 }
@@ -20,11 +21,13 @@ fn rank(outcome: Outcome) -> (Int, Int) {
   match outcome {
     :threshold(level) => (0, level)
     :no_response => (1, 0)
-    :cap_reached => (2, 0)
+    :gave_up => (2, 0)
+    :cap_reached => (3, 0)
   }
 }
 
-// The thresholds that can happen, from quiet to loud, and then the cap in any case.
+// The thresholds that can happen, from quiet to loud, then giving up if it can, and then the cap in
+// any case.
 pub fn distribution(odds: Odds) -> List<Row> {
   claim every outcome: Outcome {
     result.any(row => row.outcome == outcome)

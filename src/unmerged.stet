@@ -20,6 +20,11 @@ spec fn Stage.start(self) -> Stage { Stage { ..self, tones_left: @procedure.cap 
 
 spec fn Stage.later(self) -> Stage { Stage { ..self, tones_left: max(@tones_left - 1, 0) } }
 
+// What one of the next tone's weights adds to an answer, if it's what was asked about.
+spec fn Stage.share(self, weight: Nat, is_asked: Bool) -> Int {
+  if is_asked { weight.value() * @later().one() } else { 0 }
+}
+
 // The answer for a test that has had this history.
 spec fn Stage.unmerged_answer(self, history: [Tone], question: Question) -> Int {
   opaque
@@ -35,12 +40,15 @@ spec fn Stage.unmerged_answer(self, history: [Tone], question: Question) -> Int 
     return if question == :chance_of(:cap_reached) { 1 } else { 0 }
   }
 
+  // The child may give up before the tone, which is then never played.
+  gave_up = @share(@phase().gives_up, question == :chance_of(:gave_up))
   level = @procedure.level_after(history)
-  split = @phase().split_at(level) else return if question == :stuck_at(level) { @one() } else { 0 }
+  split = @phase().split_at(level)
+    else return gave_up + @share(@phase().goes_on, question == :stuck_at(level))
   responded = @later().unmerged_answer(@procedure.extended(history, :response), question)
   missed = @later().unmerged_answer(@procedure.extended(history, :miss), question)
-  this_tone = if question is :length { @one() } else { 0 }
-  this_tone + split.response.value() * responded + split.miss.value() * missed
+  this_tone = @share(@phase().goes_on, question is :length)
+  gave_up + this_tone + split.response.value() * responded + split.miss.value() * missed
 }
 
 // These odds give the same answer as following each history on its own.
