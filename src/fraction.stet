@@ -61,6 +61,20 @@ pub proof fn numerators_add(a: Fraction, b: Fraction, a_above: Int, b_above: Int
   claim a.add(b).stands_for(a_above + b_above, below)
 }
 
+// Returns none if the difference would be negative.
+pub fn Fraction.checked_sub(self, other: Fraction) -> Fraction? {
+  Fraction {
+    numerator: try @numerator.mul(other.denominator).checked_sub(other.numerator.mul(@denominator)),
+    denominator: @denominator.mul(other.denominator),
+  }
+}
+
+// Returns none if `other` is zero.
+pub fn Fraction.checked_div(self, other: Fraction) -> Fraction? {
+  if other.is_zero() { return none }
+  @mul(Fraction { numerator: other.denominator, denominator: other.numerator })
+}
+
 pub fn Fraction.mul(self, other: Fraction) -> Fraction {
   claim result.stands_for(
     @numerator.value() * other.numerator.value(),
