@@ -3,6 +3,10 @@ import big { Nat }
 import ./fraction { Chance, Fraction, exact_quotient, opposite }
 import ./procedure { Level }
 import ./schedule { Schedule }
+import ./spell { Spell, drifting, is_drifting, is_staying, staying, turning_tones }
+import ./weights { Attention, Factors, Weights }
+
+part formulas
 
 // What a test ought to decide about this child.
 pub type Truth = should_pass | should_be_referred
@@ -19,6 +23,8 @@ pub data Listener {
   // The chance of responding to a tone that wasn't heard, while paying attention.
   guess: Chance,
   lapse: Schedule<Chance>,
+  // Without one, lapses are drawn afresh for each tone.
+  spell: Spell? = none,
   // The chance of responding during a lapse, at any level.
   guess_in_lapse: Chance,
   // The chance of refusing to go on, just before a tone.
@@ -30,17 +36,38 @@ pub fn Levels.has(self, level: Level) -> Bool { @low <= level <= @high }
 
 pub fn Levels.overlaps(self, other: Levels) -> Bool { @low <= other.high and other.low <= @high }
 
-// A child who's attending responds if they hear the tone, or else guess.
+// Returns the chance that this tone is part of a spell.
+fn Listener.spell_chance(self, tone: Int, before: Attention) -> Fraction {
+  claim @is_in_spell_with(tone, before, result.numerator.value(), result.denominator.value())
+
+  length = @spell else return fraction.whole(0)
+  if tone == 1 { return @lapse.first }
+  match before {
+    :in_spell => staying(length)
+    :clear => drifting(length, @lapse.on(tone - 1), @lapse.on(tone))
+      else panic("a study is refused if a spell doesn't fit")
+  }
+}
+
+// Returns the chance of a response outside a spell. A child who's attending responds if they hear
+// the tone, or else guess.
 fn Listener.response_chance(self, tone: Int, hears: Chance) -> Fraction {
   claim @responds_with(tone, hears, result.numerator.value(), result.denominator.value())
 
+  attending = hears.add(opposite(hears).mul(@guess))
+  if @spell is not none { return attending }
   lapse = @lapse.on(tone)
-  attending = opposite(lapse).mul(hears.add(opposite(hears).mul(@guess)))
-  attending.add(lapse.mul(@guess_in_lapse))
+  opposite(lapse).mul(attending).add(lapse.mul(@guess_in_lapse))
 }
 
 // The chances of a response and of a miss at some levels, as parts of a Phase's `goes_on`.
-pub data Split { levels: Levels, response: Nat, miss: Nat }
+pub data Split { levels: Levels, response: Factors, miss: Factors }
+
+// Whatever came before, the two replies add up to `whole`.
+pub spec fn Split.shares_out(self, whole: Nat) -> Bool {
+  @response.after_clear.total() + @miss.after_clear.total() == whole.value()
+    and @response.after_spell.total() + @miss.after_spell.total() == whole.value()
+}
 
 // A listener's chances during a run of tones in which they don't change. They're over one
 // denominator, so that following a history only takes whole numbers.
@@ -51,80 +78,73 @@ pub type Phase {
   pub readonly splits: List<Split>,
 }
   claim @gives_up.value() + @goes_on.value() == @scale.value() and @scale.value() > 0
-  claim every split in @splits {
-    split.response.value() + split.miss.value() == @goes_on.value()
-  }
+  claim every split in @splits { split.shares_out(@goes_on) }
 
-// The denominator of a response chance.
-spec fn Listener.ways(self, tone: Int, hears: Fraction) -> Int {
-  @lapse.in_force(tone).denominator.value() * hears.denominator.value() * @guess.denominator.value()
-    * @guess_in_lapse.denominator.value()
+// Divides `whole` between something that has this chance, and its opposite.
+fn shares(chance: Fraction, whole: Nat) -> (Nat, Nat) {
+  claim chance.stands_for(result.0.value(), whole.value())
+  claim result.0.value() + result.1.value() == whole.value()
+
+  share = exact_quotient(chance.numerator.mul(whole), chance.denominator)
+  (share, whole.checked_sub(share) else panic("a chance is at most 1"))
 }
 
-// Its numerator, from the other side: the ways to pay attention, less those in which the child then
-// neither hears nor guesses, and the ways to lapse and press anyway.
-spec fn Listener.responding(self, tone: Int, hears: Fraction) -> Int {
-  lapse = @lapse.in_force(tone)
-  attends = lapse.denominator.value() - lapse.numerator.value()
-  not_heard = hears.denominator.value() - hears.numerator.value()
-  not_guessed = @guess.denominator.value() - @guess.numerator.value()
-  both = hears.denominator.value() * @guess.denominator.value()
-  attends * (both - not_heard * not_guessed) * @guess_in_lapse.denominator.value()
-    + lapse.numerator.value() * both * @guess_in_lapse.numerator.value()
-}
+// Returns the weights of a response and of a miss.
+fn Listener.replies(
+  self,
+  tone: Int,
+  hears: Chance,
+  before: Attention,
+  goes_on: Nat,
+) -> (Weights, Weights) {
+  claim @replies_with(tone, hears, before, result.0, result.1)
+  claim result.0.total() + result.1.total() == goes_on.value()
 
-spec fn Listener.responds_with(self, tone: Int, hears: Fraction, weight: Int, scale: Int) -> Bool {
-  weight * @ways(tone, hears) == @responding(tone, hears) * scale
-}
-
-proof fn cancel(a: Int, b: Int, factor: Int) {
-  require factor > 0 and a * factor == b * factor
-  claim a == b
+  (in_spell, clear) = shares(@spell_chance(tone, before), goes_on)
+  (pressed, silent) = shares(@guess_in_lapse, in_spell)
+  (responded, missed) = shares(@response_chance(tone, hears), clear)
+  (Weights { clear: responded, in_spell: pressed }, Weights { clear: missed, in_spell: silent })
 }
 
 fn Listener.split(self, tone: Int, band: Band, goes_on: Nat) -> Split {
-  claim result.levels == band.levels
-  claim @responds_with(tone, band.chance, result.response.value(), goes_on.value())
-  claim result.response.value() + result.miss.value() == goes_on.value()
+  claim @splits_as(tone, band, result) and result.shares_out(goes_on)
 
-  chance = @response_chance(tone, band.chance)
-  response = exact_quotient(chance.numerator.mul(goes_on), chance.denominator)
-  miss = goes_on.checked_sub(response) else panic("a response chance is at most 1")
-  proof cancel(
-    response.value() * @ways(tone, band.chance),
-    @responding(tone, band.chance) * goes_on.value(),
-    chance.denominator.value(),
-  )
-  Split { levels: band.levels, response, miss }
+  after_clear = @replies(tone, band.chance, :clear, goes_on)
+  after_spell = @replies(tone, band.chance, :in_spell, goes_on)
+  Split {
+    levels: band.levels,
+    response: Factors { after_clear: after_clear.0, after_spell: after_spell.0 },
+    miss: Factors { after_clear: after_clear.1, after_spell: after_spell.1 },
+  }
 }
 
-// The phase has this listener's chances for this tone.
-spec fn Listener.is_in_phase(self, tone: Int, phase: Phase) -> Bool {
-  @gives_up.in_force(tone).stands_for(phase.gives_up.value(), phase.scale.value())
-    and phase.splits.size == @bands.size
-    and every at, split in phase.splits {
-      split.levels == @bands[at].levels
-        and @responds_with(tone, @bands[at].chance, split.response.value(), phase.goes_on.value())
+// Returns the least number that `replies` can share out in whole numbers, at every level.
+fn Listener.common_denominator(self, tone: Int) -> Nat {
+  var chances = List<Fraction>()
+  for before in Attention.all {
+    in_spell = @spell_chance(tone, before)
+    chances.extend([in_spell, in_spell.mul(@guess_in_lapse)])
+    for band in @bands {
+      chances.push(opposite(in_spell).mul(@response_chance(tone, band.chance)))
     }
+  }
+
+  var common = Nat.from_u64(1)
+  for chance in chances {
+    denominator = chance.in_lowest_terms().denominator
+    common = common.mul(exact_quotient(denominator, common.gcd(denominator)))
+  }
+
+  common
 }
 
 fn Listener.phase(self, tone: Int) -> Phase {
   claim @is_in_phase(tone, result)
 
-  var common = Nat.from_u64(1)
-  for band in @bands {
-    denominator = @response_chance(tone, band.chance).in_lowest_terms().denominator
-    common = common.mul(exact_quotient(denominator, common.gcd(denominator)))
-  }
-
   leaving = @gives_up.on(tone).in_lowest_terms()
-  goes_on = opposite(leaving).numerator.mul(common)
-  Phase {
-    scale: leaving.denominator.mul(common),
-    gives_up: leaving.numerator.mul(common),
-    goes_on,
-    splits: @bands.map(band => @split(tone, band, goes_on)),
-  }
+  scale = leaving.denominator.mul(@common_denominator(tone))
+  (gives_up, goes_on) = shares(leaving, scale)
+  Phase { scale, gives_up, goes_on, splits: @bands.map(band => @split(tone, band, goes_on)) }
 }
 
 // A listener's chances for every tone.
@@ -136,7 +156,13 @@ pub fn Responder.new(listener: Listener) -> Responder {
   }
 
   var phases = Schedule { first: listener.phase(1) }
-  for tone in listener.lapse.changes.keys() + listener.gives_up.changes.keys() {
+  lapse_turns = if listener.spell is none {
+    listener.lapse.changes.keys()
+  } else {
+    turning_tones(listener.lapse)
+  }
+
+  for tone in lapse_turns + listener.gives_up.changes.keys() {
     phases.changes[tone] = listener.phase(tone)
   }
 

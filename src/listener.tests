@@ -1,12 +1,12 @@
 import ./samples { band, chance, changing, child }
 
-// Returns the chances of a response and of a miss.
+// Returns the chances of a response and of a miss, for a listener with no spells.
 fn chances_at(listener: Listener, level: Level, tone: Int = 1) -> Text? {
   responder = Responder.new(listener)
   phase = responder.phases.on(tone)
   split = try phase.split_at(level)
-  response = Fraction { numerator: split.response, denominator: phase.scale }
-  miss = Fraction { numerator: split.miss, denominator: phase.scale }
+  response = Fraction { numerator: split.response.after_clear.clear, denominator: phase.scale }
+  miss = Fraction { numerator: split.miss.after_clear.clear, denominator: phase.scale }
   "{response.exact_text()} {miss.exact_text()}"
 }
 

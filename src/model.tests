@@ -284,19 +284,62 @@ pub fn count_histories(procedure: Procedure, ways_to_respond: fn(Int, Int) -> In
   counts
 }
 
-// A child who may also give up.
-pub data RestlessChild { small: SmallChild, giving_up: Lines }
+type Staying = Int where 0 <= it <= 2
+
+// A child who may also give up, and have spells. `staying` is in thirds.
+pub data RestlessChild { small: SmallChild, staying: Staying?, giving_up: Lines }
 
 pub fn RestlessChild.listener(self) -> Listener {
-  Listener { ..@small.listener(), gives_up: schedule_of(zero(), @giving_up) }
+  spell = @staying.map(stays => Fraction {
+    numerator: Nat.from_u64(3),
+    denominator: Nat.from_u64(u64(3 - stays)),
+  })
+
+  Listener { ..@small.listener(), spell, gives_up: schedule_of(zero(), @giving_up) }
 }
 
-// Each tone has dice for giving up, attention, hearing and guessing.
-const attention_sides = 3
+// Each tone has dice for giving up, attention, hearing and guessing. With chances in thirds, the
+// chance of drifting off is always a whole number of eighteenths.
+const attention_sides = 18
 pub const throws_per_tone = 3 * attention_sides * 3 * 3
 
-fn RestlessChild.ways_to_lapse(self, tone: Int) -> Int {
+pub fn RestlessChild.lapse_on(self, tone: Int) -> Thirds {
   chance_on(tone, @small.lapse, @small.tiring)
+}
+
+// Tries every side of the die, for a D with L(n) = L(n-1) × S + (1 - L(n-1)) × D.
+fn RestlessChild.ways_to_drift(self, stays: Staying, tone: Int) -> Int? {
+  before = @lapse_on(tone - 1)
+  for ways in 0..=attention_sides {
+    if 18 * @lapse_on(tone) == 6 * before * stays + (3 - before) * ways { return ways }
+  }
+
+  none
+}
+
+pub fn RestlessChild.first_misfit(self) -> Int? {
+  stays = try @staying
+  for tone in 2..20 {
+    if @ways_to_drift(stays, tone) is none { return tone }
+  }
+
+  none
+}
+
+// A study is refused if a spell doesn't fit, so this gives up lapse lines until it does.
+pub fn RestlessChild.fitted(self) -> RestlessChild {
+  var child = self
+  while child.first_misfit() is not none {
+    if child.small.tiring.pop() is none { child.small.lapse = 1 }
+  }
+
+  child
+}
+
+fn RestlessChild.ways_to_lapse(self, lapses: [Bool]) -> Int {
+  tone = lapses.size + 1
+  (some(stays), some(was_lapse)) = (@staying, lapses.last()) else return 6 * @lapse_on(tone)
+  if was_lapse { 6 * stays } else { @ways_to_drift(stays, tone) else panic("the spell fits") }
 }
 
 // Out of the 9 throws for hearing and guessing.
@@ -338,7 +381,7 @@ pub fn RestlessChild.list_histories(self, procedure: Procedure) -> Listing {
 
     level = level_after(procedure, path.tones)
     _ = listing.played.add(level)
-    lapsing = @ways_to_lapse(tone)
+    lapsing = @ways_to_lapse(path.lapses)
     for (is_lapse, attention) in [(true, lapsing), (false, attention_sides - lapsing)] {
       responding = @ways_to_respond(level, is_lapse)
       for (responded, reply) in [(true, responding), (false, 9 - responding)] {

@@ -7,6 +7,7 @@ import big { Nat }
 import ./fraction { Fraction }
 import ./listener { Phase, Responder, Split }
 import ./procedure { Level, Outcome, Procedure, Progress, Reply, Test, Tone, after_returns }
+import ./weights { Attention, Factors, Weights }
 
 part unmerged, proofs/odds
 
@@ -32,11 +33,11 @@ pub type Odds {
   // Only the outcomes that can happen have an entry.
   claim are_possible(@weights.entry_list())
 
-spec fn are_possible<K: Key + Copy>(entries: [MapEntry<K, Nat>]) -> Bool {
+spec fn are_possible(entries: [MapEntry<Outcome, Nat>]) -> Bool {
   every entry in entries { entry.value.value() > 0 }
 }
 
-spec fn total<K: Key + Copy>(entries: [MapEntry<K, Nat>]) -> Int {
+spec fn total(entries: [MapEntry<Outcome, Nat>]) -> Int {
   entries.sum(entry => entry.value.value())
 }
 
@@ -72,42 +73,51 @@ fn Stage.next_phase(self) -> read Phase {
 }
 
 // The weights of the tests that are still running, and of those that have ended.
-type Histories { running: Map<Progress, Nat>, ended: Map<Outcome, Nat> }
-  claim are_possible(@running.entry_list()) and are_possible(@ended.entry_list())
+type Histories { running: Map<Progress, Weights>, ended: Map<Outcome, Nat> }
+  claim every _, weights in @running { weights.total() > 0 }
+  claim are_possible(@ended.entry_list())
 
-fn merge<K: Key + Copy>(edit weights: Map<K, Nat>, take key: K, weight: Nat) {
-  claim is_merged((old weights).entry_list(), weights.entry_list(), old key, weight.value())
+fn merge(edit weights: Map<Outcome, Nat>, outcome: Outcome, weight: Nat) {
+  claim is_merged((old weights).entry_list(), weights.entry_list(), outcome, weight.value())
   claim total(weights.entry_list()) == total((old weights).entry_list()) + weight.value()
   claim if are_possible((old weights).entry_list()) { are_possible(weights.entry_list()) }
 
   if weight.is_zero() { return }
-  edit merged = weights.get_or_insert(key, Nat.zero())
+  edit merged = weights.get_or_insert(outcome, Nat.zero())
   merged = merged.add(weight)
 }
 
-fn Histories.add(edit self, take test: Test, weight: Nat) {
-  claim @total() == (old self).total() + weight.value()
-  claim adds_answers(old self, self, old test, weight.value())
+fn Histories.add(edit self, take test: Test, weights: Weights) {
+  claim @total() == (old self).total() + weights.total()
+  claim adds_answers(old self, self, old test, weights)
 
+  if weights.is_zero() { return }
   match take test {
-    :running(progress) => merge(edit @running, progress, weight)
-    :ended(outcome) => merge(edit @ended, outcome, weight)
+    :running(progress) => {
+      edit merged = @running.get_or_insert(progress, Weights.zero())
+      merged = merged.add(weights)
+    }
+    :ended(outcome) => merge(edit @ended, outcome, weights.added_to(Nat.zero()))
   }
 
-  proof adding_adds_answers(old self, self, old test, weight.value())
+  proof adding_adds_answers(old self, self, old test, weights)
 }
 
 fn Histories.at_start(procedure: Procedure) -> Histories {
   var histories = Histories { running: Map(), ended: Map() }
-  histories.add(:running(procedure.begin()), Nat.from_u64(1))
+  histories.add(:running(procedure.begin()), Weights {
+    clear: Nat.from_u64(1),
+    in_spell: Nat.zero(),
+  })
+
   histories
 }
 
 fn Histories.running_weight(self) -> Nat {
-  claim result.value() == total(@running.entry_list())
+  claim result.value() == running_total(@running.entry_list())
 
   var sum = Nat.zero()
-  for _, weight in @running { sum = sum.add(weight) }
+  for _, weights in @running { sum = weights.added_to(sum) }
   sum
 }
 
@@ -121,7 +131,13 @@ fn scaled(ended: Map<Outcome, Nat>, factor: Nat) -> Map<Outcome, Nat> {
 }
 
 // Adds the two histories that follow from a running test.
-fn Histories.add_replies(edit self, stage: Stage, phase: Phase, progress: Progress, weight: Nat) {
+fn Histories.add_replies(
+  edit self,
+  stage: Stage,
+  phase: Phase,
+  progress: Progress,
+  weights: Weights,
+) {
   require stage.tones_left > 0
   proved require identical(phase, stage.phase())
   claim if fails UncoveredLevel { level } {
@@ -129,19 +145,19 @@ fn Histories.add_replies(edit self, stage: Stage, phase: Phase, progress: Progre
   }
 
   claim if succeeds {
-    @total() == (old self).total() + weight.value() * stage.phase().goes_on.value()
-      and plays_one(old self, self, stage, progress, weight.value())
+    @total() == (old self).total() + weights.total() * phase.goes_on.value()
+      and plays_one(old self, self, stage, progress, weights)
   }
 
   split = phase.split_at(progress.level) else fail UncoveredLevel { level: progress.level }
   later = stage.tones_left - 1
-  @add(stage.procedure.after(progress, :response, later), weight.mul(split.response))
+  @add(stage.procedure.after(progress, :response, later), weights.times(split.response))
   spec between = self
-  @add(stage.procedure.after(progress, :miss, later), weight.mul(split.miss))
+  @add(stage.procedure.after(progress, :miss, later), weights.times(split.miss))
 
   // The two replies share out all of this history's weight.
-  prove split.response.value() + split.miss.value() == stage.phase().goes_on.value()
-  proof both_replies_play_one(old self, between, self, stage, progress, weight.value(), split)
+  prove split.shares_out(phase.goes_on)
+  proof both_replies_play_one(old self, between, self, stage, progress, weights, split)
 }
 
 // Plays one tone in each test that's still running, unless the child gives up first.
@@ -149,34 +165,35 @@ fn Histories.after_tone(self, stage: Stage) -> Histories {
   require stage.tones_left > 0
   claim if fails UncoveredLevel { level } {
     stage.phase().split_at(level) is none
+      and stage.phase().goes_on.value() > 0
       and any progress, _ in @running { progress.level == level }
   }
 
   claim if succeeds {
-    result.total() == @total() * stage.phase().scale.value()
-      and keeps_answers(self, result, stage, @running.entry_list())
+    result.total() == @total() * stage.phase().scale.value() and keeps_answers(self, result, stage)
   }
 
   phase = stage.next_phase()
   var next = Histories { running: Map(), ended: scaled(@ended, phase.scale) }
   if not phase.gives_up.is_zero() {
-    next.add(:ended(:gave_up), @running_weight().mul(phase.gives_up))
+    merge(edit next.ended, :gave_up, @running_weight().mul(phase.gives_up))
   }
 
   // A tone that's never played needs no chance for its level.
   if phase.goes_on.is_zero() { return next }
 
-  spec var played: [MapEntry<Progress, Nat>] = []
-  for progress, weight in @running {
+  spec unplayed = next
+  spec var played: [MapEntry<Progress, Weights>] = []
+  for progress, weights in @running {
     invariant identical(played + _rest.entry_list(), @running.entry_list())
-    invariant next.total() + total(_rest.entry_list()) * phase.goes_on.value()
+    invariant next.total() + running_total(_rest.entry_list()) * phase.goes_on.value()
       == @total() * phase.scale.value()
-    invariant keeps_answers(self, next, stage, played)
+    invariant plays_all(unplayed, next, stage, played)
 
     spec before = next
-    next.add_replies(stage, phase, progress, weight)
-    spec entry = MapEntry { key: progress, value: weight }
-    proof one_more_keeps_answers(self, before, next, stage, played, entry)
+    next.add_replies(stage, phase, progress, weights)
+    spec entry = MapEntry { key: progress, value: weights }
+    proof one_more_is_played(unplayed, before, next, stage, played, entry)
     spec played = played + [entry]
   }
 
@@ -189,7 +206,7 @@ fn Histories.at_cap(take self) -> Map<Outcome, Nat> {
     (old @ended).entry_list(),
     result.entry_list(),
     :cap_reached,
-    total((old @running).entry_list()),
+    running_total((old @running).entry_list()),
   )
   claim total(result.entry_list()) == (old self).total()
 

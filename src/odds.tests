@@ -221,8 +221,9 @@ type RestlessCap = Int where 1 <= it <= 7
 test "a restless child's odds are those of listing every history of replies and attention" (
   small: SmallProcedure,
   cap: RestlessCap,
-  restless: RestlessChild,
+  drawn: RestlessChild,
 ) {
+  restless = drawn.fitted()
   procedure = small.with_cap(cap)
   expect_counts(odds_for(procedure, restless.listener()), restless.list_histories(procedure).counts)
 }
@@ -230,8 +231,9 @@ test "a restless child's odds are those of listing every history of replies and 
 test "a restless child needs a chance for just the levels that they can be played" (
   small: SmallProcedure,
   cap: RestlessCap,
-  restless: RestlessChild,
+  drawn: RestlessChild,
 ) {
+  restless = drawn.fitted()
   procedure = small.with_cap(cap)
   listing = restless.list_histories(procedure)
   var sparse = restless.listener()
@@ -241,5 +243,52 @@ test "a restless child needs a chance for just the levels that they can be playe
     bands = sparse.bands.filter(kept => kept.levels.low != missing)
     expect odds_for(procedure, Listener { ..sparse, bands }) fails UncoveredLevel { level }
       and level == missing
+  }
+}
+
+test "histories that differ only in attention count as one toward the limit" (
+  small: SmallProcedure,
+  cap: RestlessCap,
+  drawn: RestlessChild,
+) {
+  restless = drawn.fitted()
+  procedure = small.with_cap(cap)
+  listing = restless.list_histories(procedure)
+  var apart = Map<Int, Set<Progress>>()
+  for history in listing.running {
+    var progress = procedure.begin()
+    for at, tone in history {
+      reply: Reply = if tone.responded { :response } else { :miss }
+      :running(later) = procedure.after(progress, reply, cap - at - 1) else panic("it's running")
+      progress = later
+    }
+
+    _ = apart.get_or_insert(history.size, Set()).add(progress)
+  }
+
+  most = apart.map((_, running) => running.size).max() else panic("there's the empty history")
+  responder = Responder.new(restless.listener())
+  expect_counts(follow(procedure, responder, most), listing.counts)
+  if most > 1 {
+    expect follow(procedure, responder, most - 1) fails TooManyHistories {}
+  }
+}
+
+test "spells never change how common a lapse is on any tone" (drawn: RestlessChild) {
+  // This child misses just the tones that are lapses, and never gives up.
+  restless = drawn.fitted()
+  keen = Listener { ..child(0), lapse: restless.listener().lapse, spell: restless.listener().spell }
+  responder = Responder.new(keen)
+  var weights = Weights { clear: Nat.from_u64(1), in_spell: Nat.zero() }
+  for tone in 1..=12 {
+    split = responder.phases.on(tone).split_at(0) else panic("the child has that level")
+    missed = weights.times(split.miss)
+    weights = missed.add(weights.times(split.response))
+    lapses = Fraction {
+      numerator: missed.added_to(Nat.zero()),
+      denominator: weights.added_to(Nat.zero()),
+    }
+
+    expect lapses.is_equal_to(fraction.whole(u64(restless.lapse_on(tone))).divided_by(3))
   }
 }

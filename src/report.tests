@@ -28,7 +28,7 @@ fn SmallStudy.procedure(self, at: Int) -> Procedure {
 
 fn SmallStudy.listener(self, at: Int) -> Listener {
   truth: Truth = if @pupils[at].should_pass { :should_pass } else { :should_be_referred }
-  Listener { ..@pupils[at].child.listener(), name: "L{at}", truth }
+  Listener { ..@pupils[at].child.fitted().listener(), name: "L{at}", truth }
 }
 
 fn SmallStudy.printed_lines(self) -> List<Text> {
@@ -41,14 +41,14 @@ fn SmallStudy.printed_lines(self) -> List<Text> {
   printed.lines().filter(line => not line.is_empty()).map(line => line.words().list().join(" "))
 }
 
-fn rounded(above: Int, below: Int) -> Text {
-  thousandths = (2000 * above + below) / (2 * below)
+fn rounded(above: i128, below: i128) -> Text {
+  thousandths = Int((2000 * above + below) / (2 * below))
   "{thousandths / 1000}.{(thousandths % 1000).zero_pad(3)}"
 }
 
 fn percent(ways: Int) -> Text {
-  if 0 < ways * 200_000 < all_ways { return "<0.001%" }
-  if 0 < (all_ways - ways) * 200_000 <= all_ways { return ">99.999%" }
+  if 0 < i128(ways) * 200_000 < all_ways { return "<0.001%" }
+  if 0 < i128(all_ways - ways) * 200_000 <= all_ways { return ">99.999%" }
   "{rounded(100 * ways, all_ways)}%"
 }
 
@@ -71,7 +71,7 @@ fn out_of_all_ways(count: Nat?, cap: Int) -> Int {
 }
 
 fn model_trial(procedure: Procedure, pupil: Pupil) -> ModelTrial {
-  counts = pupil.child.list_histories(procedure).counts
+  counts = pupil.child.fitted().list_histories(procedure).counts
   var lines: List<Text> = ["Threshold Decision Chance Exactly"], passed = 0
   for level in procedure.quietest..=procedure.loudest {
     ways = out_of_all_ways(counts.outcomes.get(:threshold(level)), procedure.cap)

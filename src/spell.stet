@@ -1,6 +1,6 @@
 // Lapses that come in spells, and are still just as common on each tone as was entered.
 import ./fraction { Chance, Fraction, opposite }
-import ./schedule { Schedule }
+import ./schedule { LaterTone, Schedule }
 
 // How many tones a lapse lasts on average.
 pub type Spell = Fraction where it.denominator.compare(it.numerator) <= 0
@@ -50,8 +50,8 @@ pub fn drifting(spell: Spell, before: Chance, now: Chance) -> Chance? {
 
 // Returns the tones whose chances of staying or drifting can differ from those of the tone before.
 // They depend on the lapse chances of two tones, so each change is felt twice.
-pub fn turning_tones(lapse: Schedule<Chance>) -> List<Int> {
-  var tones: List<Int> = [2]
+pub fn turning_tones(lapse: Schedule<Chance>) -> List<LaterTone> {
+  var tones: List<LaterTone> = [2]
   for tone, _ in lapse.changes { tones.extend([tone, tone + 1]) }
   tones
 }

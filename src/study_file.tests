@@ -95,8 +95,9 @@ test "a procedure and a listener read back as they were written" (
   real: RealProcedure,
   cap: Count,
   pass_above: u8,
-  child: RestlessChild,
+  drawn: RestlessChild,
 ) {
+  child = RestlessChild { ..drawn, staying: none }
   pass_level = real.quietest + i32(pass_above) % (real.span + 1)
   written = Procedure { ..real.with_cap(cap), pass_level }
   found = read("{listener_text(child.listener())}\n{study_text}\n{procedure_text(written)}")

@@ -1,5 +1,5 @@
-// The definition of the odds, which only proofs use. It tries both replies to every tone, by the
-// rules in history.stet, and so merges and forgets nothing.
+// The definition of the odds, which only proofs use. It tries both replies to every tone, both in a
+// spell and out of one, by the rules in history.stet, and so merges and forgets nothing.
 part of odds
 
 // The chance of one outcome, the expected number of tones that are still to be played, or the
@@ -25,8 +25,13 @@ spec fn Stage.share(self, weight: Nat, is_asked: Bool) -> Int {
   if is_asked { weight.value() * @later().one() } else { 0 }
 }
 
-// The answer for a test that has had this history.
-spec fn Stage.unmerged_answer(self, history: [Tone], question: Question) -> Int {
+// The answer for a test that has had this history, and whose last tone left this attention.
+spec fn Stage.unmerged_answer(
+  self,
+  history: [Tone],
+  attention: Attention,
+  question: Question,
+) -> Int {
   opaque
 
   decreases @tones_left
@@ -45,10 +50,14 @@ spec fn Stage.unmerged_answer(self, history: [Tone], question: Question) -> Int 
   level = @procedure.level_after(history)
   split = @phase().split_at(level)
     else return gave_up + @share(@phase().goes_on, question == :stuck_at(level))
-  responded = @later().unmerged_answer(@procedure.extended(history, :response), question)
-  missed = @later().unmerged_answer(@procedure.extended(history, :miss), question)
-  this_tone = @share(@phase().goes_on, question is :length)
-  gave_up + this_tone + split.response.value() * responded + split.miss.value() * missed
+  (responded, response) = (@procedure.extended(history, :response), split.response.after(attention))
+  (missed, miss) = (@procedure.extended(history, :miss), split.miss.after(attention))
+  gave_up
+    + @share(@phase().goes_on, question is :length)
+    + response.clear.value() * @later().unmerged_answer(responded, :clear, question)
+    + response.in_spell.value() * @later().unmerged_answer(responded, :in_spell, question)
+    + miss.clear.value() * @later().unmerged_answer(missed, :clear, question)
+    + miss.in_spell.value() * @later().unmerged_answer(missed, :in_spell, question)
 }
 
 // These odds give the same answer as following each history on its own.
@@ -65,13 +74,13 @@ pub spec fn Odds.is_exact(
     weight_for(@weights.entry_list(), question)
   }
 
-  weight * start.one() == start.unmerged_answer([], question) * @denominator.value()
+  weight * start.one() == start.unmerged_answer([], :clear, question) * @denominator.value()
 }
 
 // Some history that can really happen plays this level within the cap, and it has no chance.
 pub spec fn gets_stuck(procedure: Procedure, responder: Responder, level: Level) -> Bool {
   start = Stage { procedure, responder, tones_left: procedure.cap }
-  start.unmerged_answer([], :stuck_at(level)) > 0
+  start.unmerged_answer([], :clear, :stuck_at(level)) > 0
 }
 
 // The weight that `is_exact` holds to this outcome's chance.

@@ -7,7 +7,7 @@ fn Stage.known_after(self, progress: Progress, reply: Reply) -> Test? {
 }
 
 // The same as `unmerged_answer`, from only what a test remembers of its history.
-spec fn Stage.answer(self, test: Test?, question: Question) -> Int {
+spec fn Stage.answer(self, test: Test?, attention: Attention, question: Question) -> Int {
   opaque
 
   decreases @tones_left
@@ -21,45 +21,75 @@ spec fn Stage.answer(self, test: Test?, question: Question) -> Int {
         return if question == :chance_of(:cap_reached) { 1 } else { 0 }
       }
 
+      gave_up = @share(@phase().gives_up, question == :chance_of(:gave_up))
       split = @phase().split_at(progress.level)
-        else return if question == :stuck_at(progress.level) { @one() } else { 0 }
-      responded = @later().answer(@known_after(progress, :response), question)
-      missed = @later().answer(@known_after(progress, :miss), question)
-      this_tone = if question is :length { @one() } else { 0 }
-      this_tone + split.response.value() * responded + split.miss.value() * missed
+        else return gave_up + @share(@phase().goes_on, question == :stuck_at(progress.level))
+      (responded, response) = (@known_after(progress, :response), split.response.after(attention))
+      (missed, miss) = (@known_after(progress, :miss), split.miss.after(attention))
+      gave_up
+        + @share(@phase().goes_on, question is :length)
+        + response.clear.value() * @later().answer(responded, :clear, question)
+        + response.in_spell.value() * @later().answer(responded, :in_spell, question)
+        + miss.clear.value() * @later().answer(missed, :clear, question)
+        + miss.in_spell.value() * @later().answer(missed, :in_spell, question)
     }
   }
 }
 
-proof fn forgetting_keeps_answer(stage: Stage, test: Test, history: [Tone], question: Question) {
+proof fn forgetting_keeps_answer(
+  stage: Stage,
+  test: Test,
+  history: [Tone],
+  attention: Attention,
+  question: Question,
+) {
   spec procedure = stage.procedure
 
   require procedure.stands_for(test, history, stage.tones_left)
   require history.size + stage.tones_left <= procedure.cap
   decreases stage.tones_left
 
-  claim stage.answer(test, question) == stage.unmerged_answer(history, question)
+  claim stage.answer(test, attention, question)
+    == stage.unmerged_answer(history, attention, question)
 
   if test is :running(progress) and stage.tones_left > 0 {
-    prove every reply: Reply {
-      stage.later().answer(stage.known_after(progress, reply), question)
-        == stage.later().unmerged_answer(procedure.extended(history, reply), question)
+    prove every reply: Reply, left: Attention {
+      stage.later().answer(stage.known_after(progress, reply), left, question)
+        == stage.later().unmerged_answer(procedure.extended(history, reply), left, question)
     } by {
       after_returns(procedure, progress, history, reply, stage.tones_left - 1)
       next = procedure.after(progress, reply, stage.tones_left - 1)
-      forgetting_keeps_answer(stage.later(), next, procedure.extended(history, reply), question)
+      forgetting_keeps_answer(
+        stage.later(),
+        next,
+        procedure.extended(history, reply),
+        left,
+        question,
+      )
     }
   }
 }
 
-spec fn Histories.total(self) -> Int { total(@running.entry_list()) + total(@ended.entry_list()) }
+spec fn running_total(running: [MapEntry<Progress, Weights>]) -> Int {
+  running.sum(entry => entry.value.total())
+}
+
+spec fn Histories.total(self) -> Int {
+  running_total(@running.entry_list()) + total(@ended.entry_list())
+}
+
+// What a merged history with these weights adds to an answer.
+spec fn Stage.weighted_answer(self, test: Test?, weights: Weights, question: Question) -> Int {
+  weights.clear.value() * @answer(test, :clear, question)
+    + weights.in_spell.value() * @answer(test, :in_spell, question)
+}
 
 spec fn running_answer(
-  running: [MapEntry<Progress, Nat>],
+  running: [MapEntry<Progress, Weights>],
   stage: Stage,
   question: Question,
 ) -> Int {
-  running.sum(entry => entry.value.value() * stage.answer(Test.running(entry.key), question))
+  running.sum(entry => stage.weighted_answer(Test.running(entry.key), entry.value, question))
 }
 
 // The weighted sum of all these tests' answers.
@@ -73,16 +103,39 @@ spec fn length_answer(tones: Int, stage: Stage, question: Question) -> Int {
   if question is :length { tones * stage.one() } else { 0 }
 }
 
-spec fn is_merged<K: Key + Copy>(
-  before: [MapEntry<K, Nat>],
-  after: [MapEntry<K, Nat>],
-  key: K,
+// What the next tone itself adds to the answer of a running test, whatever the reply is.
+spec fn Stage.tone_answer(self, question: Question) -> Int {
+  @share(@phase().gives_up, question == :chance_of(:gave_up))
+    + @share(@phase().goes_on, question is :length)
+}
+
+spec fn is_merged(
+  before: [MapEntry<Outcome, Nat>],
+  after: [MapEntry<Outcome, Nat>],
+  key: Outcome,
   weight: Int,
 ) -> Bool {
   if weight == 0 { return identical(after, before) }
   merged = map_get(after, key) else return false
   earlier = if map_get(before, key) is some(was) { was.value() } else { 0 }
   identical(after, map_with_entry(before, key, merged)) and merged.value() == earlier + weight
+}
+
+spec fn are_merged(
+  before: [MapEntry<Progress, Weights>],
+  after: [MapEntry<Progress, Weights>],
+  key: Progress,
+  weights: Weights,
+) -> Bool {
+  merged = map_get(after, key) else return false
+  identical(after, map_with_entry(before, key, merged))
+    and if map_get(before, key) is some(was) {
+      merged.clear.value() == was.clear.value() + weights.clear.value()
+        and merged.in_spell.value() == was.in_spell.value() + weights.in_spell.value()
+    } else {
+      merged.clear.value() == weights.clear.value()
+        and merged.in_spell.value() == weights.in_spell.value()
+    }
 }
 
 spec fn is_scaled(
@@ -96,10 +149,10 @@ spec fn is_scaled(
 }
 
 // `after` is `before` and one more test.
-spec fn adds_answers(before: Histories, after: Histories, test: Test?, weight: Int) -> Bool {
+spec fn adds_answers(before: Histories, after: Histories, test: Test?, weights: Weights) -> Bool {
   every stage: Stage, question: Question {
     after.answer(stage, question)
-      == before.answer(stage, question) + weight * stage.answer(test, question)
+      == before.answer(stage, question) + stage.weighted_answer(test, weights, question)
   }
 }
 
@@ -109,34 +162,41 @@ spec fn plays_one(
   after: Histories,
   stage: Stage,
   progress: Progress,
-  weight: Int,
+  weights: Weights,
 ) -> Bool {
   every question: Question {
-    after.answer(stage.later(), question) + length_answer(weight, stage, question)
+    after.answer(stage.later(), question) + weights.total() * stage.tone_answer(question)
       == before.answer(stage.later(), question)
-        + weight * stage.answer(Test.running(progress), question)
+        + stage.weighted_answer(Test.running(progress), weights, question)
   }
 }
 
-// `after` stands for the ended tests of `before` and those that were `played`, a tone later.
-spec fn keeps_answers(
+// `after` is `before` and all the tests that were `played`, each moved on by a tone.
+spec fn plays_all(
   before: Histories,
   after: Histories,
   stage: Stage,
-  played: [MapEntry<Progress, Nat>],
+  played: [MapEntry<Progress, Weights>],
 ) -> Bool {
   every question: Question {
-    weight_for(before.ended.entry_list(), question) * stage.one()
-        + running_answer(played, stage, question)
-      == after.answer(stage.later(), question) + length_answer(total(played), stage, question)
+    after.answer(stage.later(), question) + running_total(played) * stage.tone_answer(question)
+      == before.answer(stage.later(), question) + running_answer(played, stage, question)
+  }
+}
+
+// `after` stands for `before`, a tone later.
+spec fn keeps_answers(before: Histories, after: Histories, stage: Stage) -> Bool {
+  tones = running_total(before.running.entry_list()) * stage.phase().goes_on.value()
+  every question: Question {
+    before.answer(stage, question)
+      == after.answer(stage.later(), question) + length_answer(tones, stage.later(), question)
   }
 }
 
 // With the tones that they've played, these histories answer as the whole test does from its start.
 spec fn is_on_course(histories: Histories, tones: Int, stage: Stage) -> Bool {
-  start = Stage { ..stage, tones_left: stage.procedure.cap }
   every question: Question {
-    start.answer(Test.running(stage.procedure.begin()), question)
+    stage.start().answer(Test.running(stage.procedure.begin()), :clear, question)
       == histories.answer(stage, question) + length_answer(tones, stage, question)
   }
 }
@@ -154,48 +214,48 @@ proof fn merging_adds_weight(
 }
 
 proof fn merging_adds_answer(
-  before: [MapEntry<Progress, Nat>],
-  after: [MapEntry<Progress, Nat>],
+  before: [MapEntry<Progress, Weights>],
+  after: [MapEntry<Progress, Weights>],
   progress: Progress,
-  weight: Int,
+  weights: Weights,
   stage: Stage,
   question: Question,
 ) {
-  require is_merged(before, after, progress, weight)
+  require are_merged(before, after, progress, weights)
   claim running_answer(after, stage, question)
     == running_answer(before, stage, question)
-      + weight * stage.answer(Test.running(progress), question)
+      + stage.weighted_answer(Test.running(progress), weights, question)
 
   if map_get(after, progress) is some(merged) {
     map_sum_with(
       before,
       progress,
       merged,
-      entry => entry.value.value() * stage.answer(Test.running(entry.key), question),
+      entry => stage.weighted_answer(Test.running(entry.key), entry.value, question),
     )
   }
 }
 
-proof fn adding_adds_answers(before: Histories, after: Histories, test: Test, weight: Int) {
+proof fn adding_adds_answers(before: Histories, after: Histories, test: Test, weights: Weights) {
   require match test {
     :running(progress) => identical(after.ended, before.ended)
-      and is_merged(before.running.entry_list(), after.running.entry_list(), progress, weight)
+      and are_merged(before.running.entry_list(), after.running.entry_list(), progress, weights)
     :ended(outcome) => identical(after.running, before.running)
-      and is_merged(before.ended.entry_list(), after.ended.entry_list(), outcome, weight)
+      and is_merged(before.ended.entry_list(), after.ended.entry_list(), outcome, weights.total())
   }
 
-  claim adds_answers(before, after, test, weight)
+  claim adds_answers(before, after, test, weights)
 
   prove every stage: Stage, question: Question {
     after.answer(stage, question)
-      == before.answer(stage, question) + weight * stage.answer(test, question)
+      == before.answer(stage, question) + stage.weighted_answer(test, weights, question)
   } by {
     match test {
       :running(progress) => merging_adds_answer(
         before.running.entry_list(),
         after.running.entry_list(),
         progress,
-        weight,
+        weights,
         stage,
         question,
       )
@@ -203,7 +263,7 @@ proof fn adding_adds_answers(before: Histories, after: Histories, test: Test, we
         before.ended.entry_list(),
         after.ended.entry_list(),
         outcome,
-        weight,
+        weights.total(),
         question,
       )
     }
@@ -216,7 +276,7 @@ proof fn both_replies_play_one(
   after: Histories,
   stage: Stage,
   progress: Progress,
-  weight: Int,
+  weights: Weights,
   split: Split,
 ) {
   require stage.tones_left > 0 and stage.phase().split_at(progress.level) == split
@@ -224,31 +284,31 @@ proof fn both_replies_play_one(
   spec responded = stage.known_after(progress, :response)
   spec missed = stage.known_after(progress, :miss)
 
-  require adds_answers(before, between, responded, weight * split.response.value())
-  require adds_answers(between, after, missed, weight * split.miss.value())
+  require adds_answers(before, between, responded, weights.times(split.response))
+  require adds_answers(between, after, missed, weights.times(split.miss))
 
-  claim plays_one(before, after, stage, progress, weight)
+  claim plays_one(before, after, stage, progress, weights)
 
   // This is the one place where the definition is unfolded by a tone.
-  prove every question: Question {
-    stage.answer(Test.running(progress), question)
-      == length_answer(1, stage, question)
-        + split.response.value() * stage.later().answer(responded, question)
-        + split.miss.value() * stage.later().answer(missed, question)
+  prove every attention: Attention, question: Question {
+    stage.answer(Test.running(progress), attention, question)
+      == stage.tone_answer(question)
+        + stage.later().weighted_answer(responded, split.response.after(attention), question)
+        + stage.later().weighted_answer(missed, split.miss.after(attention), question)
   }
 }
 
-proof fn one_more_keeps_answers(
+proof fn one_more_is_played(
   start: Histories,
   before: Histories,
   after: Histories,
   stage: Stage,
-  played: [MapEntry<Progress, Nat>],
-  entry: MapEntry<Progress, Nat>,
+  played: [MapEntry<Progress, Weights>],
+  entry: MapEntry<Progress, Weights>,
 ) {
-  require keeps_answers(start, before, stage, played)
-  require plays_one(before, after, stage, entry.key, entry.value.value())
-  claim keeps_answers(start, after, stage, played + [entry])
+  require plays_all(start, before, stage, played)
+  require plays_one(before, after, stage, entry.key, entry.value)
+  claim plays_all(start, after, stage, played + [entry])
 }
 
 proof fn tone_stays_on_course(
@@ -259,8 +319,10 @@ proof fn tone_stays_on_course(
   tones: Int,
 ) {
   require stage.tones_left > 0 and is_on_course(before, tones_before, stage)
-  require keeps_answers(before, after, stage, before.running.entry_list())
-  require tones == (tones_before + total(before.running.entry_list())) * stage.phase().scale.value()
+  require keeps_answers(before, after, stage)
+  require tones
+    == tones_before * stage.phase().scale.value()
+      + running_total(before.running.entry_list()) * stage.phase().goes_on.value()
   claim is_on_course(after, tones, stage.later())
 }
 
@@ -271,14 +333,19 @@ proof fn gaps_are_real(histories: Histories, tones: Int, stage: Stage) {
   require stage.tones_left > 0 and is_on_course(histories, tones, stage)
 
   claim every entry in running {
-    if stage.phase().split_at(entry.key.level) is none {
+    if stage.phase().split_at(entry.key.level) is none and stage.phase().goes_on.value() > 0 {
       gets_stuck(stage.procedure, stage.responder, entry.key.level)
     }
   } by {
     question = Question.stuck_at(entry.key.level)
-    start = Stage { ..stage, tones_left: stage.procedure.cap }
-    forgetting_keeps_answer(start, Test.running(stage.procedure.begin()), [], question)
-    prove stage.answer(Test.running(entry.key), question) > 0
+    forgetting_keeps_answer(
+      stage.start(),
+      Test.running(stage.procedure.begin()),
+      [],
+      :clear,
+      question,
+    )
+    prove stage.weighted_answer(Test.running(entry.key), entry.value, question) > 0
   }
 }
 
@@ -287,10 +354,10 @@ proof fn exact_odds_have_no_gap(odds: Odds, procedure: Procedure, responder: Res
   claim every level: Level { not gets_stuck(procedure, responder, level) }
 }
 
-proof fn running_at_cap(running: [MapEntry<Progress, Nat>], stage: Stage, question: Question) {
+proof fn running_at_cap(running: [MapEntry<Progress, Weights>], stage: Stage, question: Question) {
   require stage.tones_left == 0
   claim running_answer(running, stage, question)
-    == if question == :chance_of(:cap_reached) { total(running) } else { 0 }
+    == if question == :chance_of(:cap_reached) { running_total(running) } else { 0 }
 }
 
 proof fn ends_exact(last: Histories, odds: Odds, stage: Stage) {
@@ -300,14 +367,25 @@ proof fn ends_exact(last: Histories, odds: Odds, stage: Stage) {
   require stage.tones_left <= stage.procedure.cap
     and (stage.tones_left == 0 or last.running.is_empty())
   require is_on_course(last, odds.tones.value(), stage)
-  require is_merged(ended, odds.weights.entry_list(), :cap_reached, total(running))
+  require is_merged(ended, odds.weights.entry_list(), :cap_reached, running_total(running))
   require odds.denominator.value() * stage.one() == stage.start().one()
 
   claim every question: Question { odds.is_exact(stage.procedure, stage.responder, question) } by {
-    start = Stage { ..stage, tones_left: stage.procedure.cap }
-    forgetting_keeps_answer(start, Test.running(stage.procedure.begin()), [], question)
+    forgetting_keeps_answer(
+      stage.start(),
+      Test.running(stage.procedure.begin()),
+      [],
+      :clear,
+      question,
+    )
     if stage.tones_left == 0 { running_at_cap(running, stage, question) }
-    merging_adds_weight(ended, odds.weights.entry_list(), :cap_reached, total(running), question)
+    merging_adds_weight(
+      ended,
+      odds.weights.entry_list(),
+      :cap_reached,
+      running_total(running),
+      question,
+    )
     prove weight_for(ended, :length) == 0
   }
 }

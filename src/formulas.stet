@@ -1,0 +1,68 @@
+// The definition of a listener's chances, which only proofs use. A chance is `weight / out_of`.
+part of listener
+
+// The chance that this tone is part of a spell, given what the tone before left.
+spec fn Listener.is_in_spell_with(
+  self,
+  tone: Int,
+  before: Attention,
+  weight: Int,
+  out_of: Int,
+) -> Bool {
+  length = @spell else return weight == 0
+  if tone == 1 { return @lapse.first.stands_for(weight, out_of) }
+  match before {
+    :in_spell => is_staying(length, weight, out_of)
+    :clear => is_drifting(length, @lapse.in_force(tone - 1), @lapse.in_force(tone), weight, out_of)
+  }
+}
+
+// The chance of a response outside a spell. It's worked out from the other side: a child who's
+// attending responds unless they neither hear nor guess.
+spec fn Listener.responds_with(self, tone: Int, hears: Fraction, weight: Int, out_of: Int) -> Bool {
+  ways = hears.denominator.value() * @guess.denominator.value()
+  not_heard = hears.denominator.value() - hears.numerator.value()
+  not_guessed = @guess.denominator.value() - @guess.numerator.value()
+  responding = ways - not_heard * not_guessed
+  if @spell is not none { return weight * ways == responding * out_of }
+
+  // With no spells, the tone may still be a lapse of its own.
+  lapse = @lapse.in_force(tone)
+  attends = lapse.denominator.value() - lapse.numerator.value()
+  weight * ways * lapse.denominator.value() * @guess_in_lapse.denominator.value()
+    == (
+      attends * responding * @guess_in_lapse.denominator.value()
+        + lapse.numerator.value() * ways * @guess_in_lapse.numerator.value()
+    ) * out_of
+}
+
+// The two replies' weights are in the proportions that the chances above give.
+spec fn Listener.replies_with(
+  self,
+  tone: Int,
+  hears: Fraction,
+  before: Attention,
+  response: Weights,
+  miss: Weights,
+) -> Bool {
+  in_spell = response.in_spell.value() + miss.in_spell.value()
+  clear = response.clear.value() + miss.clear.value()
+  @is_in_spell_with(tone, before, in_spell, in_spell + clear)
+    and @guess_in_lapse.stands_for(response.in_spell.value(), in_spell)
+    and @responds_with(tone, hears, response.clear.value(), clear)
+}
+
+spec fn Listener.splits_as(self, tone: Int, band: Band, split: Split) -> Bool {
+  split.levels == band.levels
+    and @replies_with(tone, band.chance, :clear, split.response.after_clear, split.miss.after_clear)
+    and @replies_with(
+      tone, band.chance, :in_spell, split.response.after_spell, split.miss.after_spell,
+    )
+}
+
+// The phase has this listener's chances for this tone.
+spec fn Listener.is_in_phase(self, tone: Int, phase: Phase) -> Bool {
+  @gives_up.in_force(tone).stands_for(phase.gives_up.value(), phase.scale.value())
+    and phase.splits.size == @bands.size
+    and every at, split in phase.splits { @splits_as(tone, @bands[at], split) }
+}

@@ -1,0 +1,58 @@
+// Chances as whole numbers, kept apart by whether the child is in a spell of lapses.
+import big { Nat }
+
+// All that a tone leaves behind in the child. A listener with no `spell` is never in one, since
+// their lapses are drawn afresh.
+pub type Attention = clear | in_spell
+
+pub data Weights { clear: Nat, in_spell: Nat }
+
+// What one reply does to a weight, for each Attention that the tone before may have left.
+pub data Factors { after_clear: Weights, after_spell: Weights }
+
+pub spec fn Factors.after(self, before: Attention) -> Weights {
+  match before {
+    :clear => @after_clear
+    :in_spell => @after_spell
+  }
+}
+
+pub spec fn Weights.total(self) -> Int { @clear.value() + @in_spell.value() }
+
+pub fn Weights.zero() -> Weights { Weights { clear: Nat.zero(), in_spell: Nat.zero() } }
+
+pub fn Weights.is_zero(self) -> Bool { @clear.is_zero() and @in_spell.is_zero() }
+
+pub fn Weights.add(self, other: Weights) -> Weights {
+  Weights { clear: @clear.add(other.clear), in_spell: @in_spell.add(other.in_spell) }
+}
+
+// Returns `sum` plus both of the weights.
+pub fn Weights.added_to(self, sum: Nat) -> Nat {
+  claim result.value() == sum.value() + @total()
+
+  if @in_spell.is_zero() { sum.add(@clear) } else { sum.add(@clear).add(@in_spell) }
+}
+
+fn Weights.scaled(self, factor: Nat) -> Weights {
+  Weights { clear: @clear.mul(factor), in_spell: @in_spell.mul(factor) }
+}
+
+// `after` is what these factors make of `before`.
+pub spec fn Factors.lead(self, before: Weights, after: Weights) -> Bool {
+  after.clear.value()
+      == before.clear.value() * @after_clear.clear.value()
+        + before.in_spell.value() * @after_spell.clear.value()
+    and after.in_spell.value()
+      == before.clear.value() * @after_clear.in_spell.value()
+        + before.in_spell.value() * @after_spell.in_spell.value()
+}
+
+// Returns the weights of a history after one more reply.
+pub fn Weights.times(self, factors: Factors) -> Weights {
+  claim factors.lead(self, result)
+
+  from_clear = factors.after_clear.scaled(@clear)
+  if @in_spell.is_zero() { return from_clear }
+  from_clear.add(factors.after_spell.scaled(@in_spell))
+}
