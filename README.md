@@ -59,6 +59,7 @@ limit needs its `%` unless it's a fraction or zero, so that a forgotten sign can
     should: pass              # or: be referred
     lapse: 15%                # optional: the chance of not attending to a tone
     lapse from tone 11: 30%   # optional: the same, from this tone on
+    spell: 3                  # optional: how many tones a lapse lasts on average
     guess: 5%                 # optional: the chance of responding to an unheard tone
     guess in lapse: 20%       # optional: the chance of responding during a lapse
     gives up from tone 16: 5% # optional: the chance of refusing to go on, before each tone
@@ -89,6 +90,17 @@ finer points.
 T takes over, and plain `lapse` covers the tones before those. There may be several lines, in any
 order, and the chance may rise or fall. T is at least 2, and may be past the cap.
 
+**Spells.** Without `spell`, a lapse is drawn afresh for each tone. With it, lapses bunch together, but
+are no more or less common. It's at least 1, and is written `3`, `2.5` or `5/2`. If L(n) is tone n's
+chance of a lapse:
+- Tone 1 is a lapse with chance L(1).
+- After a lapse, the next tone is one with chance S = 1 - 1/spell.
+- After an attended tone, tone n is a lapse with the chance D for which
+  L(n) = L(n-1) × S + (1 - L(n-1)) × D.
+
+If no D from 0% to 100% fits some tone, even past every cap, the study is refused, and the first such
+tone is named. A shorter spell lets lapses fall faster, and a longer one lets them stay high.
+
 **Giving up.** Before tone T and each later one, the child refuses to go on with the chance that
 `gives up from tone T` gives, whether attending or not. Its lines work like those for tiring, and the
 chance is 0 before the first. A test that has found its threshold or reached its cap can't be given
@@ -98,7 +110,7 @@ up. One that's given up is inconclusive, and is as long as the tones that were p
 ## How large a study can be
 
 A study is too large if any one procedure, with any one listener, has more than N merged histories
-still running after some tone. It then prints no results, and names the first such pair in the
+still running after some tone. Those that differ only in the child's attention count as one. It then prints no results, and names the first such pair in the
 report's order. Lower that procedure's cap, or raise N with `--max-histories N`. **N is 500,000 by
 default.** It only decides whether a study finishes, and never changes an answer.
 

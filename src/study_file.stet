@@ -4,11 +4,12 @@ import ./listener { Band, Levels, Listener, Truth }
 import ./procedure { AscendingRule, Count, Level, Procedure, ReversalRule, StoppingRule }
 import ./schedule { LaterTone, Schedule }
 import ./sections { Mistake, Section, Setting }
+import ./spell { Spell }
 import ./study { Fault, Limits, Study }
 
 const default_edge_tones: Count = 2
 
-const listener_keys: List<Text> = ["should", "guess", "lapse", "guess in lapse"]
+const listener_keys: List<Text> = ["should", "guess", "lapse", "spell", "guess in lapse"]
 
 const procedure_keys: List<Text> = [
   "levels", "start", "down", "up", "search", "stop", "edge", "cap", "pass",
@@ -19,6 +20,11 @@ fn parse_level(text: Str) -> Level? { Level.of(try text.to_int()) }
 fn parse_count(text: Str) -> Count? { Count.of(try text.to_int()) }
 
 fn parse_chance(text: Str) -> Chance? { Chance.of(try fraction.read(text)) }
+
+// It's a number of tones, so it can't be a percentage.
+fn parse_spell(text: Str) -> Spell? {
+  if text.ends_with("%") { none } else { Spell.of(try fraction.read(text)) }
+}
 
 fn parse_range(low: Str, high: Str) -> Levels? {
   (from, to) = (try parse_level(low), try parse_level(high))
@@ -198,6 +204,19 @@ fn read_changes(section: Section, name: Str) -> Map<LaterTone, Chance> {
   changes
 }
 
+fn read_spell(setting: Setting, lapse: Schedule<Chance>) -> Spell {
+  length = parse_spell(setting.value) else fail setting.mistake(
+    "has to be a number of tones that's at least 1, such as 3, 2.5 or 5/2"
+  )
+  if spell.first_misfit(length, lapse) is some(tone) {
+    fail setting.mistake(
+      "doesn't fit the lapses: no chance of drifting off from 0% to 100% gives tone {tone} its chance of a lapse"
+    )
+  }
+
+  length
+}
+
 fn is_listener_key(key: Str) -> Bool {
   listener_keys.has(key)
     or is_band_key(key)
@@ -207,14 +226,17 @@ fn is_listener_key(key: Str) -> Bool {
 
 fn read_listener(section: Section) -> Listener {
   section.check_keys(is_listener_key)
+  lapse = Schedule {
+    first: read_chance_or_zero(section, "lapse"),
+    changes: read_changes(section, "lapse"),
+  }
+
   Listener {
     name: section.name,
     truth: read_truth(section.required("should")),
     guess: read_chance_or_zero(section, "guess"),
-    lapse: Schedule {
-      first: read_chance_or_zero(section, "lapse"),
-      changes: read_changes(section, "lapse"),
-    },
+    lapse,
+    spell: section.optional("spell").map(setting => read_spell(setting, lapse)),
     guess_in_lapse: read_chance_or_zero(section, "guess in lapse"),
     gives_up: Schedule { first: fraction.whole(0), changes: read_changes(section, "gives up") },
     bands: read_bands(section),

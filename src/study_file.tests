@@ -87,6 +87,7 @@ fn listener_text(given: Listener) -> Text {
     text.add("gives up from tone {tone}: {chance_text(leaves)}\n")
   }
 
+  if given.spell is some(length) { text.add("spell: {length.numerator}/{length.denominator}\n") }
   text.add("guess in lapse: {chance_text(given.guess_in_lapse)}\n")
   text + "guess: {chance_text(given.guess)}\nlapse: {chance_text(given.lapse.first)}"
 }
@@ -97,7 +98,7 @@ test "a procedure and a listener read back as they were written" (
   pass_above: u8,
   drawn: RestlessChild,
 ) {
-  child = RestlessChild { ..drawn, staying: none }
+  child = drawn.fitted()
   pass_level = real.quietest + i32(pass_above) % (real.span + 1)
   written = Procedure { ..real.with_cap(cap), pass_level }
   found = read("{listener_text(child.listener())}\n{study_text}\n{procedure_text(written)}")
@@ -107,7 +108,7 @@ test "a procedure and a listener read back as they were written" (
 
 // It has the optional settings too.
 const full_text: Text = study_text.replace("cap: 20", "cap: 20\nsearch: 15\nedge: 3")
-  + "\nguess: 2%\nguess in lapse: 20%\nlapse from tone 11: 30%\ngives up from tone 16: 5%"
+  + "\nguess: 2%\nguess in lapse: 20%\nlapse from tone 11: 30%\ngives up from tone 16: 5%\nspell: 3"
 
 type Slip = repeated | misspelled | no_value | extra_word | no_colon
 
@@ -271,6 +272,31 @@ test "a tone can't have two chances, however it's written" {
   again = each("tone 4", "tone 04", "tone +4", "TONE  4")
   expect read_with("lapse: 10%", "{name} from tone 4: 5%\n{name} from {again}: 5%") fails mistake
     and mistake.line == 18
+}
+
+test "a spell is a number of tones that's at least 1" {
+  for (typed, meant) in [("1", "1"), ("3", "3"), ("2.5", "5/2"), ("10 / 4", "5/2")] {
+    expect read_with("10%", "10%\nspell: {typed}").listeners[0].spell?.exact_text() == meant
+  }
+
+  for typed in ["0", "0.99", "2/3", "-2", "1/0", "300%", "long"] {
+    expect mistake_with("10%", "10%\nspell: {typed}")
+      == `18: "spell" has to be a number of tones that's at least 1, such as 3, 2.5 or 5/2`
+  }
+}
+
+test "a spell is refused just when some tone has no fit, and the first is named" (
+  child: RestlessChild,
+) {
+  text = "{listener_text(child.listener())}\n{study_text}"
+  if child.first_misfit() is some(tone) {
+    expect read(text) fails mistake
+      and mistake.line is some(line)
+      and text.lines()[line - 1].starts_with("spell:")
+      and mistake.message.contains(" tone {tone} ")
+  } else {
+    expect read(text) succeeds
+  }
 }
 
 test "a level can't have two chances" {
