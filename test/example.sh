@@ -12,3 +12,20 @@ sed 's/^cap: 30$/cap: 40/' "$example" > long
 grep -qx 'cap: 40' long
 "$PROGRAM" long > out
 test "$(grep -c '^  total  *100.000%  1$' out)" = 16
+
+# The same lapses in spells of three tones nearly triple a wrong referral rate.
+awk '1; /^lapse: 15%$/ { print "spell: 3" }' "$example" > spells
+"$PROGRAM" --rounded spells > out
+grep -q '^Raised floor  *[0-9.]*  *3.281% ' out
+
+# The long study still finishes if every child is restless, though no procedure then suits them all.
+awk '1; /^lapse:/ {
+  print "lapse from tone 11: 30%\nspell: 3\nguess in lapse: 20%\ngives up from tone 16: 5%"
+}' long > restless
+code=0
+"$PROGRAM" restless > out || code=$?
+test "$code" = 1
+test "$(grep -c '^  total  *100.000%  1$' out)" = 16
+
+# Only First response is always over before tone 16.
+test "$(grep -c '^  gave up ' out)" = 12
