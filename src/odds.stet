@@ -87,20 +87,17 @@ fn merge(edit weights: Map<Outcome, Nat>, outcome: Outcome, weight: Nat) {
   merged = merged.add(weight)
 }
 
-fn Histories.add(edit self, take test: Test, weights: Weights) {
-  claim @total() == (old self).total() + weights.total()
-  claim adds_answers(old self, self, old test, weights)
+fn Histories.add(edit self, take test: Test, take weights: Weights) {
+  claim @total() == (old self).total() + (old weights).total()
+  claim adds_answers(old self, self, old test, old weights)
 
   if weights.is_zero() { return }
   match take test {
-    :running(progress) => {
-      edit merged = @running.get_or_insert(progress, Weights.zero())
-      merged = merged.add(weights)
-    }
+    :running(progress) => @running.get_or_insert(progress, Weights.zero()).add(weights)
     :ended(outcome) => merge(edit @ended, outcome, weights.added_to(Nat.zero()))
   }
 
-  proof adding_adds_answers(old self, self, old test, weights)
+  proof adding_adds_answers(old self, self, old test, old weights)
 }
 
 fn Histories.at_start(procedure: Procedure) -> Histories {

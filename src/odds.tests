@@ -283,7 +283,8 @@ test "spells never change how common a lapse is on any tone" (drawn: RestlessChi
   for tone in 1..=12 {
     split = responder.phases.on(tone).split_at(0) else panic("the child has that level")
     missed = weights.times(split.miss)
-    weights = missed.add(weights.times(split.response))
+    weights = weights.times(split.response)
+    weights.add(missed)
     lapses = Fraction {
       numerator: missed.added_to(Nat.zero()),
       denominator: weights.added_to(Nat.zero()),

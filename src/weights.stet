@@ -23,8 +23,19 @@ pub fn Weights.zero() -> Weights { Weights { clear: Nat.zero(), in_spell: Nat.ze
 
 pub fn Weights.is_zero(self) -> Bool { @clear.is_zero() and @in_spell.is_zero() }
 
-pub fn Weights.add(self, other: Weights) -> Weights {
-  Weights { clear: @clear.add(other.clear), in_spell: @in_spell.add(other.in_spell) }
+// Most merged histories stand for just one, and most listeners have no spells. Adding a zero would
+// still allocate, so this and the functions below skip that.
+pub fn Weights.add(edit self, take other: Weights) {
+  claim @clear.value() == (old @clear).value() + (old other).clear.value()
+  claim @in_spell.value() == (old @in_spell).value() + (old other).in_spell.value()
+
+  if @is_zero() {
+    self = other
+    return
+  }
+
+  @clear = @clear.add(other.clear)
+  if not other.in_spell.is_zero() { @in_spell = @in_spell.add(other.in_spell) }
 }
 
 // Returns `sum` plus both of the weights.
@@ -35,7 +46,8 @@ pub fn Weights.added_to(self, sum: Nat) -> Nat {
 }
 
 fn Weights.scaled(self, factor: Nat) -> Weights {
-  Weights { clear: @clear.mul(factor), in_spell: @in_spell.mul(factor) }
+  in_spell = if @in_spell.is_zero() { Nat.zero() } else { @in_spell.mul(factor) }
+  Weights { clear: @clear.mul(factor), in_spell }
 }
 
 // `after` is what these factors make of `before`.
@@ -52,7 +64,7 @@ pub spec fn Factors.lead(self, before: Weights, after: Weights) -> Bool {
 pub fn Weights.times(self, factors: Factors) -> Weights {
   claim factors.lead(self, result)
 
-  from_clear = factors.after_clear.scaled(@clear)
-  if @in_spell.is_zero() { return from_clear }
-  from_clear.add(factors.after_spell.scaled(@in_spell))
+  var after = factors.after_clear.scaled(@clear)
+  if not @in_spell.is_zero() { after.add(factors.after_spell.scaled(@in_spell)) }
+  after
 }
