@@ -158,16 +158,17 @@ fn Histories.add_replies(
 }
 
 // Plays one tone in each test that's still running, unless the child gives up first.
-fn Histories.after_tone(self, stage: Stage) -> Histories {
+fn Histories.after_tone(take self, stage: Stage) -> Histories {
   require stage.tones_left > 0
   claim if fails UncoveredLevel { level } {
     stage.phase().split_at(level) is none
       and stage.phase().goes_on.value() > 0
-      and any progress, _ in @running { progress.level == level }
+      and any progress, _ in (old @running) { progress.level == level }
   }
 
   claim if succeeds {
-    result.total() == @total() * stage.phase().scale.value() and keeps_answers(self, result, stage)
+    result.total() == (old self).total() * stage.phase().scale.value()
+      and keeps_answers(old self, result, stage)
   }
 
   phase = stage.next_phase()
@@ -181,10 +182,10 @@ fn Histories.after_tone(self, stage: Stage) -> Histories {
 
   spec unplayed = next
   spec var played: [MapEntry<Progress, Weights>] = []
-  for progress, weights in @running {
-    invariant identical(played + _rest.entry_list(), @running.entry_list())
-    invariant next.total() + running_total(_rest.entry_list()) * phase.goes_on.value()
-      == @total() * phase.scale.value()
+
+  // Each history is freed once it has been played, so that two tones' weights aren't held in full.
+  for progress, weights in take @running {
+    invariant next.total() == unplayed.total() + running_total(played) * phase.goes_on.value()
     invariant plays_all(unplayed, next, stage, played)
 
     spec before = next
