@@ -17,23 +17,28 @@ spec fn Listener.is_in_spell_with(
   }
 }
 
-// The chance of a response outside a spell. It's worked out from the other side: a child who's
-// attending responds unless they neither hear nor guess.
-spec fn Listener.responds_with(self, tone: Int, hears: Fraction, weight: Int, out_of: Int) -> Bool {
+// The chance of a response outside a spell, as a numerator and a denominator. It's worked out from
+// the other side: a child who's attending responds unless they neither hear nor guess.
+spec fn Listener.responding(self, tone: Int, hears: Fraction) -> (Int, Int) {
   ways = hears.denominator.value() * @guess.denominator.value()
   not_heard = hears.denominator.value() - hears.numerator.value()
   not_guessed = @guess.denominator.value() - @guess.numerator.value()
-  responding = ways - not_heard * not_guessed
-  if @spell is not none { return weight * ways == responding * out_of }
+  responds = ways - not_heard * not_guessed
+  if @spell is not none { return (responds, ways) }
 
   // With no spells, the tone may still be a lapse of its own.
   lapse = @lapse.in_force(tone)
   attends = lapse.denominator.value() - lapse.numerator.value()
-  weight * ways * lapse.denominator.value() * @guess_in_lapse.denominator.value()
-    == (
-      attends * responding * @guess_in_lapse.denominator.value()
-        + lapse.numerator.value() * ways * @guess_in_lapse.numerator.value()
-    ) * out_of
+  (
+    attends * responds * @guess_in_lapse.denominator.value()
+      + lapse.numerator.value() * ways * @guess_in_lapse.numerator.value(),
+    lapse.denominator.value() * ways * @guess_in_lapse.denominator.value(),
+  )
+}
+
+spec fn Listener.responds_with(self, tone: Int, hears: Fraction, weight: Int, out_of: Int) -> Bool {
+  (responds, ways) = @responding(tone, hears)
+  weight * ways == responds * out_of
 }
 
 // The two replies' weights are in the proportions that the chances above give.
@@ -45,6 +50,8 @@ spec fn Listener.replies_with(
   response: Weights,
   miss: Weights,
 ) -> Bool {
+  opaque
+
   in_spell = response.in_spell.value() + miss.in_spell.value()
   clear = response.clear.value() + miss.clear.value()
   @is_in_spell_with(tone, before, in_spell, in_spell + clear)
@@ -62,6 +69,8 @@ spec fn Listener.splits_as(self, tone: Int, band: Band, split: Split) -> Bool {
 
 // The phase has this listener's chances for this tone.
 spec fn Listener.is_in_phase(self, tone: Int, phase: Phase) -> Bool {
+  opaque
+
   @gives_up.in_force(tone).stands_for(phase.gives_up.value(), phase.scale.value())
     and phase.splits.size == @bands.size
     and every at, split in phase.splits { @splits_as(tone, @bands[at], split) }

@@ -12,6 +12,12 @@ pub spec fn Fraction.stands_for(self, above: Int, below: Int) -> Bool {
   @numerator.value() * below == above * @denominator.value()
 }
 
+// Two ratios that stand for one fraction are equal.
+pub proof fn same_ratio(chance: Fraction, weight: Int, out_of: Int, above: Int, below: Int) {
+  require chance.stands_for(weight, out_of) and chance.stands_for(above, below)
+  claim weight * below == above * out_of
+}
+
 pub fn whole(n: u64) -> Fraction {
   claim result.stands_for(n, 1)
 
@@ -96,8 +102,29 @@ pub fn Fraction.divided_by(self, n: u64) -> Fraction {
 
 // Returns the chance that something doesn't happen.
 pub fn opposite(chance: Chance) -> Fraction {
+  claim result.numerator.value() == chance.denominator.value() - chance.numerator.value()
+  claim result.denominator == chance.denominator
+
   numerator = chance.denominator.checked_sub(chance.numerator) else panic("a chance is at most 1")
   Fraction { numerator, denominator: chance.denominator }
+}
+
+// Returns the chance of something that has one chance if a condition holds, and another if not.
+pub fn either(condition: Chance, if_so: Fraction, if_not: Fraction) -> Fraction {
+  spec holds = condition.numerator.value()
+  spec ways = condition.denominator.value()
+
+  claim result.numerator.value()
+    == holds * if_so.numerator.value() * if_not.denominator.value()
+      + (ways - holds) * if_not.numerator.value() * if_so.denominator.value()
+  claim result.denominator.value() == ways * if_so.denominator.value() * if_not.denominator.value()
+
+  so = condition.numerator.mul(if_so.numerator).mul(if_not.denominator)
+  otherwise = opposite(condition).numerator.mul(if_not.numerator).mul(if_so.denominator)
+  Fraction {
+    numerator: so.add(otherwise),
+    denominator: condition.denominator.mul(if_so.denominator).mul(if_not.denominator),
+  }
 }
 
 pub fn exact_quotient(dividend: Nat, divisor: Nat) -> Nat {

@@ -2,11 +2,11 @@
 import big { Nat }
 import ./fraction { Chance, Fraction, exact_quotient, opposite }
 import ./procedure { Level }
-import ./schedule { Schedule }
-import ./spell { Spell, drifting, is_drifting, is_staying, staying, turning_tones }
+import ./schedule { LaterTone, Schedule }
+import ./spell { Spell, drifting, is_drifting, is_staying, staying }
 import ./weights { Attention, Factors, Weights }
 
-part formulas
+part formulas, proofs/listener
 
 // What a test ought to decide about this child.
 pub type Truth = should_pass | should_be_referred
@@ -52,12 +52,18 @@ fn Listener.spell_chance(self, tone: Int, before: Attention) -> Fraction {
 // Returns the chance of a response outside a spell. A child who's attending responds if they hear
 // the tone, or else guess.
 fn Listener.response_chance(self, tone: Int, hears: Chance) -> Fraction {
-  claim @responds_with(tone, hears, result.numerator.value(), result.denominator.value())
+  claim (result.numerator.value(), result.denominator.value()) == @responding(tone, hears)
 
-  attending = hears.add(opposite(hears).mul(@guess))
+  attending = fraction.either(hears, fraction.whole(1), @guess)
+  prove attending.denominator.value() == hears.denominator.value() * @guess.denominator.value()
+  prove attending.numerator.value()
+    == attending.denominator.value() - (hears.denominator.value() - hears.numerator.value()) * (
+      @guess.denominator.value() - @guess.numerator.value()
+    )
   if @spell is not none { return attending }
   lapse = @lapse.on(tone)
-  opposite(lapse).mul(attending).add(lapse.mul(@guess_in_lapse))
+  prove identical(lapse, @lapse.in_force(tone))
+  fraction.either(lapse, @guess_in_lapse, attending)
 }
 
 // The chances of a response and of a miss at some levels, as parts of a Phase's `goes_on`.
@@ -100,9 +106,14 @@ fn Listener.replies(
   claim @replies_with(tone, hears, before, result.0, result.1)
   claim result.0.total() + result.1.total() == goes_on.value()
 
-  (in_spell, clear) = shares(@spell_chance(tone, before), goes_on)
+  drifts = @spell_chance(tone, before)
+  (in_spell, clear) = shares(drifts, goes_on)
   (pressed, silent) = shares(@guess_in_lapse, in_spell)
-  (responded, missed) = shares(@response_chance(tone, hears), clear)
+  responds = @response_chance(tone, hears)
+  (responded, missed) = shares(responds, clear)
+  proof spell_chance_carries_over(self, tone, before, drifts, in_spell.value(), goes_on.value())
+  spec formula = @responding(tone, hears)
+  proof fraction.same_ratio(responds, responded.value(), clear.value(), formula.0, formula.1)
   (Weights { clear: responded, in_spell: pressed }, Weights { clear: missed, in_spell: silent })
 }
 
@@ -120,6 +131,8 @@ fn Listener.split(self, tone: Int, band: Band, goes_on: Nat) -> Split {
 
 // Returns the least number that `replies` can share out in whole numbers, at every level.
 fn Listener.common_denominator(self, tone: Int) -> Nat {
+  claim result.value() > 0
+
   var chances = List<Fraction>()
   for before in Attention.all {
     in_spell = @spell_chance(tone, before)
@@ -147,6 +160,14 @@ fn Listener.phase(self, tone: Int) -> Phase {
   Phase { scale, gives_up, goes_on, splits: @bands.map(band => @split(tone, band, goes_on)) }
 }
 
+// Returns the tones at which a new Phase begins.
+fn Listener.turning_tones(self) -> List<LaterTone> {
+  claim every tone: LaterTone { result.has(tone) == @turns_at(tone) }
+
+  lapse_turns = if @spell is none { @lapse.changes.keys() } else { spell.turning_tones(@lapse) }
+  lapse_turns + @gives_up.changes.keys()
+}
+
 // A listener's chances for every tone.
 pub type Responder { pub readonly phases: Schedule<Phase> }
 
@@ -156,14 +177,19 @@ pub fn Responder.new(listener: Listener) -> Responder {
   }
 
   var phases = Schedule { first: listener.phase(1) }
-  lapse_turns = if listener.spell is none {
-    listener.lapse.changes.keys()
-  } else {
-    turning_tones(listener.lapse)
+  turns = listener.turning_tones()
+  for at, tone in turns {
+    invariant listener.is_in_phase(1, phases.first)
+    invariant every from, phase in phases.changes { listener.is_in_phase(from, phase) }
+    invariant every i in 0..at { phases.changes.has(turns[i]) }
+
+    phases.changes[tone] = listener.phase(tone)
   }
 
-  for tone in lapse_turns + listener.gives_up.changes.keys() {
-    phases.changes[tone] = listener.phase(tone)
+  prove every tone: Int {
+    if tone >= 1 { listener.is_in_phase(tone, phases.in_force(tone)) }
+  } by {
+    if tone >= 1 { phases_cover(listener, phases, tone) }
   }
 
   Responder { phases }

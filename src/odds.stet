@@ -178,7 +178,11 @@ fn Histories.after_tone(take self, stage: Stage) -> Histories {
   }
 
   // A tone that's never played needs no chance for its level.
-  if phase.goes_on.is_zero() { return next }
+  if phase.goes_on.is_zero() {
+    proof nothing_is_played(next, stage, self)
+    proof tone_keeps_answers(self, next, next, stage)
+    return next
+  }
 
   spec unplayed = next
   spec var played: [MapEntry<Progress, Weights>] = []
@@ -195,6 +199,8 @@ fn Histories.after_tone(take self, stage: Stage) -> Histories {
     spec played = played + [entry]
   }
 
+  prove identical(played, (old @running).entry_list())
+  proof tone_keeps_answers(old self, unplayed, next, stage)
   next
 }
 
@@ -241,7 +247,9 @@ pub fn follow(procedure: Procedure, responder: Responder, max_histories: History
 
   // It refuses just when this listener can really be played a level that they have no chance for.
   claim if fails UncoveredLevel { level } {
-    responder.phases.first.split_at(level) is none and gets_stuck(procedure, responder, level)
+    gets_stuck(procedure, responder, level) and any tone in 1..=Int(procedure.cap) {
+      responder.phases.in_force(tone).split_at(level) is none
+    }
   }
 
   claim if succeeds {

@@ -48,12 +48,18 @@ pub fn drifting(spell: Spell, before: Chance, now: Chance) -> Chance? {
   Chance.of(try new_lapses.checked_div(opposite(before)))
 }
 
+pub spec fn turns_at(lapse: Schedule<Chance>, tone: Int) -> Bool {
+  tone == 2 or lapse.changes.has(tone) or lapse.changes.has(tone - 1)
+}
+
 // Returns the tones whose chances of staying or drifting can differ from those of the tone before.
 // They depend on the lapse chances of two tones, so each change is felt twice.
 pub fn turning_tones(lapse: Schedule<Chance>) -> List<LaterTone> {
-  var tones: List<LaterTone> = [2]
-  for tone, _ in lapse.changes { tones.extend([tone, tone + 1]) }
-  tones
+  claim every tone: LaterTone { result.has(tone) == turns_at(lapse, tone) }
+
+  tones: List<LaterTone> = [2]
+  changes = lapse.changes.keys()
+  tones + changes + changes.map(tone => tone + 1)
 }
 
 // Returns the first tone for which no chance of drifting fits, however late that is.
@@ -61,4 +67,37 @@ pub fn first_misfit(spell: Spell, lapse: Schedule<Chance>) -> Int? {
   turning_tones(lapse)
     .filter(tone => drifting(spell, lapse.on(tone - 1), lapse.on(tone)) is none)
     .min()
+}
+
+pub proof fn staying_carries_over(spell: Fraction, chance: Fraction, weight: Int, out_of: Int) {
+  require is_staying(spell, chance.numerator.value(), chance.denominator.value())
+  require chance.stands_for(weight, out_of)
+  claim is_staying(spell, weight, out_of)
+
+  length = spell.numerator.value()
+  fraction.same_ratio(chance, weight, out_of, length - spell.denominator.value(), length)
+}
+
+pub proof fn drifting_carries_over(
+  spell: Fraction,
+  before: Fraction,
+  now: Fraction,
+  chance: Fraction,
+  weight: Int,
+  out_of: Int,
+) {
+  require is_drifting(spell, before, now, chance.numerator.value(), chance.denominator.value())
+  require chance.stands_for(weight, out_of)
+  claim is_drifting(spell, before, now, weight, out_of)
+
+  length = spell.numerator.value()
+  stayed = before.numerator.value() * (length - spell.denominator.value())
+  attended = before.denominator.value() - before.numerator.value()
+  fraction.same_ratio(
+    chance,
+    weight,
+    out_of,
+    now.numerator.value() * before.denominator.value() * length - now.denominator.value() * stayed,
+    now.denominator.value() * attended * length,
+  )
 }

@@ -131,6 +131,50 @@ proof fn pair_has_number(study: Study, p: Int, l: Int) {
 // for its own. A batch is several times the number of cores in use, so that they're seldom idle.
 const batch_size = 24
 
+// The pairs of a batch can finish, up to this many of them.
+spec fn Study.can_finish_batch(self, first: Int, count: Int, limit: Int) -> Bool {
+  every at in 0..count {
+    can_finish(@procedure_of(first + at), @listener_of(first + at), limit)
+  }
+}
+
+proof fn batch_follows_on(study: Study, first: Int, count: Int, limit: Int) {
+  require first >= 0
+    and count >= 0
+    and first + count <= study.pair_count()
+    and study.can_finish_first(first, limit)
+  claim study.can_finish_first(first + count, limit) == study.can_finish_batch(first, count, limit)
+
+  if count > 0 { batch_follows_on(study, first, count - 1, limit) }
+}
+
+fn Study.run_batch(self, first: Size, count: Size, max_histories: HistoryLimit) -> List<Trial> {
+  claim if fails MissingChance(missing) {
+    any at in 0..count {
+      missing.is_gap_of(@procedure_of(first + at), @listener_of(first + at))
+    }
+  }
+
+  claim if fails TooLarge(pair) {
+    any at in 0..count {
+      pair.is_true_of(@procedure_of(first + at), @listener_of(first + at), max_histories)
+        and @can_finish_batch(first, at, max_histories)
+    }
+  }
+
+  claim succeeds == @can_finish_batch(first, count, max_histories)
+  claim if succeeds {
+    result.size == count and every at, trial in result {
+      trial.is_exact(@procedure_of(first + at), @listener_of(first + at))
+    }
+  }
+
+  parallel.filled_by(
+    count,
+    at => run_trial(@procedure_of(first + at), @listener_of(first + at), max_histories),
+  )
+}
+
 fn Study.run_pairs(self, max_histories: HistoryLimit) -> List<Trial> {
   claim if fails MissingChance(missing) {
     any procedure in @procedures {
@@ -151,22 +195,20 @@ fn Study.run_pairs(self, max_histories: HistoryLimit) -> List<Trial> {
       and every at, trial in result { trial.is_exact(@procedure_of(at), @listener_of(at)) }
   }
 
-  pairs = List.filled_by(@pair_count(), at => at)
   var trials = List<Trial>()
-  while trials.size < pairs.size {
-    invariant trials.size <= pairs.size and @can_finish_first(trials.size, max_histories)
+  while trials.size < @pair_count() {
+    invariant trials.size <= @pair_count() and @can_finish_first(trials.size, max_histories)
     invariant every at, trial in trials { trial.is_exact(@procedure_of(at), @listener_of(at)) }
 
-    batch = pairs[trials.size..].first_items(batch_size)
-    found = parallel.map(batch, at => run_trial(@procedure_of(at), @listener_of(at), max_histories))
-    prove every at in trials.size..trials.size + batch.size {
-      can_finish(@procedure_of(at), @listener_of(at), max_histories)
-        and found[at - trials.size].is_exact(@procedure_of(at), @listener_of(at))
+    count = min(batch_size, @pair_count() - trials.size)
+    prove every done in 0..=count {
+      @can_finish_first(trials.size + done, max_histories)
+        == @can_finish_batch(trials.size, done, max_histories)
     } by {
-      prove batch[at - trials.size] == at
+      batch_follows_on(self, trials.size, done, max_histories)
     }
 
-    trials.append(found)
+    trials.append(@run_batch(trials.size, count, max_histories))
   }
 
   trials

@@ -311,6 +311,82 @@ proof fn one_more_is_played(
   claim plays_all(start, after, stage, played + [entry])
 }
 
+proof fn nothing_is_played(unplayed: Histories, stage: Stage, before: Histories) {
+  require stage.tones_left > 0 and stage.phase().goes_on.value() == 0
+  claim plays_all(unplayed, unplayed, stage, before.running.entry_list())
+
+  prove every question: Question {
+    running_answer(before.running.entry_list(), stage, question)
+      == running_total(before.running.entry_list()) * stage.tone_answer(question)
+  } by {
+    prove every progress: Progress, attention: Attention {
+      stage.answer(Test.running(progress), attention, question) == stage.tone_answer(question)
+    }
+
+    same_answers_add(before.running.entry_list(), stage, question)
+  }
+}
+
+proof fn same_answers_add(
+  running: [MapEntry<Progress, Weights>],
+  stage: Stage,
+  question: Question,
+) {
+  require every progress: Progress, attention: Attention {
+    stage.answer(Test.running(progress), attention, question) == stage.tone_answer(question)
+  }
+
+  claim running_answer(running, stage, question)
+    == running_total(running) * stage.tone_answer(question)
+}
+
+// `unplayed` has just the tests that had ended before this tone, or were given up at it.
+proof fn tone_keeps_answers(
+  before: Histories,
+  unplayed: Histories,
+  after: Histories,
+  stage: Stage,
+) {
+  spec running = before.running.entry_list()
+  spec gave_up = running_total(running) * stage.phase().gives_up.value()
+
+  require stage.tones_left > 0 and unplayed.running.is_empty()
+  require every question: Question {
+    weight_for(unplayed.ended.entry_list(), question)
+      == weight_for(before.ended.entry_list(), question) * stage.phase().scale.value()
+        + if question == :chance_of(:gave_up) { gave_up } else { 0 }
+  }
+
+  require plays_all(unplayed, after, stage, running)
+
+  claim keeps_answers(before, after, stage)
+
+  prove stage.one() == stage.phase().scale.value() * stage.later().one()
+  prove every question: Question {
+    before.answer(stage, question)
+      == after.answer(stage.later(), question) + length_answer(
+        running_total(running) * stage.phase().goes_on.value(),
+        stage.later(),
+        question,
+      )
+  } by {
+    prove unplayed.answer(stage.later(), question)
+      == weight_for(unplayed.ended.entry_list(), question) * stage.later().one()
+    prove after.answer(stage.later(), question)
+        + running_total(running) * stage.tone_answer(question)
+      == unplayed.answer(stage.later(), question) + running_answer(running, stage, question)
+    prove weight_for(unplayed.ended.entry_list(), question) * stage.later().one()
+      == weight_for(before.ended.entry_list(), question) * stage.one()
+        + if question == :chance_of(:gave_up) { gave_up * stage.later().one() } else { 0 }
+    prove running_total(running) * stage.tone_answer(question)
+      == length_answer(
+        running_total(running) * stage.phase().goes_on.value(),
+        stage.later(),
+        question,
+      ) + if question == :chance_of(:gave_up) { gave_up * stage.later().one() } else { 0 }
+  }
+}
+
 proof fn tone_stays_on_course(
   before: Histories,
   after: Histories,
