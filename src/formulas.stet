@@ -75,3 +75,24 @@ spec fn Listener.is_in_phase(self, tone: Int, phase: Phase) -> Bool {
     and phase.splits.size == @bands.size
     and every at, split in phase.splits { @splits_as(tone, @bands[at], split) }
 }
+
+// The weights of being out of a spell and in one, for a child who has been played these levels,
+// whatever the replies were.
+spec fn Responder.attention_after(self, levels: [Level]) -> (Int, Int) {
+  level = levels.last() else return (1, 0)
+  (clear, in_spell) = @attention_after(levels[..levels.size - 1])
+  split = @phases.in_force(levels.size).split_at(level) else return (0, 0)
+  (response, miss) = (split.response, split.miss)
+  (
+    clear * (response.after_clear.clear.value() + miss.after_clear.clear.value())
+      + in_spell * (response.after_spell.clear.value() + miss.after_spell.clear.value()),
+    clear * (response.after_clear.in_spell.value() + miss.after_clear.in_spell.value())
+      + in_spell * (response.after_spell.in_spell.value() + miss.after_spell.in_spell.value()),
+  )
+}
+
+// The last of these tones is a lapse with just the chance that was entered for it.
+spec fn Listener.lapses_as_entered(self, responder: Responder, levels: [Level]) -> Bool {
+  (clear, in_spell) = responder.attention_after(levels)
+  @lapse.in_force(levels.size).stands_for(in_spell, clear + in_spell)
+}

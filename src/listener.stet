@@ -195,6 +195,16 @@ pub fn Responder.new(listener: Listener) -> Responder {
   Responder { phases }
 }
 
+// Spells change how lapses bunch, and never how common they are.
+pub proof fn spells_keep_lapses_as_entered(listener: Listener, levels: List<Level>) {
+  require listener.spell is not none and not levels.is_empty()
+  claim if Responder.new(listener) returns responder {
+    listener.lapses_as_entered(responder, levels)
+  } by {
+    lapses_stay_as_entered(listener, Responder.new(listener), levels)
+  }
+}
+
 // Returns none if the listener has no chance for this level.
 pub fn Phase.split_at(self, level: Level) -> read Split? {
   claim (result is none)

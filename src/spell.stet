@@ -2,6 +2,8 @@
 import ./fraction { Chance, Fraction, opposite }
 import ./schedule { LaterTone, Schedule }
 
+part proofs/spell
+
 // How many tones a lapse lasts on average.
 pub type Spell = Fraction where it.denominator.compare(it.numerator) <= 0
 
@@ -27,6 +29,25 @@ pub spec fn is_drifting(
   )
 }
 
+// Some D from 0 to 1 fits this tone.
+pub spec fn fits(spell: Fraction, lapse: Schedule<Chance>, tone: Int) -> Bool {
+  opaque
+
+  any chance: Chance {
+    is_drifting(
+      spell,
+      lapse.in_force(tone - 1),
+      lapse.in_force(tone),
+      chance.numerator.value(),
+      chance.denominator.value(),
+    )
+  }
+}
+
+pub spec fn always_fits(spell: Fraction, lapse: Schedule<Chance>) -> Bool {
+  every tone: LaterTone { fits(spell, lapse, tone) }
+}
+
 // Returns the chance of a lapse just after another.
 pub fn staying(spell: Spell) -> Fraction {
   claim is_staying(spell, result.numerator.value(), result.denominator.value())
@@ -41,11 +62,27 @@ pub fn drifting(spell: Spell, before: Chance, now: Chance) -> Chance? {
     is_drifting(spell, before, now, chance.numerator.value(), chance.denominator.value())
   }
 
+  claim if result is none {
+    every chance: Chance {
+      not is_drifting(spell, before, now, chance.numerator.value(), chance.denominator.value())
+    }
+  }
+
+  prove every chance: Chance {
+    if is_drifting(spell, before, now, chance.numerator.value(), chance.denominator.value()) {
+      is_within_reach(spell, before, now)
+    }
+  } by {
+    drifting_is_bounded(spell, before, now, chance)
+  }
+
   new_lapses = try now.checked_sub(before.mul(staying(spell)))
 
   // This comes first, since after a certain lapse there's nothing to divide by.
   if new_lapses.is_zero() { return fraction.whole(0) }
-  Chance.of(try new_lapses.checked_div(opposite(before)))
+  quotient = try new_lapses.checked_div(opposite(before))
+  proof quotient_is_a_chance(spell, before, now, quotient)
+  Chance.of(quotient)
 }
 
 pub spec fn turns_at(lapse: Schedule<Chance>, tone: Int) -> Bool {
@@ -62,42 +99,35 @@ pub fn turning_tones(lapse: Schedule<Chance>) -> List<LaterTone> {
   tones + changes + changes.map(tone => tone + 1)
 }
 
+fn is_misfit(spell: Spell, lapse: Schedule<Chance>, tone: LaterTone) -> Bool {
+  claim result == not fits(spell, lapse, tone)
+
+  drifting(spell, lapse.on(tone - 1), lapse.on(tone)) is none
+}
+
 // Returns the first tone for which no chance of drifting fits, however late that is.
-pub fn first_misfit(spell: Spell, lapse: Schedule<Chance>) -> Int? {
-  turning_tones(lapse)
-    .filter(tone => drifting(spell, lapse.on(tone - 1), lapse.on(tone)) is none)
-    .min()
-}
+pub fn first_misfit(spell: Spell, lapse: Schedule<Chance>) -> LaterTone? {
+  claim (result is none) == always_fits(spell, lapse)
+  claim if result is some(first) {
+    not fits(spell, lapse, first) and every tone in 2..first { fits(spell, lapse, tone) }
+  }
 
-pub proof fn staying_carries_over(spell: Fraction, chance: Fraction, weight: Int, out_of: Int) {
-  require is_staying(spell, chance.numerator.value(), chance.denominator.value())
-  require chance.stands_for(weight, out_of)
-  claim is_staying(spell, weight, out_of)
+  var first: LaterTone? = none
+  turns = turning_tones(lapse)
+  for at, tone in turns {
+    invariant if first is some(found) { not fits(spell, lapse, found) }
+    invariant every i in 0..at {
+      fits(spell, lapse, turns[i]) or (first is some(found) and found <= turns[i])
+    }
 
-  length = spell.numerator.value()
-  fraction.same_ratio(chance, weight, out_of, length - spell.denominator.value(), length)
-}
+    if is_misfit(spell, lapse, tone) { first = min(first else tone, tone) }
+  }
 
-pub proof fn drifting_carries_over(
-  spell: Fraction,
-  before: Fraction,
-  now: Fraction,
-  chance: Fraction,
-  weight: Int,
-  out_of: Int,
-) {
-  require is_drifting(spell, before, now, chance.numerator.value(), chance.denominator.value())
-  require chance.stands_for(weight, out_of)
-  claim is_drifting(spell, before, now, weight, out_of)
+  prove every tone: LaterTone {
+    if first is none or tone < (first else 0) { fits(spell, lapse, tone) }
+  } by {
+    fits_between_turns(spell, lapse, tone)
+  }
 
-  length = spell.numerator.value()
-  stayed = before.numerator.value() * (length - spell.denominator.value())
-  attended = before.denominator.value() - before.numerator.value()
-  fraction.same_ratio(
-    chance,
-    weight,
-    out_of,
-    now.numerator.value() * before.denominator.value() * length - now.denominator.value() * stayed,
-    now.denominator.value() * attended * length,
-  )
+  first
 }

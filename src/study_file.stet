@@ -205,6 +205,8 @@ fn read_changes(section: Section, name: Str) -> Map<LaterTone, Chance> {
 }
 
 fn read_spell(setting: Setting, lapse: Schedule<Chance>) -> Spell {
+  claim if succeeds { spell.always_fits(result, lapse) }
+
   length = parse_spell(setting.value) else fail setting.mistake(
     "has to be a number of tones that's at least 1, such as 3, 2.5 or 5/2"
   )
@@ -251,6 +253,13 @@ pub fn read(text: Str) -> Study {
   // No level has two chances, so the order of the lines never picks one.
   claim if succeeds {
     every listener in result.listeners { are_apart(listener.bands) }
+  }
+
+  // A spell fits every tone, even past every cap.
+  claim if succeeds {
+    every listener in result.listeners {
+      if listener.spell is some(length) { spell.always_fits(length, listener.lapse) }
+    }
   }
 
   // Every level that a procedure names is one of its own.

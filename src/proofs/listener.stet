@@ -76,3 +76,59 @@ proof fn phases_cover(listener: Listener, phases: Schedule<Phase>, tone: Int) {
     phase_goes_on(listener, tone, phases.in_force(tone - 1))
   }
 }
+
+// How common lapses are.
+
+proof fn split_has_spell_chances(listener: Listener, tone: Int, phase: Phase, split: Split) {
+  require listener.is_in_phase(tone, phase) and phase.splits.has(split)
+  claim listener.is_in_spell_with(
+    tone,
+    :clear,
+    split.response.after_clear.in_spell.value() + split.miss.after_clear.in_spell.value(),
+    phase.goes_on.value(),
+  )
+  claim listener.is_in_spell_with(
+    tone,
+    :in_spell,
+    split.response.after_spell.in_spell.value() + split.miss.after_spell.in_spell.value(),
+    phase.goes_on.value(),
+  )
+  claim split.shares_out(phase.goes_on)
+}
+
+proof fn lapses_stay_as_entered(listener: Listener, responder: Responder, levels: [Level]) {
+  require listener.spell is not none and levels.size >= 1
+  require every tone in 1..=levels.size {
+    listener.is_in_phase(tone, responder.phases.in_force(tone))
+  }
+
+  decreases levels.size
+
+  claim listener.lapses_as_entered(responder, levels)
+
+  tone = levels.size
+  phase = responder.phases.in_force(tone)
+  earlier = levels[..tone - 1]
+  if phase.split_at(levels[tone - 1]) is some(split) and listener.spell is some(length) {
+    split_has_spell_chances(listener, tone, phase, split)
+    (clear, in_spell) = responder.attention_after(earlier)
+    drifts = split.response.after_clear.in_spell.value() + split.miss.after_clear.in_spell.value()
+    stays = split.response.after_spell.in_spell.value() + split.miss.after_spell.in_spell.value()
+    after = responder.attention_after(levels)
+    prove after.1 == clear * drifts + in_spell * stays
+    prove after.0 + after.1 == (clear + in_spell) * phase.goes_on.value()
+    if tone > 1 {
+      lapses_stay_as_entered(listener, responder, earlier)
+      spell.keeps_lapses_as_entered(
+        length,
+        listener.lapse.in_force(tone - 1),
+        listener.lapse.in_force(tone),
+        clear,
+        in_spell,
+        drifts,
+        stays,
+        phase.goes_on.value(),
+      )
+    }
+  }
+}
