@@ -94,7 +94,7 @@ fn Histories.add(edit self, take test: Test, take weights: Weights) {
   if weights.is_zero() { return }
   match take test {
     :running(progress) => @running.get_or_insert(progress, Weights.zero()).add(weights)
-    :ended(outcome) => merge(edit @ended, outcome, weights.added_to(Nat.zero()))
+    :ended(outcome) => merge(edit @ended, outcome, weights.sum())
   }
 
   proof adding_adds_answers(old self, self, old test, old weights)
@@ -114,8 +114,24 @@ fn Histories.running_weight(self) -> Nat {
   claim result.value() == running_total(@running.entry_list())
 
   var sum = Nat.zero()
-  for _, weights in @running { sum = weights.added_to(sum) }
+  for _, weights in @running { sum = sum.add(weights.clear).add(weights.in_spell) }
   sum
+}
+
+fn Histories.ended_weight(self) -> Nat {
+  claim result.value() == total(@ended.entry_list())
+
+  var sum = Nat.zero()
+  for _, weight in @ended { sum = sum.add(weight) }
+  sum
+}
+
+// This is quicker than `running_weight`, since there are so few outcomes.
+fn Histories.running_out_of(self, whole: Nat) -> Nat {
+  proved require whole.value() == @total()
+  claim result.value() == running_total(@running.entry_list())
+
+  whole.checked_sub(@ended_weight()) else panic("those that have ended are a part of the whole")
 }
 
 fn scaled(ended: Map<Outcome, Nat>, factor: Nat) -> Map<Outcome, Nat> {
@@ -279,7 +295,7 @@ pub fn follow(procedure: Procedure, responder: Responder, max_histories: History
 
     // Each test that's still running gets one tone longer, if the child goes on.
     phase = stage.next_phase()
-    tones = tones.mul(phase.scale).add(histories.running_weight().mul(phase.goes_on))
+    tones = tones.mul(phase.scale).add(histories.running_out_of(denominator).mul(phase.goes_on))
     denominator = denominator.mul(phase.scale)
     histories = histories.after_tone(stage)
     if histories.running.size > max_histories { fail TooManyHistories {} }

@@ -285,10 +285,7 @@ test "spells never change how common a lapse is on any tone" (drawn: RestlessChi
     missed = weights.times(split.miss)
     weights = weights.times(split.response)
     weights.add(missed)
-    lapses = Fraction {
-      numerator: missed.added_to(Nat.zero()),
-      denominator: weights.added_to(Nat.zero()),
-    }
+    lapses = Fraction { numerator: missed.sum(), denominator: weights.sum() }
 
     expect lapses.is_equal_to(fraction.whole(u64(restless.lapse_on(tone))).divided_by(3))
   }

@@ -24,7 +24,7 @@ pub fn Weights.zero() -> Weights { Weights { clear: Nat.zero(), in_spell: Nat.ze
 pub fn Weights.is_zero(self) -> Bool { @clear.is_zero() and @in_spell.is_zero() }
 
 // Most merged histories stand for just one, and most listeners have no spells. Adding a zero would
-// still allocate, so this and the functions below skip that.
+// still allocate, so the functions here skip that.
 pub fn Weights.add(edit self, take other: Weights) {
   claim @clear.value() == (old @clear).value() + (old other).clear.value()
   claim @in_spell.value() == (old @in_spell).value() + (old other).in_spell.value()
@@ -38,11 +38,10 @@ pub fn Weights.add(edit self, take other: Weights) {
   if not other.in_spell.is_zero() { @in_spell = @in_spell.add(other.in_spell) }
 }
 
-// Returns `sum` plus both of the weights.
-pub fn Weights.added_to(self, sum: Nat) -> Nat {
-  claim result.value() == sum.value() + @total()
+pub fn Weights.sum(take self) -> Nat {
+  claim result.value() == (old self).total()
 
-  if @in_spell.is_zero() { sum.add(@clear) } else { sum.add(@clear).add(@in_spell) }
+  if @in_spell.is_zero() { take @clear } else { @clear.add(@in_spell) }
 }
 
 fn Weights.scaled(self, factor: Nat) -> Weights {
