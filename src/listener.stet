@@ -61,9 +61,7 @@ fn Listener.response_chance(self, tone: Int, hears: Chance) -> Fraction {
       @guess.denominator.value() - @guess.numerator.value()
     )
   if @spell is not none { return attending }
-  lapse = @lapse.on(tone)
-  prove identical(lapse, @lapse.in_force(tone))
-  fraction.either(lapse, @guess_in_lapse, attending)
+  fraction.either(@lapse.on(tone), @guess_in_lapse, attending)
 }
 
 // The chances of a response and of a miss at some levels, as parts of a Phase's `goes_on`.
@@ -112,8 +110,6 @@ fn Listener.replies(
   responds = @response_chance(tone, hears)
   (responded, missed) = shares(responds, clear)
   proof spell_chance_carries_over(self, tone, before, drifts, in_spell.value(), goes_on.value())
-  spec formula = @responding(tone, hears)
-  proof fraction.same_ratio(responds, responded.value(), clear.value(), formula.0, formula.1)
   (Weights { clear: responded, in_spell: pressed }, Weights { clear: missed, in_spell: silent })
 }
 
@@ -177,14 +173,7 @@ pub fn Responder.new(listener: Listener) -> Responder {
   }
 
   var phases = Schedule { first: listener.phase(1) }
-  turns = listener.turning_tones()
-  for at, tone in turns {
-    invariant listener.is_in_phase(1, phases.first)
-    invariant every from, phase in phases.changes { listener.is_in_phase(from, phase) }
-    invariant every i in 0..at { phases.changes.has(turns[i]) }
-
-    phases.changes[tone] = listener.phase(tone)
-  }
+  for tone in listener.turning_tones() { phases.changes[tone] = listener.phase(tone) }
 
   prove every tone: Int {
     if tone >= 1 { listener.is_in_phase(tone, phases.in_force(tone)) }

@@ -280,6 +280,7 @@ pub fn follow(procedure: Procedure, responder: Responder, max_histories: History
   var stage = Stage { procedure, responder, tones_left: procedure.cap }
   var tones = Nat.zero(), denominator = Nat.from_u64(1)
   while stage.tones_left > 0 and not histories.running.is_empty() {
+    // After each tone, the weights share out the denominator, and still give the same answers.
     invariant identical(stage.procedure, procedure) and identical(stage.responder, responder)
     invariant stage.tones_left <= procedure.cap
     invariant histories.total() == denominator.value() and denominator.value() > 0

@@ -115,7 +115,6 @@ pub fn first_misfit(spell: Spell, lapse: Schedule<Chance>) -> LaterTone? {
   var first: LaterTone? = none
   turns = turning_tones(lapse)
   for at, tone in turns {
-    invariant if first is some(found) { not fits(spell, lapse, found) }
     invariant every i in 0..at {
       fits(spell, lapse, turns[i]) or (first is some(found) and found <= turns[i])
     }

@@ -197,6 +197,7 @@ fn Study.run_pairs(self, max_histories: HistoryLimit) -> List<Trial> {
 
   var trials = List<Trial>()
   while trials.size < @pair_count() {
+    // Every pair so far has finished, so one that fails next is the first.
     invariant trials.size <= @pair_count() and @can_finish_first(trials.size, max_histories)
     invariant every at, trial in trials { trial.is_exact(@procedure_of(at), @listener_of(at)) }
 

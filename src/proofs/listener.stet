@@ -20,28 +20,15 @@ proof fn spell_chance_carries_over(
   require chance.stands_for(weight, out_of)
   claim listener.is_in_spell_with(tone, before, weight, out_of)
 
-  if listener.spell is some(length) {
-    first = listener.lapse.first
-    if tone == 1 {
-      fraction.same_ratio(
-        chance,
-        weight,
-        out_of,
-        first.numerator.value(),
-        first.denominator.value(),
-      )
-    } else if before is :in_spell {
-      spell.staying_carries_over(length, chance, weight, out_of)
-    } else {
-      spell.drifting_carries_over(
-        length,
-        listener.lapse.in_force(tone - 1),
-        listener.lapse.in_force(tone),
-        chance,
-        weight,
-        out_of,
-      )
-    }
+  if listener.spell is some(length) and tone != 1 and before is :clear {
+    spell.drifting_carries_over(
+      length,
+      listener.lapse.in_force(tone - 1),
+      listener.lapse.in_force(tone),
+      chance,
+      weight,
+      out_of,
+    )
   }
 }
 

@@ -361,7 +361,6 @@ proof fn tone_keeps_answers(
 
   claim keeps_answers(before, after, stage)
 
-  prove stage.one() == stage.phase().scale.value() * stage.later().one()
   prove every question: Question {
     before.answer(stage, question)
       == after.answer(stage.later(), question) + length_answer(
@@ -370,20 +369,9 @@ proof fn tone_keeps_answers(
         question,
       )
   } by {
-    prove unplayed.answer(stage.later(), question)
-      == weight_for(unplayed.ended.entry_list(), question) * stage.later().one()
     prove after.answer(stage.later(), question)
         + running_total(running) * stage.tone_answer(question)
       == unplayed.answer(stage.later(), question) + running_answer(running, stage, question)
-    prove weight_for(unplayed.ended.entry_list(), question) * stage.later().one()
-      == weight_for(before.ended.entry_list(), question) * stage.one()
-        + if question == :chance_of(:gave_up) { gave_up * stage.later().one() } else { 0 }
-    prove running_total(running) * stage.tone_answer(question)
-      == length_answer(
-        running_total(running) * stage.phase().goes_on.value(),
-        stage.later(),
-        question,
-      ) + if question == :chance_of(:gave_up) { gave_up * stage.later().one() } else { 0 }
   }
 }
 

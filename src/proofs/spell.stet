@@ -1,15 +1,6 @@
 // Why a spell fits every tone if it fits a few, and keeps lapses as common as they were entered.
 part of spell
 
-pub proof fn staying_carries_over(spell: Fraction, chance: Fraction, weight: Int, out_of: Int) {
-  require is_staying(spell, chance.numerator.value(), chance.denominator.value())
-  require chance.stands_for(weight, out_of)
-  claim is_staying(spell, weight, out_of)
-
-  length = spell.numerator.value()
-  fraction.same_ratio(chance, weight, out_of, length - spell.denominator.value(), length)
-}
-
 pub proof fn drifting_carries_over(
   spell: Fraction,
   before: Fraction,
@@ -71,8 +62,6 @@ proof fn quotient_is_a_chance(spell: Spell, before: Chance, now: Chance, quotien
   claim if is_within_reach(spell, before, now) {
     quotient.numerator.value() <= quotient.denominator.value()
   }
-
-  prove if is_within_reach(spell, before, now) { fresh <= room }
 }
 
 proof fn share_is_bounded(share: Int, whole: Int, weight: Int, out_of: Int) {
@@ -86,11 +75,7 @@ proof fn fits_between_turns(spell: Fraction, lapse: Schedule<Chance>, tone: Late
 
   claim fits(spell, lapse, tone)
 
-  if not turns_at(lapse, tone) {
-    fits_between_turns(spell, lapse, tone - 1)
-    prove identical(lapse.in_force(tone), lapse.in_force(tone - 1))
-    prove identical(lapse.in_force(tone - 1), lapse.in_force(tone - 2))
-  }
+  if not turns_at(lapse, tone) { fits_between_turns(spell, lapse, tone - 1) }
 }
 
 // If lapses were as common as was entered on the tone before, they are on this one too.
@@ -114,14 +99,8 @@ pub proof fn keeps_lapses_as_entered(
   lapsed = clear * drifts + in_spell * stays
   expected =
     lapses * (length - spell.denominator.value()) * out_of + (ways - lapses) * length * drifts
-  prove clear * ways == (ways - lapses) * all
-  prove clear * ways * length * drifts == (ways - lapses) * all * length * drifts
-  prove in_spell * ways * stays * length
-    == lapses * all * (length - spell.denominator.value()) * out_of
-  prove lapsed * ways * length == expected * all
   prove now.numerator.value() * ways * length * out_of * all
     == expected * now.denominator.value() * all
-  prove lapsed * ways * length * now.denominator.value() == expected * all * now.denominator.value()
   cancel(now.numerator.value() * all * out_of, lapsed * now.denominator.value(), ways * length)
 }
 
