@@ -1,7 +1,7 @@
 # hearing-odds
 
 Works out exactly how often a stepwise hearing test lands on each threshold, for model children who
-sometimes guess or lose attention. It follows every response history, merging those that are
+sometimes guess, drift off, tire or give up. It follows every response history, merging those that are
 equivalent, and then recommends the shortest of your procedures that meets your limits.
 
     stet build -o tmp/hearing-odds
@@ -110,9 +110,10 @@ up. One that's given up is inconclusive, and is as long as the tones that were p
 ## How large a study can be
 
 A study is too large if any one procedure, with any one listener, has more than N merged histories
-still running after some tone. Those that differ only in the child's attention count as one. It then prints no results, and names the first such pair in the
-report's order. Lower that procedure's cap, or raise N with `--max-histories N`. **N is 500,000 by
-default.** It only decides whether a study finishes, and never changes an answer.
+still running after some tone. Those that differ only in the child's attention count as one. It then
+prints no results, and names the first such pair in the report's order. Lower that procedure's cap, or
+raise N with `--max-histories N`. **N is 500,000 by default.** It only decides whether a study
+finishes, and never changes an answer.
 
 An ascending rule has to remember every level, so its cost grows steeply with the cap. This is
 Standard in the example, with one listener:
@@ -120,27 +121,38 @@ Standard in the example, with one listener:
 | `stop` | `cap` | Histories | Time | Memory |
 |-|-|-|-|-|
 | `2 of 3 ascending` | 30 | 35,591 | under 1 s | 20 MB |
-| `2 of 3 ascending` | 40 | 487,334 | 5 s | 210 MB |
-| `3 of 5 ascending` | 30 | 442,295 | 3 s | 190 MB |
+| `2 of 3 ascending` | 40 | 487,334 | 5 s | 180 MB |
+| `3 of 5 ascending` | 30 | 442,295 | 3 s | 160 MB |
+| `2 of 3 ascending`, restless | 40 | 487,334 | 7 s | 240 MB |
+
+"Restless" has `lapse from tone 11: 30%`, `spell: 3`, `guess in lapse: 20%` and
+`gives up from tone 16: 5%`. With those on all four children, that whole study takes 0.9 GB.
 
 With the default N, the example's levels and listeners, and caps up to 100, the most that one pair
-was measured to take is 310 MB. No more than six pairs run at once, on any machine, so that's under
-2 GB. It grows in step with N, and with the number of digits in the listeners' chances. The report is
-held until the end too, which adds about 0.2 MB for each listener at a cap of 100. So the example is
-only meant to stay under 3 GB with up to 1,000 listeners. A study with more isn't refused.
+was measured to take is 310 MB, or 470 MB for a restless child. No more than six pairs run at once, on
+any machine, so that's under 2 GB, or under 3 GB. It grows in step with N, and with the number of
+digits in the listeners' chances. The report is held until the end too, which adds about 0.2 MB for
+each listener at a cap of 100. So the 3 GB only has to hold for up to 1,000 listeners. A study with
+more isn't refused.
 
 ## What's proved, and what's only tested
 
 The proofs start from the study as it was read, and end at the numbers that the report asks for.
-They're measured against two short definitions: src/history.stet has the rules above in terms of a
-test's whole history, and src/unmerged.stet follows every such history on its own.
+They're measured against short definitions: src/history.stet has a procedure's rules in terms of a
+test's whole history, src/formulas.stet has a listener's chances, with the equations at the top of
+src/spell.stet, and src/unmerged.stet follows every history on its own.
 
 Proved, for any levels, steps, cap and listeners:
 - Merging changes nothing. Each chance and each expected length is exactly what following every
-  whole history gives, so nothing that the program forgets of a history can matter. A test that's
-  still running at the cap is counted as inconclusive.
-- The chances of the thresholds and of an inconclusive test total exactly one.
-- A listener's response chances follow the formula above, and no level has two `hears` chances.
+  whole history of replies and attention gives, so nothing that the program forgets of a history can
+  matter. A test that's given up, or still running at the cap, is counted as inconclusive, and never
+  as a pass or a referral.
+- The chances of the thresholds, of giving up and of reaching the cap total exactly one.
+- On every tone, a listener's chances of giving up, lapsing and responding follow the rules above, and
+  no level has two `hears` chances.
+- With spells, a child who's played every tone lapses on each with exactly the chance that was entered.
+- An accepted spell fits every tone, even past every cap. The search for a tone that doesn't fit finds
+  one just when there is one, and it's the first.
 - A study that was read is refused just when some pair of a procedure and a listener has more than N
   merged histories running, or has a chance of playing a level with no `hears` line within its cap.
   The pair that's blamed really has that fault. If it's too large, no earlier pair has either fault.
@@ -152,8 +164,8 @@ Proved, for any levels, steps, cap and listeners:
 - Every procedure is tried on every listener. The recommended one meets every limit for every
   listener, no other that does has a lower average length, and a tie goes to the first. None is
   recommended only if none meets the limits.
-- The report is given one row for each threshold that can happen, from quiet to loud, and then one
-  for the cap. Each has its exact chance, and together they total one.
+- The report is given one row for each threshold that can happen, from quiet to loud, one for giving up
+  if that can happen, and then one for the cap. Each has its exact chance, and together they total one.
 - It's also given the worst listener's rates, each broken limit once for each listener that it's
   broken for, and just those other procedures that meet the limits and are exactly as short. It's
   given no worst rate just when no listener is of the kind that could have it.
@@ -164,9 +176,12 @@ Only tested:
 - That those definitions say what this page does. The program is compared with a separate model
   that lists every history: on small procedures with caps up to 11, on ones of real size with caps
   up to 40 for a child who only hesitates near their threshold, and on two with 15 levels and a cap
-  of 20 for a child who guesses and lapses.
+  of 20 for a child who guesses and lapses. For children who have spells or give up, the model lists
+  attention too, with caps up to 7.
 - How many merged histories there are. The proofs about N go by the program's own merging, and that
-  count is compared with one from a list of every history, at caps up to 11.
+  count is compared with one from a list of every history, at caps up to 11, or 7 with spells or
+  giving up.
+- That a study with none of the settings for restless children gets the report that it used to.
 - The report's text: asking for the right procedure's and listener's numbers, putting each number
   and name in its place, rounding, reducing fractions, adding up the printed rows for the total, and
   saying which limit wasn't tried. Whole reports of generated studies are compared with the model's,
@@ -175,6 +190,6 @@ Only tested:
   without its `%`, and a refusal's message and exit code.
 
 Checked as it runs: that each division which should be exact leaves no remainder, and that no
-response chance is over one. If one of those failed, the program would stop with no results. The
+chance is over one. If one of those failed, the program would stop with no results. The
 proofs don't say that a run finishes, or that it fits in memory. The memory above was measured by
 hand, on four cores.

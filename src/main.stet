@@ -91,7 +91,7 @@ fn run(options: Options) -> u8 {
   if recommended is none { Exit.none_recommended.code } else { Exit.recommended.code }
 }
 
-// Each core holds the histories of one trial, which can take 310 MB under the default limit.
+// Each core holds the histories of one trial, which can take 470 MB under the default limit.
 const max_cores = 6
 
 fn main() -> u8 {
