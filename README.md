@@ -129,11 +129,11 @@ Standard in the example, with one listener:
 `gives up from tone 16: 5%`. With those on all four children, that whole study takes 0.9 GB.
 
 With the default N, the example's levels and listeners, and caps up to 100, the most that one pair
-was measured to take is 310 MB, or 470 MB for a restless child. No more than six pairs run at once, on
-any machine, so that's under 2 GB, or under 3 GB. It grows in step with N, and with the number of
-digits in the listeners' chances. The report is held until the end too, which adds about 0.2 MB for
-each listener at a cap of 100. So the 3 GB only has to hold for up to 1,000 listeners. A study with
-more isn't refused.
+was measured to take is 310 MB. No more than six pairs run at once, on any machine, so that's under
+2 GB. For a restless child it's 470 MB, so about 2.8 GB for six. It grows in step with N, and with the
+number of digits in the listeners' chances. The report is held until the end too, which adds about
+0.2 MB for each listener at a cap of 100. So the promise to stay under 3 GB only holds for up to 1,000
+listeners. A study with more isn't refused.
 
 ## What's proved, and what's only tested
 
