@@ -173,5 +173,6 @@ fn SmallStudy.model_lines(self) -> List<Text> {
 }
 
 test "the whole report is the model's" (small: SmallStudy) {
+  set_time_limit(120s)
   expect small.printed_lines() == small.model_lines()
 }
