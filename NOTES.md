@@ -1,7 +1,10 @@
 # Notes
 
 ## Open questions about the spec
-None.
+- **Should a listener with `children: 0` still be held to my limits?** I asked for it to be left out
+  when the procedures are compared. But then a procedure that's over a limit for it could be
+  recommended, against rule 4 and SPEC.md's "for every model listener". So for now it's left out
+  unless some procedure is over a limit for it. To waive its limits, both of those have to change.
 
 ## Rules that must always hold
 1. Every chance and every expected length is exact: it's what I'd get by following each history
@@ -9,7 +12,8 @@ None.
 2. The chances of the thresholds, of giving up and of reaching the cap total exactly one.
 3. A test that runs out of tones or is given up is inconclusive, and is never counted as a pass or a
    referral.
-4. A procedure that breaks any of my limits, for any one listener, is never recommended.
+4. A procedure that breaks any of my limits, for any one listener, is never recommended. That
+   includes a listener with `children: 0`.
 5. If any procedures meet my limits, I'm recommended the shortest of them on average.
 6. A mistake or a gap in what I entered is refused, and never filled in by a guess. I needn't
    give a chance for a level that a listener can never be played.
@@ -21,8 +25,11 @@ None.
 10. I'm never shown a number for a rate that no listener could have had.
 11. Spells change how lapses bunch, never how common they are. For a child who's played every tone,
     each tone's chance of a lapse is exactly what I entered.
-12. A study with no `lapse from tone`, `spell`, `guess in lapse` or `gives up from tone` gets the
-    report that it got before those settings existed.
+12. A study with no `lapse from tone`, `spell`, `guess in lapse`, `gives up from tone` or `children`
+    gets the report that it got before those settings existed. One with no `children` gets the
+    report that it got before that setting existed.
+13. A procedure's average is exact, and only the proportions of `children` matter. Doubling every
+    listener's changes nothing in the report.
 
 ## Other rules that a user would notice
 - A threshold that's found on the last allowed tone counts. A test has "reached the cap" when it has
@@ -31,7 +38,13 @@ None.
 - There are two wrong rates: referring a child who should pass, and passing a child who should be
   referred. I say which each listener is.
 - "Shortest on average" goes by the mean of the listeners' expected numbers of tones, with each
-  listener counting equally.
+  listener counting as many times as its `children`, or once if the study has no `children`.
+- Either every listener has `children` or none does, and they can't total 0. A study with both
+  mistakes is refused for the first listener that lacks the setting.
+- A listener with `children: 0` never counts in an average. It's left out of the worst rates too, so
+  a rate that only it could have is `untried`. But if any procedure is over a limit for it, that's
+  reported as usual, and it counts in every procedure's worst rates, so that the rows compare alike.
+- A listener with `children: 0` still needs its `hears` lines, and can still make a study too large.
 - A spell that doesn't fit is refused even if the child has surely given up by that tone.
 - After a tone that's surely a lapse, a spell only fits if the next tone's chance is 1 - 1/spell. So
   no spell fits a plain `lapse: 100%` that goes on to tone 2.
