@@ -17,9 +17,13 @@ pub data Levels { low: Level, high: Level } where low <= high
 // The chance that the child, while paying attention, hears a tone at one of these levels.
 pub data Band { levels: Levels, chance: Chance }
 
+pub type Children = i32 where it >= 0
+
 pub data Listener {
   name: Text,
   truth: Truth,
+  // How many children of this kind are expected.
+  children: Children? = none,
   // The chance of responding to a tone that wasn't heard, while paying attention.
   guess: Chance,
   lapse: Schedule<Chance>,
@@ -35,6 +39,9 @@ pub data Listener {
 pub fn Levels.has(self, level: Level) -> Bool { @low <= level <= @high }
 
 pub fn Levels.overlaps(self, other: Levels) -> Bool { @low <= other.high and other.low <= @high }
+
+// How many times they count in an average. In a study with no `children`, each counts once.
+pub fn Listener.headcount(self) -> Children { @children else 1 }
 
 // Returns the chance that this tone is part of a spell.
 fn Listener.spell_chance(self, tone: Int, before: Attention) -> Fraction {

@@ -7,7 +7,7 @@ import ./odds { HistoryLimit, Odds, Question, TooManyHistories, UncoveredLevel }
 import ./procedure { Decision, Level, Outcome, Procedure }
 
 pub data Study { limits: Limits, procedures: List<Procedure>, listeners: List<Listener> }
-  where listeners.size > 0
+  where listeners.size > 0 and listeners.any(listener => listener.headcount() > 0)
 
 // The ways that a test can let a child down.
 pub table Fault  | label: Str {
@@ -38,7 +38,8 @@ pub fn Limits.on(self, fault: Fault) -> Fraction {
 pub data Trial { listener: Listener, odds: Odds }
 
 // A procedure, with a trial for each listener.
-pub data Assessment { procedure: Procedure, trials: List<Trial> } where trials.size > 0
+pub data Assessment { procedure: Procedure, trials: List<Trial> }
+  where trials.size > 0 and trials.any(trial => trial.listener.headcount() > 0)
 
 // The procedure can play the listener a level that they have no chance for.
 pub data MissingChance { procedure: Text, listener: Text, level: Level }
@@ -351,25 +352,34 @@ spec fn is_common_denominator(trials: [Trial], common: Nat) -> Bool {
   every trial in trials { common.value() % trial.odds.denominator.value() == 0 }
 }
 
-// The numerator of the expected number of tones, when it's written over a common denominator.
+// Says again, without `headcount`, how many children a trial stands for.
+pub spec fn Trial.children(self) -> Int {
+  if @listener.children is some(given) { given } else { 1 }
+}
+
+spec fn children_in(trials: [Trial]) -> Int { trials.sum(trial => trial.children()) }
+
+// The numerator of the tones that all its children are expected to take, when that's written over a
+// common denominator.
 spec fn Trial.tones_over(self, common: Nat) -> Int {
-  @odds.tones.value() * (common.value() / @odds.denominator.value())
+  @children() * @odds.tones.value() * (common.value() / @odds.denominator.value())
 }
 
 spec fn tones_over(trials: [Trial], common: Nat) -> Int {
   trials.sum(trial => trial.tones_over(common))
 }
 
-// The mean of the listeners' expected numbers of tones.
+// The mean of the expected numbers of tones, over all the listeners' children.
 pub fn Assessment.average_tones(self) -> Fraction {
   claim every common: Nat {
     if is_common_denominator(@trials, common) {
-      result.stands_for(tones_over(@trials, common), common.value() * @trials.size)
+      result.stands_for(tones_over(@trials, common), common.value() * children_in(@trials))
     }
   }
 
-  var total = fraction.whole(0)
+  var total = fraction.whole(0), children: u64 = 0
   for at, trial in @trials {
+    invariant children == children_in(@trials[..at])
     invariant every common: Nat {
       if is_common_denominator(@trials, common) {
         total.stands_for(tones_over(@trials[..at], common), common.value())
@@ -377,8 +387,10 @@ pub fn Assessment.average_tones(self) -> Fraction {
     }
 
     spec before = total
-    tones = trial.odds.expected_tones()
+    headcount = u64(trial.listener.headcount())
+    tones = trial.odds.expected_tones().mul(fraction.whole(headcount))
     total = total.add(tones)
+    children += headcount
 
     // The prover can find this step by itself, but only after a long search.
     prove every common: Nat {
@@ -390,7 +402,7 @@ pub fn Assessment.average_tones(self) -> Fraction {
       }
     } by {
       prove trial.tones_over(common) * trial.odds.denominator.value()
-        == trial.odds.tones.value() * common.value()
+        == trial.children() * trial.odds.tones.value() * common.value()
       fraction.numerators_add(
         before,
         tones,
@@ -401,7 +413,7 @@ pub fn Assessment.average_tones(self) -> Fraction {
     }
   }
 
-  total.divided_by(u64(@trials.size))
+  total.divided_by(children)
 }
 
 // Returns the position of the shortest procedure that meets the limits. A tie goes to the first.

@@ -1,3 +1,4 @@
+import ./listener { Children }
 import ./procedure { AscendingRule }
 import ./samples { band, chance, changing, child, standard }
 
@@ -44,9 +45,31 @@ test "giving up counts with the cap, and is neither a pass nor a referral" {
   expect rates(Procedure { ..standard(), cap: 2 }, leaving) == "0 0 1"
 }
 
-test "the average gives each listener the same weight" {
+test "with no children given, the average gives each listener the same weight" {
   // The first child takes 3 tones and the second takes 4.
   expect assessed([quick()], [child(25), child(45)])[0].average_tones().exact_text() == "7/2"
+}
+
+fn group(children: Children, listener: Listener) -> Listener { Listener { ..listener, children } }
+
+test "the average counts a listener once for each of its children" {
+  listeners = [group(3, child(25)), group(0, child(55)), group(1, child(45))]
+  expect assessed([quick()], listeners)[0].average_tones().exact_text() == "13/4"
+}
+
+test "the children may total more than one listener can have" {
+  most = i32.max_value()
+  listeners = [group(most, child(25)), group(most, child(25)), group(most - 1, child(45))]
+  expect assessed([quick()], listeners)[0].average_tones().exact_text() == "10737418233/3221225470"
+}
+
+test "the numbers of children decide which procedure is shortest" {
+  // The children take 3 and 4 tones, or 4 and 2 from the louder start.
+  procedures = [quick(), Procedure { ..quick(), start: 40 }]
+  for (mild, severe, shortest) in [(9, 1, 0), (1, 9, 1)] {
+    assessments = assessed(procedures, [group(i32(mild), child(25)), group(i32(severe), child(45))])
+    expect recommend(assessments, limits_of("0", "0", "0")) == shortest
+  }
 }
 
 test "lengths with different denominators are averaged exactly" {
