@@ -1,6 +1,6 @@
 // Reads a study from its file, and checks every value. README.md describes the format.
 import ./fraction { Chance }
-import ./listener { Band, Levels, Listener, Truth }
+import ./listener { Band, Children, Levels, Listener, Truth }
 import ./procedure { AscendingRule, Count, Level, Procedure, ReversalRule, StoppingRule }
 import ./schedule { LaterTone, Schedule }
 import ./sections { Mistake, Section, Setting }
@@ -9,7 +9,9 @@ import ./study { Fault, Limits, Study }
 
 const default_edge_tones: Count = 2
 
-const listener_keys: List<Text> = ["should", "guess", "lapse", "spell", "guess in lapse"]
+const listener_keys: List<Text> = [
+  "should", "children", "guess", "lapse", "spell", "guess in lapse",
+]
 
 const procedure_keys: List<Text> = [
   "levels", "start", "down", "up", "search", "stop", "edge", "cap", "pass",
@@ -18,6 +20,8 @@ const procedure_keys: List<Text> = [
 fn parse_level(text: Str) -> Level? { Level.of(try text.to_int()) }
 
 fn parse_count(text: Str) -> Count? { Count.of(try text.to_int()) }
+
+fn parse_children(text: Str) -> Children? { Children.of(try text.to_int()) }
 
 fn parse_chance(text: Str) -> Chance? { Chance.of(try fraction.read(text)) }
 
@@ -83,6 +87,11 @@ fn read_level(setting: Setting, levels: Levels) -> Level {
 fn read_count(setting: Setting) -> Count {
   parse_count(setting.value)
     else fail setting.mistake("has to be a whole number from 1 to {i32.max_value()}")
+}
+
+fn read_children(setting: Setting) -> Children {
+  parse_children(setting.value)
+    else fail setting.mistake("has to be a whole number from 0 to {i32.max_value()}")
 }
 
 fn read_range(setting: Setting) -> Levels {
@@ -236,12 +245,39 @@ fn read_listener(section: Section) -> Listener {
   Listener {
     name: section.name,
     truth: read_truth(section.required("should")),
+    children: section.optional("children").map(setting => read_children(setting)),
     guess: read_chance_or_zero(section, "guess"),
     lapse,
     spell: section.optional("spell").map(setting => read_spell(setting, lapse)),
     guess_in_lapse: read_chance_or_zero(section, "guess in lapse"),
     gives_up: Schedule { first: fraction.whole(0), changes: read_changes(section, "gives up") },
     bands: read_bands(section),
+  }
+}
+
+// Either no listener has a number of children, or they all do and those don't total 0.
+spec fn can_be_averaged(listeners: [Listener]) -> Bool {
+  listeners.all(listener => listener.children is none)
+    or (listeners.all(listener => listener.children is not none)
+      and listeners.any(listener => listener.children != 0))
+}
+
+fn check_children(listeners: [Listener]) {
+  claim succeeds == can_be_averaged(listeners)
+
+  if listeners.all(listener => listener.children is none) { return }
+  if listeners.first_where(listener => listener.children is none) is some(lacking) {
+    fail Mistake {
+      line: none,
+      message: "[listener {lacking.name}] needs a line for \"children\", as another listener has one",
+    }
+  }
+
+  if listeners.all(listener => listener.children == 0) {
+    fail Mistake {
+      line: none,
+      message: "the listeners' \"children\" total 0, so there's no average",
+    }
   }
 }
 
@@ -261,6 +297,8 @@ pub fn read(text: Str) -> Study {
       if listener.spell is some(length) { spell.always_fits(length, listener.lapse) }
     }
   }
+
+  claim if succeeds { can_be_averaged(result.listeners) }
 
   // Every level that a procedure names is one of its own.
   claim if succeeds {
@@ -287,5 +325,6 @@ pub fn read(text: Str) -> Study {
   given_limits = limits else fail lacks("[limits]")
   if procedures.is_empty() { fail lacks("[procedure NAME]") }
   if listeners.is_empty() { fail lacks("[listener NAME]") }
+  check_children(listeners)
   Study { limits: given_limits, procedures, listeners }
 }

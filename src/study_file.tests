@@ -109,6 +109,7 @@ test "a procedure and a listener read back as they were written" (
 // It has the optional settings too.
 const full_text: Text = study_text.replace("cap: 20", "cap: 20\nsearch: 15\nedge: 3")
   + "\nguess: 2%\nguess in lapse: 20%\nlapse from tone 11: 30%\ngives up from tone 16: 5%\nspell: 3"
+  + "\nchildren: 320"
 
 type Slip = repeated | misspelled | no_value | extra_word | no_colon
 
@@ -294,6 +295,41 @@ test "a spell is refused just when some tone has no fit, and the first is named"
       and mistake.line is some(line)
       and text.lines()[line - 1].starts_with("spell:")
       and mistake.message.contains(" tone {tone} ")
+  } else {
+    expect read(text) succeeds
+  }
+}
+
+test "a number of children is a whole number from 0 to 2147483647" {
+  for (typed, meant) in [("0", 0), ("320", 320), ("2147483647", 2147483647)] {
+    text = "{study_text}\nchildren: {typed}\n[listener Bob]\nshould: pass\nchildren: 1"
+    expect read(text).listeners.map(listener => listener.children) == [i32(meant), 1]
+  }
+
+  for typed in ["-1", "2147483648", "4294967297", "2.5", "2.0", "4/2", "5%", "1,000", "1e3", ""] {
+    expect mistake_with("10%", "10%\nchildren: {typed}")
+      == `18: "children" has to be a whole number from 0 to 2147483647`
+  }
+}
+
+test "only a listener has children, and only once" {
+  expect mistake_with("10%", "10%\nchildren: 3\nChildren: 3")
+    == `19: "children" was already given on line 18`
+  expect mistake_with("cap: 20", "children: 3") == `12: "children" isn't a setting of [procedure]`
+}
+
+test "every listener has children or none does, and they can't total 0" {
+  lines = List.filled_by(3, _ => each("", "children: 0", "children: 2147483647"))
+  var text = study_text.split_text("\n\n").list()[..2].join("\n")
+  for at, line in lines { text.add("\n[listener L{at}]\nshould: pass\n{line}") }
+
+  if lines.find("") is some(first) and lines.any(line => line != "") {
+    expect read(text) fails mistake
+      and mistake.message
+        == "[listener L{first}] needs a line for \"children\", as another listener has one"
+  } else if lines.all(line => line == "children: 0") {
+    expect read(text) fails mistake
+      and mistake.message == `the listeners' "children" total 0, so there's no average`
   } else {
     expect read(text) succeeds
   }
