@@ -65,6 +65,12 @@ fn trial_text(procedure: Procedure, trial: Trial, detail: Detail) -> Text {
     + lines.lines().map(line => "  {line}\n").join("")
 }
 
+// Returns a line if the study gives numbers of children.
+fn averaging_text(assessments: [Assessment]) -> Text {
+  has_children = assessments.any(assessment => assessment.trials[0].listener.children is not none)
+  if has_children { "Average tones go by each listener's number of children.\n" } else { "" }
+}
+
 fn comparison_text(assessments: [Assessment], limits: Limits) -> Text {
   var rows: List<List<Text>> = [
     ["Procedure", "Average tones", "Wrong referral", "Wrong pass", "Inconclusive", "Meets limits"],
@@ -84,7 +90,8 @@ fn comparison_text(assessments: [Assessment], limits: Limits) -> Text {
   for fault in Fault.all { limit_row.push(limits.on(fault).percent_text()) }
   rows.push(limit_row)
 
-  "Each rate below is that of the listener who fares worst.\n"
+  averaging_text(assessments)
+    + "Each rate below is that of the listener who fares worst.\n"
     + unicode.format_table(rows, [:left, :right, :right, :right, :right])
 }
 

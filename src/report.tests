@@ -1,6 +1,6 @@
 // Compares the whole report, word for word, with one that's written from the model's counts.
 import big { Nat }
-import ./listener { Listener }
+import ./listener { Children, Listener }
 import ./model { RestlessChild, SmallProcedure }
 import ./odds
 
@@ -14,10 +14,18 @@ type Pick = Int where 0 <= it <= 2
 type Ninths = Int where 0 <= it <= 9
 
 data Design { small: SmallProcedure, cap: Cap, pass_level: PassLevel }
-data Pupil { child: RestlessChild, should_pass: Bool }
+data Pupil { child: RestlessChild, should_pass: Bool, is_expected: Bool, children: Several }
+type Several = i32 where it >= 1
 
 // Picking from three designs makes ties common, and a rate often equals a limit that's in ninths.
-data SmallStudy { designs: [Design; 3], picks: Picks, pupils: Pupils, limits: [Ninths; 3] }
+data SmallStudy {
+  designs: [Design; 3],
+  picks: Picks,
+  pupils: Pupils,
+  limits: [Ninths; 3],
+  counts_children: Bool,
+}
+
 type Picks = List<Pick> where 1 <= it.size <= 4
 type Pupils = List<Pupil> where 1 <= it.size <= 3
 
@@ -26,9 +34,20 @@ fn SmallStudy.procedure(self, at: Int) -> Procedure {
   Procedure { ..design.small.with_cap(design.cap), name: "P{at}", pass_level: design.pass_level }
 }
 
+// A study is refused if its children total 0, so that one goes without the setting.
+fn SmallStudy.children(self, at: Int) -> Children? {
+  if not @counts_children or not @pupils.any(pupil => pupil.is_expected) { return none }
+  if @pupils[at].is_expected { @pupils[at].children } else { 0 }
+}
+
 fn SmallStudy.listener(self, at: Int) -> Listener {
   truth: Truth = if @pupils[at].should_pass { :should_pass } else { :should_be_referred }
-  Listener { ..@pupils[at].child.fitted().listener(), name: "L{at}", truth }
+  Listener {
+    ..@pupils[at].child.fitted().listener(),
+    name: "L{at}",
+    truth,
+    children: @children(at),
+  }
 }
 
 fn SmallStudy.printed_lines(self) -> List<Text> {
@@ -108,15 +127,21 @@ fn model_trial(procedure: Procedure, pupil: Pupil) -> ModelTrial {
   ModelTrial { lines, faults, tones }
 }
 
-// `tones` is the total over all the pupils.
-data Candidate { name: Text, tones: Int }
+// `tones` is the total over all the children.
+data Candidate { name: Text, tones: i128 }
+
+fn SmallStudy.model_average(self, tones: i128) -> Text {
+  var children: i128 = 0
+  for at in 0..@pupils.size { children += @children(at) else 1 }
+  rounded(tones, children * all_ways)
+}
 
 fn SmallStudy.model_verdict(self, candidates: [Candidate]) -> List<Text> {
   fewest = candidates.map(candidate => candidate.tones).min()
     else return ["No procedure meets the limits for every listener."]
   shortest = candidates.filter(candidate => candidate.tones == fewest)
   var lines = shortest.map(tied => "{tied.name} also meets the limits, and is exactly as short.")
-  average = rounded(fewest, all_ways * @pupils.size)
+  average = @model_average(fewest)
   lines[0] = "Recommended: {shortest[0].name}, with {average} tones on average."
   lines
 }
@@ -128,6 +153,10 @@ fn SmallStudy.model_lines(self) -> List<Text> {
     "Procedure Average tones Wrong referral Wrong pass Inconclusive Meets limits",
   ]
 
+  if @children(0) is not none {
+    comparison.insert(0, "Average tones go by each listener's number of children.")
+  }
+
   is_tried = [
     @pupils.any(pupil => pupil.should_pass),
     @pupils.any(pupil => not pupil.should_pass),
@@ -136,14 +165,14 @@ fn SmallStudy.model_lines(self) -> List<Text> {
 
   limits = @limits.map(ninths => ninths * all_ways / 9)
   for p in 0..@picks.size {
-    var worst = [0; 3], tones = 0, meets = true
+    var worst = [0; 3], tones: i128 = 0, meets = true
     for l, pupil in @pupils {
       trial = model_trial(@procedure(p), pupil)
       lines.push(
         "P{p}, with L{l} (should " + if pupil.should_pass { "pass)" } else { "be referred)" }
       )
       lines.extend(trial.lines)
-      tones += trial.tones
+      tones += i128(trial.tones) * (@children(l) else 1)
       for fault, ways in trial.faults {
         worst[fault] = max(worst[fault], ways)
         if ways <= limits[fault] { continue }
@@ -152,7 +181,7 @@ fn SmallStudy.model_lines(self) -> List<Text> {
       }
     }
 
-    average = rounded(tones, all_ways * @pupils.size)
+    average = @model_average(tones)
     rates =
       List.filled_by(3, fault => if is_tried[fault] { percent(worst[fault]) } else { "untried" })
     comparison.push("P{p} {average} {rates.join(" ")} " + if meets { "yes" } else { "no" })
@@ -175,4 +204,13 @@ fn SmallStudy.model_lines(self) -> List<Text> {
 test "the whole report is the model's" (small: SmallStudy) {
   set_time_limit(120s)
   expect small.printed_lines() == small.model_lines()
+}
+
+test "doubling every listener's children changes nothing" (small: SmallStudy) {
+  set_time_limit(120s)
+  var single = SmallStudy { ..small, counts_children: true }
+  for edit pupil in single.pupils { pupil.children = min(pupil.children, i32.max_value() / 2) }
+  var doubled = copy single
+  for edit pupil in doubled.pupils { pupil.children *= 2 }
+  expect doubled.printed_lines() == single.printed_lines()
 }

@@ -8,6 +8,12 @@ example="$(dirname "$0")/../examples/school.txt"
 "$PROGRAM" --rounded "$example" > out
 grep -qx 'Recommended: Raised floor, with 8.327 tones on average.' out
 
+# Most of a school's children hear normally.
+awk 'BEGIN { split("320 60 12 8", children) } 1; /^should:/ { print "children: " children[++n] }' \
+  "$example" > school
+"$PROGRAM" --rounded school > out
+grep -qx 'Recommended: Raised floor, with 4.899 tones on average.' out
+
 sed 's/^cap: 30$/cap: 40/' "$example" > long
 grep -qx 'cap: 40' long
 "$PROGRAM" long > out
