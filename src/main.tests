@@ -863,3 +863,65 @@ test "the same tone twice is refused" with scenarios {
       == refusal(`line 16: "gives up from tone 04" has the same tone as an earlier line`)
   })
 }
+
+const averaging_line = "Average tones go by each listener's number of children.\n"
+
+// Cy isn't expected this year, and guesses more often than Bob.
+const cy = "\n[listener Cy]\nshould: be referred\nchildren: 0\nguess: 1/8\nhears 20: 0%\n"
+
+fn comparison(report: Str) -> Text { report.cut_text(averaging_line).1 else "" }
+
+test "a listener with no children who's within the limits is left out of the comparison"
+    with scenarios {
+  // Cy fares worse than Bob under both procedures.
+  input = screening
+    .replace("should:", "children: 5\nshould:")
+    .replace("wrong pass: 5%", "wrong pass: 1/8")
+    .replace("inconclusive: 10%", "inconclusive: 20%")
+  with_tool(() => {
+    output = run_command("-", input: input + cy).stdout
+    expect output.contains("Once, with Cy") and output.contains("Twice, with Cy")
+    expect comparison(output).contains("Recommended: Twice")
+    expect comparison(output) == comparison(run_command("-", input).stdout)
+  })
+}
+
+test "a rate that only a listener who's left out could have is untried" with scenarios {
+  with_tool(() => {
+    input = quick.replace("pass: 2%", "pass: 10%") + well + "children: 1\n" + loss + "children: 0"
+    expect comparison(run_command("-", input).stdout) == """
+      Each rate below is that of the listener who fares worst.
+      Procedure  Average tones  Wrong referral  Wrong pass  Inconclusive  Meets limits
+      Quick              1.990         19.000%     untried        0.000%  yes
+      (limits)                         20.000%     10.000%        5.000%
+
+      Recommended: Quick, with 1.990 tones on average.
+      The wrong pass limit wasn't tried: no listener should be referred.
+
+      """
+  })
+}
+
+test "a procedure that's over a limit for a listener with no children isn't recommended"
+    with scenarios {
+  // Without Cy, "Once" meets these limits, and is the shorter.
+  input = screening
+    .replace("should:", "children: 5\nshould:")
+    .replace(": 5%", ": 10%")
+    .replace("inconclusive: 10%", "inconclusive: 20%")
+  with_tool(() => {
+    expect run_command("-", input).stdout.contains("Recommended: Once")
+    expect comparison(run_command("-", input: input + cy).stdout) == """
+      Each rate below is that of the listener who fares worst.
+      Procedure  Average tones  Wrong referral  Wrong pass  Inconclusive  Meets limits
+      Once               1.000         10.000%     12.500%        0.000%  no
+      Twice              2.180          1.900%      2.930%       10.938%  yes
+      (limits)                         10.000%     10.000%       20.000%
+
+      Once is over the wrong pass limit for Cy: 12.500%
+
+      Recommended: Twice, with 2.180 tones on average.
+
+      """
+  })
+}

@@ -299,12 +299,15 @@ pub spec fn Trial.stays_under(self, procedure: Procedure, fault: Fault, limit: F
     <= limit.numerator.value() * @odds.denominator.value()
 }
 
+pub spec fn Trial.keeps_to(self, procedure: Procedure, limits: Limits) -> Bool {
+  @stays_under(procedure, :wrong_referral, limits.wrong_referral)
+    and @stays_under(procedure, :wrong_pass, limits.wrong_pass)
+    and @stays_under(procedure, :inconclusive, limits.inconclusive)
+}
+
+// The limits hold for every listener, even one with no children.
 pub spec fn Assessment.is_eligible(self, limits: Limits) -> Bool {
-  every trial in @trials {
-    trial.stays_under(@procedure, :wrong_referral, limits.wrong_referral)
-      and trial.stays_under(@procedure, :wrong_pass, limits.wrong_pass)
-      and trial.stays_under(@procedure, :inconclusive, limits.inconclusive)
-  }
+  every trial in @trials { trial.keeps_to(@procedure, limits) }
 }
 
 pub fn Trial.rate(self, procedure: Procedure, fault: Fault) -> Fraction {
@@ -320,31 +323,28 @@ pub fn Trial.is_within(self, procedure: Procedure, limits: Limits, fault: Fault)
   @rate(procedure, fault).is_at_most(limits.on(fault))
 }
 
-// Returns false if there's no listener of the kind that this fault can happen to.
-pub fn Assessment.tries(self, fault: Fault) -> Bool {
-  claim result == any trial in @trials { trial.could_have(@procedure, fault) }
+// Returns false if the listener isn't of the kind that this fault can happen to.
+pub fn Trial.tries(self, procedure: Procedure, fault: Fault) -> Bool {
+  claim result == @could_have(procedure, fault)
 
-  prove every trial in @trials {
-    trial.could_have(@procedure, fault)
-      == (counts_as(:no_response, trial.listener.truth, @procedure.pass_level, fault)
-        or counts_as(:cap_reached, trial.listener.truth, @procedure.pass_level, fault)
-        or counts_as(
-          :threshold(@procedure.pass_level),
-          trial.listener.truth,
-          @procedure.pass_level,
-          fault,
-        ))
-  }
+  prove @could_have(procedure, fault)
+    == (counts_as(:no_response, @listener.truth, procedure.pass_level, fault)
+      or counts_as(:cap_reached, @listener.truth, procedure.pass_level, fault)
+      or counts_as(:threshold(procedure.pass_level), @listener.truth, procedure.pass_level, fault))
 
-  @trials.any(
-    trial => Decision.all.any(decision => fault_of(trial.listener.truth, decision) == fault)
-  )
+  Decision.all.any(decision => fault_of(@listener.truth, decision) == fault)
+}
+
+pub fn Trial.meets(self, procedure: Procedure, limits: Limits) -> Bool {
+  claim result == @keeps_to(procedure, limits)
+
+  Fault.all.all(fault => @is_within(procedure, limits, fault))
 }
 
 pub fn Assessment.meets(self, limits: Limits) -> Bool {
   claim result == @is_eligible(limits)
 
-  @trials.all(trial => Fault.all.all(fault => trial.is_within(@procedure, limits, fault)))
+  @trials.all(trial => trial.meets(@procedure, limits))
 }
 
 // The trials' expected numbers of tones can all be written over this denominator.

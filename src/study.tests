@@ -96,6 +96,11 @@ test "one listener over a limit rules a procedure out, even if the mean is under
   expect recommend(assessed([one_tone(), standard()], listeners), limits_of("1", "5%", "1")) == 1
 }
 
+test "a listener with no children still rules a procedure out" {
+  listeners = [group(9, child(40)), group(0, child(40, guess: "8%"))]
+  expect recommend(assessed([one_tone(), standard()], listeners), limits_of("1", "5%", "1")) == 1
+}
+
 test "a procedure can't win by giving up early" {
   assessments = assessed([Procedure { ..standard(), cap: 1 }, standard()], [child(10)])
   expect recommend(assessments, limits_of("0", "0", "99%")) == 1

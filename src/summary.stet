@@ -48,31 +48,59 @@ pub fn distribution(odds: Odds) -> List<Row> {
   rows
 }
 
-// The highest rate of this fault among the listeners.
-pub fn worst_rate(assessment: Assessment, fault: Fault) -> Fraction? {
+// The positions of the listeners whose rates the procedures are compared by. One with no children
+// is left out, unless it rules a procedure out.
+pub fn compared_listeners(assessments: [Assessment], limits: Limits) -> Set<Int> {
+  claim every at: Int {
+    result.has(at) == any assessment in assessments {
+      assessment.trials.get(at) is some(trial)
+        and (trial.children() > 0 or not trial.keeps_to(assessment.procedure, limits))
+    }
+  }
+
+  var compared = Set<Int>()
+  for assessment in assessments {
+    for at, trial in assessment.trials {
+      if trial.listener.headcount() > 0 or not trial.meets(assessment.procedure, limits) {
+        _ = compared.add(at)
+      }
+    }
+  }
+
+  compared
+}
+
+// The highest rate of this fault among the listeners that are compared.
+pub fn worst_rate(assessment: Assessment, compared: Set<Int>, fault: Fault) -> Fraction? {
   spec procedure = assessment.procedure
 
-  // There's only a number for a rate that some listener could have had.
-  claim (result is not none)
-    == any trial in assessment.trials { trial.could_have(procedure, fault) }
-  claim if result is some(rate) {
-    every trial in assessment.trials { trial.stays_under(procedure, fault, rate) }
+  // There's only a number for a rate that one of them could have had.
+  claim (result is not none) == any at, trial in assessment.trials {
+    compared.has(at) and trial.could_have(procedure, fault)
   }
 
   claim if result is some(rate) {
-    any trial in assessment.trials { trial.has_rate(procedure, fault, rate) }
+    every at, trial in assessment.trials {
+      if compared.has(at) { trial.stays_under(procedure, fault, rate) }
+    }
   }
 
-  if not assessment.tries(fault) { return none }
-  rates = assessment.trials.map(trial => trial.rate(assessment.procedure, fault))
-  var worst = 0
-  for at, rate in rates {
-    invariant 0 <= worst < rates.size and every i in 0..at { at_most(rates[i], rates[worst]) }
-
-    if rates[worst].is_at_most(rate) { worst = at }
+  claim if result is some(rate) {
+    any at, trial in assessment.trials {
+      compared.has(at) and trial.has_rate(procedure, fault, rate)
+    }
   }
 
-  rates[worst]
+  var worst: Fraction? = none, is_tried = false
+  for at, trial in assessment.trials {
+    if not compared.has(at) { continue }
+    if trial.tries(assessment.procedure, fault) { is_tried = true }
+    rate = trial.rate(assessment.procedure, fault)
+    if worst is some(highest) and rate.is_at_most(highest) { continue }
+    worst = rate
+  }
+
+  if is_tried { worst } else { none }
 }
 
 // A rate that's over its limit, in the trial at this position.
