@@ -43,6 +43,15 @@ pub fn Fraction.is_at_most(self, other: Fraction) -> Bool {
 
 pub spec fn are_equal(a: Fraction, b: Fraction) -> Bool { at_most(a, b) and at_most(b, a) }
 
+// Multiplying both parts of a ratio by one factor doesn't change it.
+pub proof fn factor_cancels(a: Fraction, b: Fraction, above: Int, below: Int, factor: Int) {
+  require a.stands_for(above, below) and b.stands_for(factor * above, factor * below)
+  require below > 0 and factor > 0
+  claim are_equal(a, b)
+
+  prove b.stands_for(above, below)
+}
+
 pub fn Fraction.is_equal_to(self, other: Fraction) -> Bool {
   claim result == are_equal(self, other)
 

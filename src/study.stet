@@ -416,6 +416,44 @@ pub fn Assessment.average_tones(self) -> Fraction {
   total.divided_by(children)
 }
 
+// The same trials, with every listener's children multiplied by `factor`.
+spec fn are_scaled(trials: [Trial], scaled: [Trial], factor: Int) -> Bool {
+  scaled.size == trials.size and every at, trial in trials {
+    identical(scaled[at].odds, trial.odds) and scaled[at].children() == factor * trial.children()
+  }
+}
+
+proof fn totals_scale(trials: [Trial], scaled: [Trial], factor: Int, common: Nat, count: Int) {
+  require are_scaled(trials, scaled, factor) and is_common_denominator(trials, common)
+  require 0 <= count <= trials.size
+  claim children_in(scaled[..count]) == factor * children_in(trials[..count])
+  claim tones_over(scaled[..count], common) == factor * tones_over(trials[..count], common)
+
+  if count > 0 {
+    totals_scale(trials, scaled, factor, common, count - 1)
+    prove scaled[count - 1].tones_over(common) == factor * trials[count - 1].tones_over(common)
+  }
+}
+
+// Only the proportions of the children matter. Any common denominator will do to show it.
+pub proof fn average_goes_by_proportions(a: Assessment, b: Assessment, factor: Int, common: Nat) {
+  require factor > 0 and are_scaled(a.trials, b.trials, factor)
+  require common.value() > 0 and is_common_denominator(a.trials, common)
+  claim if a.average_tones() returns first and b.average_tones() returns second {
+    fraction.are_equal(first, second)
+  } by {
+    totals_scale(a.trials, b.trials, factor, common, a.trials.size)
+    prove is_common_denominator(b.trials, common)
+    fraction.factor_cancels(
+      a.average_tones(),
+      b.average_tones(),
+      tones_over(a.trials, common),
+      common.value() * children_in(a.trials),
+      factor,
+    )
+  }
+}
+
 // Returns the position of the shortest procedure that meets the limits. A tie goes to the first.
 pub fn recommend(assessments: [Assessment], limits: Limits) -> Size? {
   claim (result is none) == every assessment in assessments { not assessment.is_eligible(limits) }

@@ -48,19 +48,32 @@ pub fn distribution(odds: Odds) -> List<Row> {
   rows
 }
 
+// The listener at this position has children, or rules this procedure out.
+spec fn matters_to(assessment: Assessment, limits: Limits, at: Int) -> Bool {
+  trial = assessment.trials.get(at) else return false
+  trial.children() > 0 or not trial.keeps_to(assessment.procedure, limits)
+}
+
 // The positions of the listeners whose rates the procedures are compared by. One with no children
 // is left out, unless it rules a procedure out.
 pub fn compared_listeners(assessments: [Assessment], limits: Limits) -> Set<Int> {
   claim every at: Int {
-    result.has(at) == any assessment in assessments {
-      assessment.trials.get(at) is some(trial)
-        and (trial.children() > 0 or not trial.keeps_to(assessment.procedure, limits))
-    }
+    result.has(at) == any assessment in assessments { matters_to(assessment, limits, at) }
   }
 
   var compared = Set<Int>()
-  for assessment in assessments {
+  for done, assessment in assessments {
+    invariant every at: Int {
+      compared.has(at) == any i in 0..done { matters_to(assessments[i], limits, at) }
+    }
+
+    spec before = compared
     for at, trial in assessment.trials {
+      invariant every other: Int {
+        compared.has(other)
+          == (before.has(other) or (other < at and matters_to(assessment, limits, other)))
+      }
+
       if trial.listener.headcount() > 0 or not trial.meets(assessment.procedure, limits) {
         _ = compared.add(at)
       }
