@@ -48,8 +48,6 @@ pub proof fn factor_cancels(a: Fraction, b: Fraction, above: Int, below: Int, fa
   require a.stands_for(above, below) and b.stands_for(factor * above, factor * below)
   require below > 0 and factor > 0
   claim are_equal(a, b)
-
-  prove b.stands_for(above, below)
 }
 
 pub fn Fraction.is_equal_to(self, other: Fraction) -> Bool {

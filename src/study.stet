@@ -139,6 +139,7 @@ spec fn Study.can_finish_batch(self, first: Int, count: Int, limit: Int) -> Bool
   }
 }
 
+// Once the earlier pairs have finished, whether the study gets further depends on this batch alone.
 proof fn batch_follows_on(study: Study, first: Int, count: Int, limit: Int) {
   require first >= 0
     and count >= 0

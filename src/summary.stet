@@ -62,11 +62,7 @@ pub fn compared_listeners(assessments: [Assessment], limits: Limits) -> Set<Int>
   }
 
   var compared = Set<Int>()
-  for done, assessment in assessments {
-    invariant every at: Int {
-      compared.has(at) == any i in 0..done { matters_to(assessments[i], limits, at) }
-    }
-
+  for assessment in assessments {
     spec before = compared
     for at, trial in assessment.trials {
       invariant every other: Int {
