@@ -57,6 +57,7 @@ limit needs its `%` unless it's a fraction or zero, so that a forgotten sign can
 
     [listener Restless]
     should: pass              # or: be referred
+    children: 60              # optional: how many of this kind you expect this year
     lapse: 15%                # optional: the chance of not attending to a tone
     lapse from tone 11: 30%   # optional: the same, from this tone on
     spell: 3                  # optional: how many tones a lapse lasts on average
@@ -83,6 +84,21 @@ A child who's attending responds with the chance `hears + (1 - hears) × guess`.
 responds with the chance `guess in lapse`, at any level. Nothing is interpolated: if a listener can be
 played a level that has no `hears` line, attending or not, the study is refused. NOTES.md has the
 finer points.
+
+## How many of each child
+
+"Average tones" counts every listener equally, unless they have `children`. Then each listener's
+expected tones are multiplied by its `children`, and the sum is divided by the total of `children`.
+That average decides which procedure is shortest, and a line above the table says that it's in use.
+With 320, 60, 12 and 8 of the example's four children, Raised floor takes 4.899 tones.
+
+It's a whole number from 0 to 2147483647, and only the proportions matter. If one listener has it,
+they all need it, and they can't total 0.
+
+A listener with `children: 0` gets its own tables, but is left out of the averages and the worst
+rates. **Your limits still hold for it.** A procedure that's over one for that listener isn't
+recommended, and the listener then counts in all the worst rates. To waive its limits, put a `#` before
+each of its lines.
 
 ## Restless children
 
@@ -160,15 +176,20 @@ Proved, for any levels, steps, cap and listeners:
 - An accepted procedure's start and pass level are among its levels.
 - Only a recorded threshold at or below the pass level is a pass, and each of the three rates adds
   up just the outcomes that it should.
-- A procedure's average length is the exact mean of the listeners' expected lengths.
+- A procedure's average length is the exact mean of the listeners' expected lengths, with each counted
+  once for each of its `children`, or just once without them. Multiplying every listener's `children`
+  by the same number leaves it as it was.
+- In an accepted study, either no listener has `children`, or they all do and those don't total 0.
 - Every procedure is tried on every listener. The recommended one meets every limit for every
-  listener, no other that does has a lower average length, and a tie goes to the first. None is
-  recommended only if none meets the limits.
+  listener, even one with `children: 0`. No other that does has a lower average length, and a tie goes
+  to the first. None is recommended only if none meets the limits.
 - The report is given one row for each threshold that can happen, from quiet to loud, one for giving up
   if that can happen, and then one for the cap. Each has its exact chance, and together they total one.
-- It's also given the worst listener's rates, each broken limit once for each listener that it's
-  broken for, and just those other procedures that meet the limits and are exactly as short. It's
-  given no worst rate just when no listener is of the kind that could have it.
+- A listener is left out of the worst rates just when it has `children: 0` and every procedure meets
+  the limits for it.
+- The report is also given the worst rates among the rest, each broken limit once for each listener
+  that it's broken for, and just those other procedures that meet the limits and are exactly as short.
+  It's given no worst rate just when none of the rest is of the kind that could have it.
 - A study that's accepted only ends with exit code 0 or 1 if its whole report was printed. One that's
   refused prints no results.
 
@@ -181,11 +202,14 @@ Only tested:
 - How many merged histories there are. The proofs about N go by the program's own merging, and that
   count is compared with one from a list of every history, at caps up to 11, or 7 with spells or
   giving up.
-- That a study with none of the settings for restless children gets the report that it used to.
+- That a study with no `children` gets the report that it used to, and so does one that also has none
+  of the settings for restless children.
+- That doubling every listener's `children` leaves the whole report as it was.
 - The report's text: asking for the right procedure's and listener's numbers, putting each number
   and name in its place, rounding, reducing fractions, adding up the printed rows for the total, and
-  saying which limit wasn't tried. Whole reports of generated studies are compared with the model's,
-  word for word, and one study's is compared under several values of N.
+  saying which limit wasn't tried and that the average goes by children. Whole reports of generated
+  studies are compared with the model's, word for word, and one study's is compared under several
+  values of N.
 - Reading the study file and `--max-histories`, refusing their other mistakes, such as a limit
   without its `%`, and a refusal's message and exit code.
 
