@@ -153,45 +153,51 @@ listeners. A study with more isn't refused.
 
 ## What's proved, and what's only tested
 
-The proofs start from the study as it was read, and end at the numbers that the report asks for.
-They're measured against short definitions: src/history.stet has a procedure's rules in terms of a
-test's whole history, src/formulas.stet has a listener's chances, with the equations at the top of
+The proofs cover the calculation, from the study once it has been read to the numbers and choices
+that go into the report. **Reading your file and writing the report are only tested,** so no proof
+says that a number or a name is printed in the right place, or that a sentence of the report is true.
+
+The proofs go by short definitions: src/history.stet has a procedure's rules in terms of a test's
+whole history, src/formulas.stet has a listener's chances, with the equations at the top of
 src/spell.stet, and src/unmerged.stet follows every history on its own.
 
-Proved, for any levels, steps, cap and listeners:
-- Merging changes nothing. Each chance and each expected length is exactly what following every
-  whole history of replies and attention gives, so nothing that the program forgets of a history can
-  matter. A test that's given up, or still running at the cap, is counted as inconclusive, and never
-  as a pass or a referral.
+Proved about the chances, for any levels, steps, cap and listeners:
+- Merging changes nothing. Each chance and each expected length is exactly what you'd get by following
+  every history of replies and attention on its own.
 - The chances of the thresholds, of giving up and of reaching the cap total exactly one.
-- On every tone, a listener's chances of giving up, lapsing and responding follow the rules above, and
-  no level has two `hears` chances.
-- With spells, a child who's played every tone lapses on each with exactly the chance that was entered.
-- An accepted spell fits every tone, even past every cap. The search for a tone that doesn't fit finds
-  one just when there is one, and it's the first.
-- A study that was read is refused just when some pair of a procedure and a listener has more than N
-  merged histories running, or has a chance of playing a level with no `hears` line within its cap.
-  The pair that's blamed really has that fault. If it's too large, no earlier pair has either fault.
-- A study that finishes has those exact chances whatever N is, and isn't refused under a larger N.
-- An accepted procedure's start and pass level are among its levels.
-- Only a recorded threshold at or below the pass level is a pass, and each of the three rates adds
+- Only a recorded threshold at or below the pass level is a pass. A test that's given up, or still
+  running at the cap, is inconclusive, and never a pass or a referral. Each of the three rates adds
   up just the outcomes that it should.
+- On every tone, a listener's chances of giving up, lapsing and responding follow the rules above.
+- With spells, a child who's played every tone lapses on each with exactly the chance that was entered.
+- A listener's outcomes are listed once each: the thresholds that can happen, from quiet to loud, then
+  giving up if that can happen, and then the cap. Each has its exact chance.
+
+Proved about the comparison:
+- Every procedure is tried on every listener. The recommended one meets every limit for every
+  listener, even one with `children: 0`. No other that does is shorter on average, and a tie goes to
+  the first. If any procedure meets the limits, one is recommended.
 - A procedure's average length is the exact mean of the listeners' expected lengths, with each counted
   once for each of its `children`, or just once without them. Multiplying every listener's `children`
   by the same number leaves it as it was.
-- In an accepted study, either no listener has `children`, or they all do and those don't total 0.
-- Every procedure is tried on every listener. The recommended one meets every limit for every
-  listener, even one with `children: 0`. No other that does has a lower average length, and a tie goes
-  to the first. None is recommended only if none meets the limits.
-- The report is given one row for each threshold that can happen, from quiet to loud, one for giving up
-  if that can happen, and then one for the cap. Each has its exact chance, and together they total one.
-- A listener is left out of the worst rates just when it has `children: 0` and every procedure meets
-  the limits for it.
-- The report is also given the worst rates among the rest, each broken limit once for each listener
-  that it's broken for, and just those other procedures that meet the limits and are exactly as short.
-  It's given no worst rate just when none of the rest is of the kind that could have it.
-- A study that's accepted only ends with exit code 0 or 1 if its whole report was printed. One that's
-  refused prints no results.
+- The ties are just the other procedures that meet the limits and are exactly as short.
+- Each broken limit is found, once for each listener that it's broken for, and no others are.
+- Each worst rate is the highest among the listeners that are compared. That's all of them, except any
+  with `children: 0` for whom every procedure meets the limits.
+- A rate is `untried` just when no compared listener is of the kind that could have it. A listener
+  that was left out may still have that rate, and its limit was still checked.
+
+Proved about what's accepted and refused:
+- In an accepted study, each procedure's start and pass level are among its levels, and no level has
+  two `hears` chances. Either no listener has `children`, or they all do and those don't total 0.
+- An accepted spell fits every tone, even past every cap. If a spell doesn't fit, the tone that's
+  found is the first that doesn't.
+- Once its file has been read without a mistake, a study is refused just when some procedure, with
+  some listener, has more than N merged histories running, or can play a level with no `hears` line.
+  The pair that's blamed really has that fault. If it's too large, no earlier pair has either fault.
+- N never changes a chance, and a study that finishes isn't refused under a larger N.
+- A refused study prints no results. For any other, exit code 0 or 1 means that the whole report was
+  printed.
 
 Only tested:
 - That those definitions say what this page does. The program is compared with a separate model
@@ -205,11 +211,11 @@ Only tested:
 - That a study with no `children` gets the report that it used to, and so does one that also has none
   of the settings for restless children.
 - That doubling every listener's `children` leaves the whole report as it was.
-- The report's text: asking for the right procedure's and listener's numbers, putting each number
-  and name in its place, rounding, reducing fractions, adding up the printed rows for the total, and
-  saying which limit wasn't tried and that the average goes by children. Whole reports of generated
-  studies are compared with the model's, word for word, and one study's is compared under several
-  values of N.
+- The report's text: asking for the right procedure's and listeners' numbers, putting each number
+  and name in its place, rounding, reducing fractions, and adding up the printed rows for the total.
+  Also the lines which say that a limit wasn't tried, and that the average goes by children. Whole
+  reports of generated studies are compared with the model's, word for word, and one study's is
+  compared under several values of N.
 - Reading the study file and `--max-histories`, refusing their other mistakes, such as a limit
   without its `%`, and a refusal's message and exit code.
 
