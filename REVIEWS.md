@@ -74,3 +74,45 @@ These are as README.md or NOTES.md describes them, but could hurt.
    against README.md's 0.9 GB for the example's. Nothing warns or refuses.
 4. **A rate can be over a limit that it seems to equal.** With `wrong pass: 0.420%`, copied from the
    example's report, Raised floor "is over the wrong pass limit for Eager, mild loss: 0.420%".
+
+## 2027-01-08, second review, of 2692ff7
+
+One new bug, a slow refusal. No wrong chance, average or recommendation was found, and no panic. The
+code hasn't changed since the review above, so bugs 1 and 2 are still open.
+
+### What was tried
+This review looked where the one above didn't: at real sizes, the options, and older versions.
+- About 4,500 generated studies with caps of 10 to 60, up to 90 dB of levels, uneven steps, and every
+  setting, against a new model with its own merging. The 3,250 that were valid gave the model's exact
+  fractions and recommendation, and the rest were refused. Another 845 were too large for the model.
+- About 5,500 more, on one core and on four, with the same output each time. Without the newer
+  settings, they gave the same output as builds of 8664dd3 and b0bbd77 (rule 12). Multiplying
+  `children` changed nothing. In the 790 that were too large or lacked a `hears` line, the pair that
+  was named was the first that fails alone.
+- The given cases, odd forms of the options and of file names, closed input and output, and names that
+  look like headings or like the report's own rows.
+- Time with exact fractions, 2,000 procedures, 1 dB `hears` lines, a new lapse chance on every tone, and
+  1,000 restless listeners at a cap of 100 with reversal rules. None took over 16 s.
+- Memory for 50 heavy pairs at a cap of 100. The most was 308 MB, or 475 MB for a restless child,
+  which is about what README.md says. Six at once couldn't be tried on four cores.
+
+### Bug 3: a missing `hears` line in the first listener can take minutes to be reported
+**Input.** Standard with `2 ascending` and a cap of 100, and 24 listeners. The first has no chance for
+30 dB, which is the first tone.
+
+    { sed -n '1,16p' examples/school.txt | sed 's/2 of 3 ascending/2 ascending/; s/cap: 30/cap: 100/'
+      printf '[listener Forgot]\nshould: pass\nhears up to 25: 50%%\n'
+      for n in $(seq 23); do
+        printf '[listener L%s]\nshould: pass\nguess: 5%%\nlapse: 15%%\nspell: 3\n' $n
+        printf 'lapse from tone 11: 30%%\nhears up to 10: %s%%\nhears from 15: 95%%\n' $n
+      done; } | tmp/main --rounded -
+
+**What it did.** It kept four cores busy for 143 s with nothing printed, and then refused the study,
+rightly: `[procedure Standard] can play 30 dB, but [listener Forgot] has no "hears" line for that level`.
+With 24 restless copies of the example's listeners and one line missing from the first, it took 201 s
+and 1.7 GB, or 31 s with Standard's own rule at a cap of 40.
+
+**The right answer** is the same message, at once. NOTES.md refuses a study for the first pair with a
+fault, so no later listener can change it. Without the other 23, it comes in 0.01 s. Only one mistake
+is reported on each run, so she can wait again for each line that she forgot. The answer isn't wrong,
+so this is the least of the three bugs.
