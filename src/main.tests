@@ -871,9 +871,9 @@ const cy = "\n[listener Cy]\nshould: be referred\nchildren: 0\nguess: 1/8\nhears
 
 fn comparison(report: Str) -> Text { report.cut_text(averaging_line).1 else "" }
 
-test "a listener with no children who's within the limits is left out of the comparison"
+test "a listener with no children counts in the worst rates, but not in the averages"
     with scenarios {
-  // Cy fares worse than Bob under both procedures.
+  // Cy fares worse than Bob under both procedures, and is within the limits.
   input = screening
     .replace("should:", "children: 5\nshould:")
     .replace("wrong pass: 5%", "wrong pass: 1/8")
@@ -881,22 +881,16 @@ test "a listener with no children who's within the limits is left out of the com
   with_tool(() => {
     output = run_command("-", input: input + cy).stdout
     expect output.contains("Once, with Cy") and output.contains("Twice, with Cy")
-    expect comparison(output).contains("Recommended: Twice")
-    expect comparison(output) == comparison(run_command("-", input).stdout)
-  })
-}
-
-test "a rate that only a listener who's left out could have is untried" with scenarios {
-  with_tool(() => {
-    input = quick.replace("pass: 2%", "pass: 10%") + well + "children: 1\n" + loss + "children: 0"
-    expect comparison(run_command("-", input).stdout) == """
+    expect comparison(output) == """
       Each rate below is that of the listener who fares worst.
       Procedure  Average tones  Wrong referral  Wrong pass  Inconclusive  Meets limits
-      Quick              1.990         19.000%     untried        0.000%  yes
-      (limits)                         20.000%     10.000%        5.000%
+      Once               1.000         10.000%     12.500%        0.000%  no
+      Twice              2.180          1.900%      2.930%       10.938%  yes
+      (limits)                          5.000%     12.500%       20.000%
 
-      Recommended: Quick, with 1.990 tones on average.
-      The wrong pass limit wasn't tried: no listener should be referred.
+      Once is over the wrong referral limit for Ann: 10.000%
+
+      Recommended: Twice, with 2.180 tones on average.
 
       """
   })
@@ -1382,5 +1376,175 @@ test "children that are missing, total 0 or aren't whole are refused" with scena
       == refusal(`the listeners' "children" total 0, so there's no average`)
     expect run_command("-", input: start + steady_pair("children: 40", "children: 2.5"))
       == refusal(`line 21: "children" has to be a whole number from 0 to 2147483647`)
+  })
+}
+
+test "a limit is tried even if only a listener with no children could break it" with scenarios {
+  listeners = """
+    [listener Normal]
+    should: pass
+    lapse: 5%
+    children: 95
+    hears up to 10: 0%
+    hears 15: 50%
+    hears from 20: 100%
+    [listener Eager loss]
+    should: be referred
+    guess: 10%
+    children: 0
+    hears up to 35: 0%
+    hears 40: 50%
+    hears from 45: 100%
+
+    """
+
+  stdout = """
+    Start high, with Normal (should pass)
+      Threshold       Decision        Chance
+      15 dB           pass           40.725%
+      20 dB           pass           42.762%
+      25 dB           refer           6.425%
+      30 dB           refer           0.321%
+      35 dB           refer           4.529%
+      40 dB           refer           0.226%
+      45 dB           refer           4.761%
+      50 dB           refer           0.250%
+      above 50 dB     refer           0.001%
+      cap reached     inconclusive   <0.001%
+      total                         100.000%
+      wrong referral                 16.513%
+      expected tones                   5.191
+
+    Start high, with Eager loss (should be referred)
+      Threshold       Decision        Chance
+      10 dB           pass            0.006%
+      15 dB           pass            0.054%
+      20 dB           pass            0.049%
+      25 dB           refer           0.539%
+      30 dB           refer           0.485%
+      35 dB           refer           5.387%
+      40 dB           refer          26.648%
+      45 dB           refer          66.671%
+      cap reached     inconclusive    0.161%
+      total                         100.000%
+      wrong pass                      0.109%
+      expected tones                   3.414
+
+    Start low, with Normal (should pass)
+      Threshold       Decision        Chance
+      15 dB           pass           45.125%
+      20 dB           pass           47.381%
+      25 dB           refer           7.119%
+      30 dB           refer           0.356%
+      35 dB           refer           0.018%
+      40 dB           refer           0.001%
+      45 dB           refer          <0.001%
+      50 dB           refer          <0.001%
+      above 50 dB     refer          <0.001%
+      cap reached     inconclusive   <0.001%
+      total                         100.000%
+      wrong referral                  7.494%
+      expected tones                   3.478
+
+    Start low, with Eager loss (should be referred)
+      Threshold       Decision        Chance
+      10 dB           pass            0.100%
+      15 dB           pass            0.990%
+      20 dB           pass            0.891%
+      25 dB           refer           9.802%
+      30 dB           refer           8.822%
+      35 dB           refer           7.940%
+      40 dB           refer          39.301%
+      45 dB           refer          32.155%
+      cap reached     inconclusive    0.000%
+      total                         100.000%
+      wrong pass                      1.981%
+      expected tones                   4.991
+
+    Average tones go by each listener's number of children.
+    Each rate below is that of the listener who fares worst.
+    Procedure   Average tones  Wrong referral  Wrong pass  Inconclusive  Meets limits
+    Start high          5.191         16.513%      0.109%        0.161%  yes
+    Start low           3.478          7.494%      1.981%       <0.001%  yes
+    (limits)                          20.000%     10.000%       10.000%
+
+    Recommended: Start low, with 3.478 tones on average.
+
+    """
+
+  with_tool(() => {
+    expect run_command("--rounded -", input: both_starts + listeners) == CommandResult { stdout }
+  })
+}
+
+test "a listener with no children can have the worst rates, and leave another limit untried"
+    with scenarios {
+  listeners = """
+    [listener Normal]
+    should: pass
+    lapse: 2%
+    children: 320
+    hears up to 10: 0%
+    hears 15: 50%
+    hears from 20: 100%
+    [listener Restless]
+    should: pass
+    lapse: 15%
+    gives up from tone 4: 5%
+    children: 0
+    hears up to 10: 0%
+    hears 15: 50%
+    hears from 20: 100%
+
+    """
+
+  stdout = """
+    Start low, with Normal (should pass)
+      Threshold       Decision        Chance
+      15 dB           pass           48.020%
+      20 dB           pass           48.980%
+      25 dB           refer           2.940%
+      30 dB           refer           0.059%
+      35 dB           refer           0.001%
+      40 dB           refer          <0.001%
+      45 dB           refer          <0.001%
+      50 dB           refer          <0.001%
+      above 50 dB     refer          <0.001%
+      cap reached     inconclusive   <0.001%
+      total                         100.000%
+      wrong referral                  3.000%
+      expected tones                   3.490
+
+    Start low, with Restless (should pass)
+      Threshold       Decision        Chance
+      15 dB           pass           36.125%
+      20 dB           pass           39.467%
+      25 dB           refer          18.374%
+      30 dB           refer           2.714%
+      35 dB           refer           0.387%
+      40 dB           refer           0.055%
+      45 dB           refer           0.008%
+      50 dB           refer           0.001%
+      above 50 dB     refer          <0.001%
+      gave up         inconclusive    2.870%
+      cap reached     inconclusive   <0.001%
+      total                         100.000%
+      wrong referral                 21.539%
+      expected tones                   3.418
+
+    Average tones go by each listener's number of children.
+    Each rate below is that of the listener who fares worst.
+    Procedure  Average tones  Wrong referral  Wrong pass  Inconclusive  Meets limits
+    Start low          3.490         21.539%     untried        2.870%  yes
+    (limits)                         30.000%     10.000%       10.000%
+
+    Recommended: Start low, with 3.490 tones on average.
+    The wrong pass limit wasn't tried: no listener should be referred.
+
+    """
+
+  input = school_limits.replace("20%", "30%") + start_low + listeners
+  with_tool(() => {
+    expect run_command("--rounded -", input) == CommandResult { stdout }
   })
 }
