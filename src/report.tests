@@ -158,26 +158,20 @@ fn SmallStudy.model_lines(self) -> List<Text> {
   }
 
   limits = @limits.map(ninths => ninths * all_ways / 9)
-  trials = List.filled_by(@picks.size, p => @pupils.map(pupil => model_trial(@procedure(p), pupil)))
-
-  var is_left_out = List<Bool>(), is_tried = [false, false, true]
-  for l, pupil in @pupils {
-    is_safe = trials.all(row => [0, 1, 2].all(fault => row[l].faults[fault] <= limits[fault]))
-    is_left_out.push(@children(l) == 0 and is_safe)
-    if not is_left_out[l] {
-      is_tried[if pupil.should_pass { 0 } else { 1 }] = true
-    }
-  }
+  is_tried = [
+    @pupils.any(pupil => pupil.should_pass),
+    @pupils.any(pupil => not pupil.should_pass),
+    true,
+  ]
 
   for p in 0..@picks.size {
     var worst = [0; 3], tones: i128 = 0, meets = true
     for l, pupil in @pupils {
-      trial = trials[p][l]
+      trial = model_trial(@procedure(p), pupil)
       lines.push(
         "P{p}, with L{l} (should " + if pupil.should_pass { "pass)" } else { "be referred)" }
       )
       lines.extend(trial.lines)
-      if is_left_out[l] { continue }
       tones += i128(trial.tones) * (@children(l) else 1)
       for fault, ways in trial.faults {
         worst[fault] = max(worst[fault], ways)

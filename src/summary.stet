@@ -83,21 +83,16 @@ pub fn compared_listeners(assessments: [Assessment], limits: Limits) -> Set<Int>
 pub fn worst_rate(assessment: Assessment, compared: Set<Int>, fault: Fault) -> Fraction? {
   spec procedure = assessment.procedure
 
-  // There's only a number for a rate that one of them could have had.
-  claim (result is not none) == any at, trial in assessment.trials {
-    compared.has(at) and trial.could_have(procedure, fault)
+  // There's a number just when some listener could have had that rate.
+  claim (result is not none)
+    == any trial in assessment.trials { trial.could_have(procedure, fault) }
+
+  claim if result is some(rate) {
+    every trial in assessment.trials { trial.stays_under(procedure, fault, rate) }
   }
 
   claim if result is some(rate) {
-    every at, trial in assessment.trials {
-      if compared.has(at) { trial.stays_under(procedure, fault, rate) }
-    }
-  }
-
-  claim if result is some(rate) {
-    any at, trial in assessment.trials {
-      compared.has(at) and trial.has_rate(procedure, fault, rate)
-    }
+    any trial in assessment.trials { trial.has_rate(procedure, fault, rate) }
   }
 
   var worst: Fraction? = none, is_tried = false
