@@ -1,10 +1,7 @@
 # Notes
 
 ## Open questions about the spec
-- **Should a listener with `children: 0` still be held to my limits?** I asked for it to be left out
-  when the procedures are compared. But then a procedure that's over a limit for it could be
-  recommended, against rule 4 and SPEC.md's "for every model listener". So for now it's left out
-  unless some procedure is over a limit for it. To waive its limits, both of those have to change.
+None.
 
 ## Rules that must always hold
 1. Every chance and every expected length is exact: it's what I'd get by following each history
@@ -30,6 +27,9 @@
     report that it got before that setting existed.
 13. A procedure's average is exact, and only the proportions of `children` matter. Doubling every
     listener's changes nothing in the report.
+14. Each worst rate is the highest among all my listeners. Neither `children` nor another procedure
+    ever changes it.
+15. I'm told that a limit wasn't tried just when the study has no listener of that kind.
 
 ## Other rules that a user would notice
 - A threshold that's found on the last allowed tone counts. A test has "reached the cap" when it has
@@ -41,9 +41,6 @@
   listener counting as many times as its `children`, or once if the study has no `children`.
 - Either every listener has `children` or none does, and they can't total 0. A study with both
   mistakes is refused for the first listener that lacks the setting.
-- A listener with `children: 0` never counts in an average. It's left out of the worst rates too, so
-  a rate that only it could have is `untried`. But if any procedure is over a limit for it, that's
-  reported as usual, and it counts in every procedure's worst rates, so that the rows compare alike.
 - A listener with `children: 0` still needs its `hears` lines, and can still make a study too large.
 - A spell that doesn't fit is refused even if the child has surely given up by that tone.
 - After a tone that's surely a lapse, a spell only fits if the next tone's chance is 1 - 1/spell. So

@@ -95,9 +95,8 @@ With 320, 60, 12 and 8 of the example's four children, Raised floor takes 4.899 
 It's a whole number from 0 to 2147483647, and only the proportions matter. If one listener has it,
 they all need it, and they can't total 0.
 
-A listener with `children: 0` gets its own tables, but is left out of the averages and the worst
-rates. **Your limits still hold for it.** A procedure that's over one for that listener isn't
-recommended, and the listener then counts in all the worst rates. To waive its limits, put a `#` before
+A listener with `children: 0` is left out of the averages, and of nothing else. It gets its own tables
+and counts in the worst rates, and **your limits still hold for it.** To waive them, put a `#` before
 each of its lines.
 
 ## Restless children
@@ -182,10 +181,8 @@ Proved about the comparison:
   by the same number leaves it as it was.
 - The ties are just the other procedures that meet the limits and are exactly as short.
 - Each broken limit is found, once for each listener that it's broken for, and no others are.
-- Each worst rate is the highest among the listeners that are compared. That's all of them, except any
-  with `children: 0` for whom every procedure meets the limits.
-- A rate is `untried` just when no compared listener is of the kind that could have it. A listener
-  that was left out may still have that rate, and its limit was still checked.
+- Each worst rate is the highest among all the listeners, even those with `children: 0`.
+- A rate is `untried` just when no listener is of the kind that could have it.
 
 Proved about what's accepted and refused:
 - In an accepted study, each procedure's start and pass level are among its levels, and no level has

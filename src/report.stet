@@ -71,7 +71,7 @@ fn averaging_text(assessments: [Assessment]) -> Text {
   if has_children { "Average tones go by each listener's number of children.\n" } else { "" }
 }
 
-fn comparison_text(assessments: [Assessment], compared: Set<Int>, limits: Limits) -> Text {
+fn comparison_text(assessments: [Assessment], limits: Limits) -> Text {
   var rows: List<List<Text>> = [
     ["Procedure", "Average tones", "Wrong referral", "Wrong pass", "Inconclusive", "Meets limits"],
   ]
@@ -79,7 +79,7 @@ fn comparison_text(assessments: [Assessment], compared: Set<Int>, limits: Limits
   for assessment in assessments {
     var row: List<Text> = [assessment.procedure.name, tones_text(assessment.average_tones())]
     for fault in Fault.all {
-      row.push(summary.worst_rate(assessment, compared, fault)?.percent_text() else "untried")
+      row.push(summary.worst_rate(assessment, fault)?.percent_text() else "untried")
     }
 
     row.push(if assessment.meets(limits) { "yes" } else { "no" })
@@ -119,14 +119,12 @@ fn recommendation_text(assessments: [Assessment], limits: Limits, recommended: S
   text
 }
 
-// Returns a line for each limit that none of the compared listeners could have broken.
-fn untried_text(assessments: [Assessment], compared: Set<Int>) -> Text {
+// Returns a line for each limit that none of the listeners could have broken.
+fn untried_text(assessments: [Assessment]) -> Text {
   var text = ""
   for truth in Truth.all {
     fault = wrong_decision(truth)
-    if assessments.any(assessment => summary.worst_rate(assessment, compared, fault) is not none) {
-      continue
-    }
+    if assessments.any(assessment => summary.worst_rate(assessment, fault) is not none) { continue }
 
     text.add("The {fault.label} limit wasn't tried: no listener {truth_text(truth)}.\n")
   }
@@ -142,10 +140,9 @@ pub fn text(assessments: [Assessment], limits: Limits, recommended: Size?, detai
     }
   }
 
-  compared = summary.compared_listeners(assessments, limits)
-  paragraphs.push(comparison_text(assessments, compared, limits))
+  paragraphs.push(comparison_text(assessments, limits))
   breaches = assessments.map(assessment => breaches_text(assessment, limits)).join("")
   if not breaches.is_empty() { paragraphs.push(breaches) }
   paragraphs.push(recommendation_text(assessments, limits, recommended))
-  paragraphs.join("\n") + untried_text(assessments, compared)
+  paragraphs.join("\n") + untried_text(assessments)
 }

@@ -48,39 +48,8 @@ pub fn distribution(odds: Odds) -> List<Row> {
   rows
 }
 
-// The listener at this position has children, or rules this procedure out.
-spec fn matters_to(assessment: Assessment, limits: Limits, at: Int) -> Bool {
-  trial = assessment.trials.get(at) else return false
-  trial.children() > 0 or not trial.keeps_to(assessment.procedure, limits)
-}
-
-// The positions of the listeners whose rates the procedures are compared by. One with no children
-// is left out, unless it rules a procedure out.
-pub fn compared_listeners(assessments: [Assessment], limits: Limits) -> Set<Int> {
-  claim every at: Int {
-    result.has(at) == any assessment in assessments { matters_to(assessment, limits, at) }
-  }
-
-  var compared = Set<Int>()
-  for assessment in assessments {
-    spec before = compared
-    for at, trial in assessment.trials {
-      invariant every other: Int {
-        compared.has(other)
-          == (before.has(other) or (other < at and matters_to(assessment, limits, other)))
-      }
-
-      if trial.listener.headcount() > 0 or not trial.meets(assessment.procedure, limits) {
-        _ = compared.add(at)
-      }
-    }
-  }
-
-  compared
-}
-
-// The highest rate of this fault among the listeners that are compared.
-pub fn worst_rate(assessment: Assessment, compared: Set<Int>, fault: Fault) -> Fraction? {
+// The highest rate of this fault among all the listeners, however many children they stand for.
+pub fn worst_rate(assessment: Assessment, fault: Fault) -> Fraction? {
   spec procedure = assessment.procedure
 
   // There's a number just when some listener could have had that rate.
@@ -96,8 +65,7 @@ pub fn worst_rate(assessment: Assessment, compared: Set<Int>, fault: Fault) -> F
   }
 
   var worst: Fraction? = none, is_tried = false
-  for at, trial in assessment.trials {
-    if not compared.has(at) { continue }
+  for trial in assessment.trials {
     if trial.tries(assessment.procedure, fault) { is_tried = true }
     rate = trial.rate(assessment.procedure, fault)
     if worst is some(highest) and rate.is_at_most(highest) { continue }
