@@ -1548,3 +1548,81 @@ test "a listener with no children can have the worst rates, and leave another li
     expect run_command("--rounded -", input) == CommandResult { stdout }
   })
 }
+
+// A forgotten % in a listener.
+
+test "a listener's chance of a plain 1 is refused, as it may have been meant as 1%" with scenarios {
+  normal = """
+    [listener Normal]
+    should: pass
+    lapse: 5%
+    hears up to 10: 0%
+    hears 15: 50%
+    hears from 20: 100%
+
+    """
+
+  eager = """
+    [listener Eager loss]
+    should: be referred
+    guess: 10%
+    lapse: 1
+    hears up to 35: 0%
+    hears 40: 50%
+    hears from 45: 100%
+
+    """
+
+  start = school_limits.replace("pass: 10%", "pass: 1%") + start_low
+  message = "is a plain 1, which may have lost its %, so write 1% or 100%"
+  with_tool(() => {
+    expect run_command("--rounded -", input: start + normal + eager)
+      == refusal("line 22: \"lapse\" {message}")
+    pressing = normal.replace("lapse: 5%", "lapse: 5%\nguess in lapse: 1.00")
+    expect run_command("--rounded -", input: start + pressing)
+      == refusal("line 16: \"guess in lapse\" {message}")
+  })
+}
+
+test "100%, 1/1, a plain number below one and a plain 1 on a hears line are all accepted"
+    with scenarios {
+  listener = """
+    [listener Tires]
+    should: pass
+    lapse: 0.5
+    guess: 0
+    guess in lapse: 100%
+    gives up from tone 5: 1/1
+    hears up to 10: 0
+    hears 15: 0.5
+    hears from 20: 1
+
+    """
+
+  stdout = """
+    Start low, with Tires (should pass)
+      Threshold       Decision        Chance  Exactly
+      10 dB           pass           25.000%  1/4
+      15 dB           pass           56.250%  9/16
+      20 dB           pass           12.500%  1/8
+      gave up         inconclusive    6.250%  1/16
+      cap reached     inconclusive    0.000%  0
+      total                         100.000%  1
+      wrong referral                  0.000%  0
+      expected tones                   3.375  27/8
+
+    Each rate below is that of the listener who fares worst.
+    Procedure  Average tones  Wrong referral  Wrong pass  Inconclusive  Meets limits
+    Start low          3.375          0.000%     untried        6.250%  yes
+    (limits)                         50.000%     10.000%       50.000%
+
+    Recommended: Start low, with 3.375 tones on average.
+    The wrong pass limit wasn't tried: no listener should be referred.
+
+    """
+
+  limits = "[limits]\nwrong referral: 50%\nwrong pass: 10%\ninconclusive: 50%\n"
+  with_tool(() => {
+    expect run_command("-", input: limits + start_low + listener) == CommandResult { stdout }
+  })
+}
