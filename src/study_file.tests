@@ -243,7 +243,7 @@ test "a limit is never read as more or less than the percentage that was typed" 
   }
 }
 
-test "a limit may be a fraction or a plain zero, and a listener's chance any plain number" {
+test "a limit may be a fraction or a plain zero, and a listener's chance a plain number" {
   fault = each(Fault.all)
   for value in ["1/20", "1 / 1", "0/3", "0", "0.000", ".0"] {
     expect read(limits_text(fault, value)).limits.on(fault) == chance(value)
@@ -251,6 +251,45 @@ test "a limit may be a fraction or a plain zero, and a listener's chance any pla
 
   expect read_with("lapse: 10%", "lapse: 0.1").listeners[0].lapse == changing("0.1")
   expect read_with("100%", "1").listeners[0].bands[3].chance == chance("1")
+}
+
+// A plain number that's over one is too large for a chance, so these stay close to it.
+data NearOne { leading_zeros: Zeros, hundredths: UpToTwo, trailing_zeros: Zeros }
+type Zeros = Int where 0 <= it <= 30
+type UpToTwo = Int where 0 <= it <= 200
+
+fn NearOne.digits(self) -> Text {
+  fraction_digits = if @hundredths % 100 == 0 { "" } else { (@hundredths % 100).zero_pad(2) }
+  places = fraction_digits + "0".repeat(@trailing_zeros)
+  "0".repeat(@leading_zeros) + "{@hundredths / 100}" + if places == "" { "" } else { ".{places}" }
+}
+
+test "a forgotten % never makes anything but hearing certain" (drawn: NearOne) {
+  // A spell wouldn't fit every lapse.
+  text = full_text.replace("\nspell: 3", "")
+  for hundredths in [drawn.hundredths, 99, 100, 101] {
+    digits = NearOne { ..drawn, hundredths }.digits()
+    for index, line in text.lines() {
+      (key, some(value)) = line.cut(':') else continue
+      if not value.ends_with("%") or Fault.all.any(fault => fault.label == key) { continue }
+
+      expect read(text.replace(line, "{key}: {digits}%")) succeeds
+      plain = text.replace(line, "{key}: {digits}")
+      if hundredths < 100 or (hundredths == 100 and key.starts_with("hears")) {
+        expect read(plain) succeeds
+      } else {
+        expect read(plain) fails mistake
+          and mistake.line == index + 1
+          and mistake.message.contains("1% or 100%") == (hundredths == 100)
+      }
+    }
+  }
+}
+
+test "any of a listener's chances may be certain, if that's plainly meant" {
+  key = each("guess", "lapse", "guess in lapse", "lapse from tone 2", "gives up from tone 2")
+  value = each("100%", "100.0 %", "1/1", "7 / 7")
+  expect read_with("lapse: 10%", "{key}: {value}") succeeds
 }
 
 const change_names: List<Text> = ["lapse", "gives up"]
@@ -382,13 +421,18 @@ table Unseen       | text: Str {
 }
 
 // A way to type a name that doesn't change how it reads.
-data Typing { splits_accents: Bool, spaces: [u8; 2], doubles_spaces: Bool, unseen: [Unseen; 3] }
+data Typing {
+  splits_acfraction_digits: Bool,
+  spaces: [u8; 2],
+  doubles_spaces: Bool,
+  unseen: [Unseen; 3],
+}
 
 fn Typing.of_name(self, name: Str) -> Text {
   spaces = whitespace.filter(c => unicode.category(c) is :space_separator)
   var gap = "{spaces[Int(@spaces[0]) % spaces.size]}{@unseen[1].text}"
   if @doubles_spaces { gap.push_char(spaces[Int(@spaces[1]) % spaces.size]) }
-  letters = if @splits_accents { unicode.nfd(name) } else { unicode.nfc(name) }
+  letters = if @splits_acfraction_digits { unicode.nfd(name) } else { unicode.nfc(name) }
   "{@unseen[0].text}{letters.replace(" ", gap)}{@unseen[2].text}"
 }
 
