@@ -24,7 +24,8 @@ None.
     each tone's chance of a lapse is exactly what I entered.
 12. A study with no `lapse from tone`, `spell`, `guess in lapse`, `gives up from tone` or `children`
     gets the report that it got before those settings existed. One with no `children` gets the
-    report that it got before that setting existed.
+    report that it got before that setting existed. The exception is the refusal of a plain `1` in a
+    listener.
 13. A procedure's average is exact, and only the proportions of `children` matter. Doubling every
     listener's changes nothing in the report.
 14. Each worst rate is the highest among all my listeners. Neither `children` nor another procedure
@@ -44,7 +45,7 @@ None.
 - A listener with `children: 0` still needs its `hears` lines, and can still make a study too large.
 - A spell that doesn't fit is refused even if the child has surely given up by that tone.
 - After a tone that's surely a lapse, a spell only fits if the next tone's chance is 1 - 1/spell. So
-  no spell fits a plain `lapse: 100%` that goes on to tone 2.
+  no spell fits a `lapse: 100%` that goes on to tone 2.
 - A `spell` is a number of tones, so it can't be written with a `%`.
 - A child who doesn't respond at the loudest level has a threshold "above" it, and is always referred.
 - A rate that exactly equals its limit meets it. Limits and lengths are compared exactly, so a rate

@@ -35,9 +35,13 @@ too large. If its reader goes away, as with `| head`, it's 141.
 ## The study file
 
 It has one `[limits]` section, and one or more procedures and listeners. Levels and steps are whole
-numbers of dB. A listener's chance is written `5%`, `0.05` or `1/20`, so a plain `1` means 100%. A
-limit needs its `%` unless it's a fraction or zero, so that a forgotten sign can't switch it off. A
-`#` begins a comment, so a name can't have one.
+numbers of dB. A `#` begins a comment, so a name can't have one.
+
+A listener's chance is written `5%`, `0.05` or `1/20`. A plain number that equals one, such as `1` or
+`1.00`, is refused except on a `hears` line, so write `1%` or `100%`. **A forgotten `%` can't be caught
+in a plain number below one, or in a plain `1` on a `hears` line:** `lapse: 0.5` means 50%, and
+`hears 20: 1` means 100%. A limit needs its `%` unless it's a fraction or zero, so that a forgotten
+sign can't switch it off.
 
     [limits]                  # the most that's acceptable for any one listener
     wrong referral: 5%        # a child who should pass is referred
@@ -213,8 +217,8 @@ Only tested:
   Also the lines which say that a limit wasn't tried, and that the average goes by children. Whole
   reports of generated studies are compared with the model's, word for word, and one study's is
   compared under several values of N.
-- Reading the study file and `--max-histories`, refusing their other mistakes, such as a limit
-  without its `%`, and a refusal's message and exit code.
+- Reading the study file and `--max-histories`, refusing their other mistakes, such as a
+  forgotten `%`, and a refusal's message and exit code.
 
 Checked as it runs: that each division which should be exact leaves no remainder, and that no
 chance is over one. If one of those failed, the program would stop with no results. The

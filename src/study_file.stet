@@ -109,15 +109,28 @@ fn read_rule(setting: Setting) -> StoppingRule {
   )
 }
 
-fn read_chance(setting: Setting) -> Chance {
+fn read_any_chance(setting: Setting) -> Chance {
   parse_chance(setting.value)
     else fail setting.mistake("has to be a chance from 0% to 100%, such as 5%, 0.05 or 1/20")
 }
 
-// A plain 1 may be 1% with its sign forgotten. Only 0 is the same either way.
+// A plain number may be a percentage with its sign forgotten.
+fn is_plain(number: Str) -> Bool { not number.ends_with("%") and not number.contains("/") }
+
+// A child may be certain to hear a tone, but is seldom meant to be certain of anything else.
+fn read_chance(setting: Setting) -> Chance {
+  chance = read_any_chance(setting)
+  if is_plain(setting.value) and chance.is_equal_to(fraction.whole(1)) {
+    fail setting.mistake("is a plain 1, which may have lost its %, so write 1% or 100%")
+  }
+
+  chance
+}
+
+// Only 0 is the same with and without its sign.
 fn read_limit(setting: Setting) -> Chance {
-  is_plain = not setting.value.ends_with("%") and not setting.value.contains("/")
-  if parse_chance(setting.value) is some(limit) and (limit.is_zero() or not is_plain) {
+  if parse_chance(setting.value) is some(limit)
+      and (limit.is_zero() or not is_plain(setting.value)) {
     return limit
   }
 
@@ -187,7 +200,7 @@ fn read_bands(section: Section) -> List<Band> {
       fail setting.mistake("overlaps the levels of an earlier line")
     }
 
-    bands.push(Band { levels, chance: read_chance(setting) })
+    bands.push(Band { levels, chance: read_any_chance(setting) })
   }
 
   bands
