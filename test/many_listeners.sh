@@ -2,14 +2,26 @@
 # A study of many listeners, whose chances have 15 places, takes about as long as its parts do.
 set -eu
 
-# Prints a study of the listeners from $1 up to $2.
+# Prints a study of the listeners from $2 up to $3. $1 is its kind:
+#   plain     their denominators have the same prime factors
+#   children  the same, and they count unequally
+#   spells    their denominators have little in common
+#   tie       two procedures are exactly as short, which only every digit can show
+#   over      every listener is over a limit
 study() {
-  awk -v first="$1" -v end="$2" 'BEGIN {
-    print "[limits]\nwrong referral: 100%\nwrong pass: 100%\ninconclusive: 100%"
-    print "[procedure Short]\nlevels: 0 to 70\nstart: 30\ndown: 10\nup: 5"
-    print "stop: 3 reversals, average last 2\ncap: 40\npass: 20"
+  awk -v kind="$1" -v first="$2" -v end="$3" 'BEGIN {
+    print "[limits]\nwrong pass: 100%\ninconclusive: 100%"
+    print "wrong referral: " (kind == "over" ? "0%" : "100%")
+    for (n = 1; n <= (kind == "tie" ? 2 : 1); n++) {
+      printf "[procedure P%d]\nlevels: 0 to 70\nstart: 30\ndown: 10\nup: 5\n", n
+      print "stop: 3 reversals, average last 2\ncap: 40\npass: 20"
+    }
+
     for (i = first; i < end; i++) {
-      printf "[listener L%d]\nshould: pass\nguess: 2%%\nlapse: 5%%\n", i
+      printf "[listener L%d]\nshould: pass\nguess: 2%%\n", i
+      if (kind == "children") printf "children: %d\n", 7919 * i
+      if (kind == "spells") printf "spell: 3\nlapse: %.15f\n", 1 / sqrt(i + 100)
+      else print "lapse: 5%"
       for (db = 0; db <= 70; db += 5) {
         printf "hears %d: %.15f\n", db, 1 / (1 + exp((i / 60 - db) / 3))
       }
@@ -20,17 +32,22 @@ study() {
 # Prints the processor time that these studies take on one core, which other work barely affects.
 seconds_for() {
   for file in "$@"; do
-    STET_CORES=1 "$PROGRAM" --rounded "$file" > out || exit
+    code=0
+    STET_CORES=1 "$PROGRAM" --rounded "$file" > out || code=$?
+    test "$code" = "$expected_code" || exit
   done
 
   times > spent
   awk -F '[ms ]' 'NR == 2 { print 60 * $1 + $2 }' spent
 }
 
-study 0 3000 > whole
-for first in $(seq 0 100 2900); do study "$first" $((first + 100)) > "part$first"; done
+for kind in plain children spells tie over; do
+  if [ $kind = over ]; then expected_code=1; else expected_code=0; fi
+  study $kind 0 3000 > whole
+  for first in $(seq 0 100 2900); do study $kind "$first" $((first + 100)) > "part$first"; done
 
-parts=$(seconds_for part*)
-whole=$(seconds_for whole)
-echo "the whole took $whole s, and its parts $parts s"
-awk -v whole="$whole" -v parts="$parts" 'BEGIN { exit !(whole < 3 * parts) }'
+  parts=$(seconds_for part*)
+  whole=$(seconds_for whole)
+  echo "$kind: the whole took $whole s, and its parts $parts s"
+  awk -v whole="$whole" -v parts="$parts" 'BEGIN { exit !(whole < 3 * parts) }'
+done
