@@ -43,6 +43,8 @@ None.
 - Either every listener has `children` or none does, and they can't total 0. A study with both
   mistakes is refused for the first listener that lacks the setting.
 - A listener with `children: 0` still needs its `hears` lines, and can still make a study too large.
+- With chances written as decimals or percentages, a study of many listeners takes about as long as
+  its parts do, with or without `children`.
 - A spell that doesn't fit is refused even if the child has surely given up by that tone.
 - After a tone that's surely a lapse, a spell only fits if the next tone's chance is 1 - 1/spell. So
   no spell fits a `lapse: 100%` that goes on to tone 2.

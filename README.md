@@ -211,6 +211,7 @@ Only tested:
   giving up.
 - That a study with no `children` gets the report that it used to, and so does one that also has none
   of the settings for restless children.
+- That a study of 3,000 listeners takes about as long as its parts do.
 - That doubling every listener's `children` leaves the whole report as it was.
 - The report's text: asking for the right procedure's and listeners' numbers, putting each number
   and name in its place, rounding, reducing fractions, and adding up the printed rows for the total.

@@ -77,7 +77,7 @@ fn comparison_text(assessments: [Assessment], limits: Limits) -> Text {
   ]
 
   for assessment in assessments {
-    var row: List<Text> = [assessment.procedure.name, tones_text(assessment.average_tones())]
+    var row: List<Text> = [assessment.procedure.name, tones_text(assessment.average_tones)]
     for fault in Fault.all {
       row.push(summary.worst_rate(assessment, fault)?.percent_text() else "untried")
     }
@@ -109,7 +109,7 @@ fn breaches_text(assessment: Assessment, limits: Limits) -> Text {
 
 fn recommendation_text(assessments: [Assessment], limits: Limits, recommended: Size?) -> Text {
   chosen = recommended else return "No procedure meets the limits for every listener.\n"
-  tones = assessments[chosen].average_tones()
+  tones = assessments[chosen].average_tones
   var text = "Recommended: {assessments[chosen].procedure.name}, with {tones_text(tones)} tones on average.\n"
 
   for at in summary.ties(assessments, limits, chosen) {

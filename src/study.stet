@@ -38,8 +38,18 @@ pub fn Limits.on(self, fault: Fault) -> Fraction {
 pub data Trial { listener: Listener, odds: Odds }
 
 // A procedure, with a trial for each listener.
-pub data Assessment { procedure: Procedure, trials: List<Trial> }
-  where trials.size > 0 and trials.any(trial => trial.listener.headcount() > 0)
+pub type Assessment {
+  pub readonly procedure: Procedure,
+  pub readonly trials: List<Trial>,
+  // The mean of the expected numbers of tones, over all the listeners' children.
+  pub readonly average_tones: Fraction,
+}
+  claim @trials.size > 0 and children_in(@trials) > 0
+  claim every common: Nat {
+    if is_common_denominator(@trials, common) {
+      @average_tones.stands_for(tones_over(@trials, common), common.value() * children_in(@trials))
+    }
+  }
 
 // The procedure can play the listener a level that they have no chance for.
 pub data MissingChance { procedure: Text, listener: Text, level: Level }
@@ -253,8 +263,8 @@ pub fn Study.assess(self, max_histories: HistoryLimit) -> List<Assessment> {
     prove identical(@listener_of(p * @listeners.size + l), listener)
   }
 
-  List.filled_by(@procedures.size, at => {
-    Assessment { procedure: @procedures[at], trials: trials.chunk(at, @listeners.size) }
+  parallel.filled_by(@procedures.size, at => {
+    Assessment.new(@procedures[at], trials.chunk(at, @listeners.size))
   })
 }
 
@@ -370,51 +380,57 @@ spec fn tones_over(trials: [Trial], common: Nat) -> Int {
   trials.sum(trial => trial.tones_over(common))
 }
 
-// The mean of the expected numbers of tones, over all the listeners' children.
-pub fn Assessment.average_tones(self) -> Fraction {
+fn Trial.total_tones(self) -> Fraction {
   claim every common: Nat {
-    if is_common_denominator(@trials, common) {
-      result.stands_for(tones_over(@trials, common), common.value() * children_in(@trials))
+    if common.value() % @odds.denominator.value() == 0 {
+      result.stands_for(@tones_over(common), common.value())
     }
   }
 
-  var total = fraction.whole(0), children: u64 = 0
-  for at, trial in @trials {
-    invariant children == children_in(@trials[..at])
-    invariant every common: Nat {
-      if is_common_denominator(@trials, common) {
-        total.stands_for(tones_over(@trials[..at], common), common.value())
-      }
-    }
+  @odds.expected_tones().mul(fraction.whole(u64(@listener.headcount())))
+}
 
-    spec before = total
-    headcount = u64(trial.listener.headcount())
-    tones = trial.odds.expected_tones().mul(fraction.whole(headcount))
-    total = total.add(tones)
-    children += headcount
-
-    // The prover can find this step by itself, but only after a long search.
-    prove every common: Nat {
-      if is_common_denominator(@trials, common) {
-        total.stands_for(
-          tones_over(@trials[..at], common) + trial.tones_over(common),
-          common.value(),
-        )
-      }
-    } by {
-      prove trial.tones_over(common) * trial.odds.denominator.value()
-        == trial.children() * trial.odds.tones.value() * common.value()
-      fraction.numerators_add(
-        before,
-        tones,
-        tones_over(@trials[..at], common),
-        trial.tones_over(common),
-        common.value(),
-      )
+// The tones that all these trials' children are expected to take. A sum has the digits of all its
+// terms, so adding them one by one would take time that grows with the square of their number.
+fn total_tones(trials: [Trial]) -> Fraction {
+  require trials.size > 0
+  decreases trials.size
+  claim every common: Nat {
+    if is_common_denominator(trials, common) {
+      result.stands_for(tones_over(trials, common), common.value())
     }
   }
 
-  total.divided_by(children)
+  if trials is [trial] { return trial.total_tones() }
+  (first, second) = (trials[..trials.size / 2], trials[trials.size / 2..])
+  (earlier, later) = (total_tones(first), total_tones(second))
+  total = earlier.add(later)
+
+  prove every common: Nat {
+    if is_common_denominator(trials, common) {
+      total.stands_for(tones_over(trials, common), common.value())
+    }
+  } by {
+    prove is_common_denominator(first, common) and is_common_denominator(second, common)
+    prove tones_over(trials, common) == tones_over(first, common) + tones_over(second, common)
+    fraction.numerators_add(
+      earlier,
+      later,
+      tones_over(first, common),
+      tones_over(second, common),
+      common.value(),
+    )
+  }
+
+  total
+}
+
+fn Assessment.new(take procedure: Procedure, take trials: List<Trial>) -> Assessment {
+  require trials.any(trial => trial.listener.headcount() > 0)
+
+  children = trials.sum(trial => u64(trial.listener.headcount()))
+  average_tones = total_tones(trials).divided_by(children)
+  Assessment { procedure, trials, average_tones }
 }
 
 // The same trials, with every listener's children multiplied by `factor`.
@@ -440,14 +456,12 @@ proof fn totals_scale(trials: [Trial], scaled: [Trial], factor: Int, common: Nat
 pub proof fn average_goes_by_proportions(a: Assessment, b: Assessment, factor: Int, common: Nat) {
   require factor > 0 and are_scaled(a.trials, b.trials, factor)
   require common.value() > 0 and is_common_denominator(a.trials, common)
-  claim if a.average_tones() returns first and b.average_tones() returns second {
-    fraction.are_equal(first, second)
-  } by {
+  claim fraction.are_equal(a.average_tones, b.average_tones) by {
     totals_scale(a.trials, b.trials, factor, common, a.trials.size)
     prove is_common_denominator(b.trials, common)
     fraction.factor_cancels(
-      a.average_tones(),
-      b.average_tones(),
+      a.average_tones,
+      b.average_tones,
       tones_over(a.trials, common),
       common.value() * children_in(a.trials),
       factor,
@@ -465,7 +479,7 @@ pub fn recommend(assessments: [Assessment], limits: Limits) -> Size? {
   claim if result is some(chosen) {
     every other in assessments {
       if other.is_eligible(limits) {
-        at_most(assessments[chosen].average_tones(), other.average_tones())
+        at_most(assessments[chosen].average_tones, other.average_tones)
       }
     }
   }
@@ -474,26 +488,30 @@ pub fn recommend(assessments: [Assessment], limits: Limits) -> Size? {
   claim if result is some(chosen) {
     every i in 0..chosen {
       if assessments[i].is_eligible(limits) {
-        not at_most(assessments[i].average_tones(), assessments[chosen].average_tones())
+        not at_most(assessments[i].average_tones, assessments[chosen].average_tones)
       }
     }
   }
 
-  lengths = assessments.map(assessment => assessment.average_tones())
   var best: Size? = none
   for at, assessment in assessments {
     invariant (best is none) == every i in 0..at { not assessments[i].is_eligible(limits) }
     invariant if best is some(leader) {
       leader < at and assessments[leader].is_eligible(limits) and every i in 0..at {
         if assessments[i].is_eligible(limits) {
-          at_most(lengths[leader], lengths[i])
-            and (leader <= i or not at_most(lengths[i], lengths[leader]))
+          at_most(assessments[leader].average_tones, assessments[i].average_tones)
+            and (leader <= i
+              or not at_most(assessments[i].average_tones, assessments[leader].average_tones))
         }
       }
     }
 
     if not assessment.meets(limits) { continue }
-    if best is some(leader) and lengths[leader].is_at_most(lengths[at]) { continue }
+    if best is some(leader)
+        and assessments[leader].average_tones.is_at_most(assessment.average_tones) {
+      continue
+    }
+
     best = at
   }
 

@@ -129,13 +129,13 @@ pub fn ties(assessments: [Assessment], limits: Limits, chosen: Size) -> List<Siz
     result.has(at)
       == (at != chosen
         and other.is_eligible(limits)
-        and are_equal(other.average_tones(), assessments[chosen].average_tones()))
+        and are_equal(other.average_tones, assessments[chosen].average_tones))
   }
 
-  lengths = assessments.map(assessment => assessment.average_tones())
+  shortest = assessments[chosen].average_tones
   var tied = List<Size>()
   for at, other in assessments {
-    if at != chosen and other.meets(limits) and lengths[at].is_equal_to(lengths[chosen]) {
+    if at != chosen and other.meets(limits) and other.average_tones.is_equal_to(shortest) {
       tied.push(at)
     }
   }
