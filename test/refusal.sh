@@ -3,11 +3,13 @@
 set -eu
 
 # Runs the program on the file `study`, and expects exit code $1 and the message $2 without delay.
+# Any other arguments are options.
 expect_refusal() {
-  code=0
-  timeout 30 "$PROGRAM" --rounded study > out 2> err || code=$?
-  if [ "$code" != "$1" ] || [ -s out ] || ! grep -qF -- "$2" err; then
-    echo "expected exit code $1 and '$2', but got $code: $(cat err)"
+  expected_code=$1 message=$2 code=0
+  shift 2
+  timeout 30 "$PROGRAM" "$@" study > out 2> err || code=$?
+  if [ "$code" != "$expected_code" ] || [ -s out ] || ! grep -qF -- "$message" err; then
+    echo "expected exit code $expected_code and '$message', but got $code: $(cat err)"
     exit 1
   fi
 }
@@ -28,3 +30,36 @@ limits='[limits]\nwrong referral: 5%%\nwrong pass: 2%%\ninconclusive: 5%%\n'
 } > study
 
 expect_refusal 2 '[procedure Long] can play 50 dB, but [listener Forgot] has no "hears" line'
+
+# Under these procedures, a child who hears just from 5 dB goes up and down for two billion tones.
+endless_procedure() {
+  printf '[procedure %s]\nlevels: 0 to 10\nstart: 5\ndown: 5\nup: 5\n' "$1"
+  printf 'stop: 2147483647 reversals\ncap: 2147483647\npass: 5\n'
+}
+
+listener() { printf '[listener %s]\nshould: pass\n%b\n' "$1" "$2"; }
+
+# Prints a study whose faulty listener has the lines $2, and comes after $1 that end at once.
+study_with() {
+  printf "$limits"
+  endless_procedure First
+  endless_procedure Second
+  for n in $(seq "$1"); do listener "Quick $n" 'hears from 0: 100%'; done
+  listener Faulty "hears 0: 0%\nhears 5: 100%\n$2"
+  for n in $(seq 2); do listener "Endless $n" 'hears 0: 0%\nhears from 5: 100%'; done
+  listener 'Also faulty' 'hears 0: 0%'
+}
+
+# Either fault, wherever it is, and whether it's met at once or after the later pairs have begun.
+for STET_CORES in 1 2 6; do
+  export STET_CORES
+  for earlier in 0 1 5 23 24 100; do
+    for tone in 2 100000; do
+      study_with $earlier "lapse from tone $tone: 100%" > study
+      expect_refusal 2 '[procedure First] can play 10 dB, but [listener Faulty] has no'
+
+      study_with $earlier "lapse from tone $tone: 50%\nhears 10: 100%" > study
+      expect_refusal 4 'too large: [procedure First] with [listener Faulty]' --max-histories=1
+    done
+  done
+done
