@@ -75,3 +75,5 @@ None.
 - A study that's too large and also lacks a `hears` line is refused for the first pair in the report's
   order that has either fault, and for whichever that pair meets at the earlier tone. So it's the
   same on every run and machine.
+- Either refusal waits for the pairs that come earlier in the report's order. Later ones that are
+  under way stop after the tone that they're on.

@@ -211,7 +211,8 @@ Only tested:
   giving up.
 - That a study with no `children` gets the report that it used to, and so does one that also has none
   of the settings for restless children.
-- That a study of 3,000 listeners takes about as long as its parts do.
+- That a study of 3,000 listeners takes about as long as its parts do, and that a refusal doesn't wait
+  for the pairs that come later in the report's order.
 - That doubling every listener's `children` leaves the whole report as it was.
 - The report's text: asking for the right procedure's and listeners' numbers, putting each number
   and name in its place, rounding, reducing fractions, and adding up the printed rows for the total.
@@ -221,7 +222,8 @@ Only tested:
 - Reading the study file and `--max-histories`, refusing their other mistakes, such as a
   forgotten `%`, and a refusal's message and exit code.
 
-Checked as it runs: that each division which should be exact leaves no remainder, and that no
-chance is over one. If one of those failed, the program would stop with no results. The
-proofs don't say that a run finishes, or that it fits in memory. The memory above was measured by
-hand, on four cores.
+Checked as it runs: that each division which should be exact leaves no remainder, that no chance is
+over one, and that a pair is only left unfinished if an earlier one is refused. If one of those
+failed, the program would stop with no results. The proofs take it on trust that work which is spread
+over several cores comes back in order. They don't say that a run finishes, or that it fits in memory.
+The memory above was measured by hand, on four cores.

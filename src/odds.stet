@@ -22,6 +22,9 @@ pub data UncoveredLevel { level: Level }
 
 pub data TooManyHistories {}
 
+// The caller no longer needed the odds.
+pub data Abandoned {}
+
 pub type Odds {
   pub readonly weights: Map<Outcome, Nat>,
   // The expected number of tones, as a weight.
@@ -257,7 +260,15 @@ pub spec fn peak_histories(procedure: Procedure, responder: Responder) -> Int {
   Histories.at_start(procedure).peak(Stage { procedure, responder, tones_left: procedure.cap })
 }
 
-pub fn follow(procedure: Procedure, responder: Responder, max_histories: HistoryLimit) -> Odds {
+pub fn always_needed() -> Bool { true }
+
+// Before each tone, it asks whether the odds are still needed.
+pub fn follow(
+  procedure: Procedure,
+  responder: Responder,
+  max_histories: HistoryLimit,
+  is_needed: fn() -> Bool = always_needed,
+) -> Odds {
   claim if succeeds { peak_histories(procedure, responder) <= max_histories }
   claim if fails TooManyHistories {} { peak_histories(procedure, responder) > max_histories }
 
@@ -289,6 +300,8 @@ pub fn follow(procedure: Procedure, responder: Responder, max_histories: History
     invariant histories.running.size <= max_histories
     invariant (histories.peak(stage) > max_histories)
       == (peak_histories(procedure, responder) > max_histories)
+
+    if not is_needed() { fail Abandoned {} }
 
     spec before = histories
     spec tones_before = tones.value()

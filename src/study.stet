@@ -1,9 +1,11 @@
 // Tries each procedure on each listener, holds the results to the limits, and recommends one.
 import big { Nat }
+import cores
 import parallel
+import ./cutoff { Cutoff, FirstFailure }
 import ./fraction { Chance, Fraction, at_most }
 import ./listener { Listener, Responder, Truth }
-import ./odds { HistoryLimit, Odds, Question, TooManyHistories, UncoveredLevel }
+import ./odds { Abandoned, HistoryLimit, Odds, Question, TooManyHistories, UncoveredLevel }
 import ./procedure { Decision, Level, Outcome, Procedure }
 
 pub data Study { limits: Limits, procedures: List<Procedure>, listeners: List<Listener> }
@@ -91,24 +93,41 @@ spec fn can_finish(procedure: Procedure, listener: Listener, limit: Int) -> Bool
   }
 }
 
-fn run_trial(procedure: Procedure, listener: Listener, max_histories: HistoryLimit) -> Trial {
-  claim succeeds == can_finish(procedure, listener, max_histories)
-  claim if fails TooLarge(pair) { pair.is_true_of(procedure, listener, max_histories) }
-  claim if fails MissingChance(missing) { missing.is_gap_of(procedure, listener) }
-  claim if succeeds { result.is_exact(procedure, listener) }
+// How one pair's run ended. It's only abandoned if an earlier pair is refused.
+type Attempt = finished(Trial) | missing_chance(MissingChance) | too_large(TooLarge) | abandoned
 
-  found = odds.follow(procedure, Responder.new(listener), max_histories) catch failure {
-    match failure {
-      UncoveredLevel { level } => fail MissingChance {
-        procedure: procedure.name,
-        listener: listener.name,
-        level,
-      }
-      TooManyHistories {} => fail TooLarge { procedure: procedure.name, listener: listener.name }
+spec fn Attempt.is_true_of(self, procedure: Procedure, listener: Listener, limit: Int) -> Bool {
+  match self {
+    :finished(trial) =>
+      can_finish(procedure, listener, limit) and trial.is_exact(procedure, listener)
+    :missing_chance(missing) =>
+      not can_finish(procedure, listener, limit) and missing.is_gap_of(procedure, listener)
+    :too_large(pair) =>
+      not can_finish(procedure, listener, limit) and pair.is_true_of(procedure, listener, limit)
+    :abandoned => true
+  }
+}
+
+fn run_trial(
+  procedure: Procedure,
+  listener: Listener,
+  max_histories: HistoryLimit,
+  is_needed: fn() -> Bool,
+) -> Attempt {
+  claim result.is_true_of(procedure, listener, max_histories)
+
+  if not is_needed() { return :abandoned }
+  found = odds.follow(procedure, Responder.new(listener), max_histories, is_needed) catch failure {
+    return match failure {
+      UncoveredLevel { level } =>
+        :missing_chance(MissingChance { procedure: procedure.name, listener: listener.name, level })
+      TooManyHistories {} =>
+        :too_large(TooLarge { procedure: procedure.name, listener: listener.name })
+      Abandoned {} => :abandoned
     }
   }
 
-  Trial { listener, odds: found }
+  :finished(Trial { listener, odds: found })
 }
 
 // There's a trial of this procedure for every listener, and it has that listener's exact odds.
@@ -129,6 +148,12 @@ spec fn Study.can_finish_first(self, pairs: Int, limit: Int) -> Bool {
   every at in 0..pairs { can_finish(@procedure_of(at), @listener_of(at), limit) }
 }
 
+spec fn Study.can_finish_all(self, limit: Int) -> Bool {
+  every procedure in @procedures {
+    every listener in @listeners { can_finish(procedure, listener, limit) }
+  }
+}
+
 proof fn pair_has_number(study: Study, p: Int, l: Int) {
   spec pair = p * study.listeners.size + l
 
@@ -138,53 +163,26 @@ proof fn pair_has_number(study: Study, p: Int, l: Int) {
   claim pair / study.listeners.size == p and pair % study.listeners.size == l
 }
 
-// A parallel loop goes on after a failure, so pairs are run in batches, and a refusal only waits
-// for its own. A batch is several times the number of cores in use, so that they're seldom idle.
-const batch_size = 24
-
-// The pairs of a batch can finish, up to this many of them.
-spec fn Study.can_finish_batch(self, first: Int, count: Int, limit: Int) -> Bool {
-  every at in 0..count {
-    can_finish(@procedure_of(first + at), @listener_of(first + at), limit)
-  }
-}
-
-// Once the earlier pairs have finished, whether the study gets further depends on this batch alone.
-proof fn batch_follows_on(study: Study, first: Int, count: Int, limit: Int) {
-  require first >= 0
-    and count >= 0
-    and first + count <= study.pair_count()
-    and study.can_finish_first(first, limit)
-  claim study.can_finish_first(first + count, limit) == study.can_finish_batch(first, count, limit)
-
-  if count > 0 { batch_follows_on(study, first, count - 1, limit) }
-}
-
-fn Study.run_batch(self, first: Size, count: Size, max_histories: HistoryLimit) -> List<Trial> {
-  claim if fails MissingChance(missing) {
-    any at in 0..count {
-      missing.is_gap_of(@procedure_of(first + at), @listener_of(first + at))
-    }
+// Each core takes the next pair as soon as it's free. Once a pair is refused, the later ones are
+// abandoned, but the earlier ones go on, since one of them may be refused too.
+fn Study.attempt_pairs(self, max_histories: HistoryLimit) -> List<Attempt> {
+  claim result.size == @pair_count() and every at, attempt in result {
+    attempt.is_true_of(@procedure_of(at), @listener_of(at), max_histories)
   }
 
-  claim if fails TooLarge(pair) {
-    any at in 0..count {
-      pair.is_true_of(@procedure_of(first + at), @listener_of(first + at), max_histories)
-        and @can_finish_batch(first, at, max_histories)
-    }
+  pairs = List.filled_by(@pair_count(), at => at)
+  with Cutoff = FirstFailure.new() {
+    cores.map(pairs, pair => {
+      attempt = run_trial(
+        @procedure_of(pair),
+        @listener_of(pair),
+        max_histories,
+        () => Cutoff.is_needed(pair),
+      )
+      if attempt is :missing_chance(_) | :too_large(_) { Cutoff.record_failure(pair) }
+      attempt
+    })
   }
-
-  claim succeeds == @can_finish_batch(first, count, max_histories)
-  claim if succeeds {
-    result.size == count and every at, trial in result {
-      trial.is_exact(@procedure_of(first + at), @listener_of(first + at))
-    }
-  }
-
-  parallel.filled_by(
-    count,
-    at => run_trial(@procedure_of(first + at), @listener_of(first + at), max_histories),
-  )
 }
 
 fn Study.run_pairs(self, max_histories: HistoryLimit) -> List<Trial> {
@@ -208,20 +206,17 @@ fn Study.run_pairs(self, max_histories: HistoryLimit) -> List<Trial> {
   }
 
   var trials = List<Trial>()
-  while trials.size < @pair_count() {
+  for attempt in take @attempt_pairs(max_histories) {
     // Every pair so far has finished, so one that fails next is the first.
-    invariant trials.size <= @pair_count() and @can_finish_first(trials.size, max_histories)
+    invariant @can_finish_first(trials.size, max_histories)
     invariant every at, trial in trials { trial.is_exact(@procedure_of(at), @listener_of(at)) }
 
-    count = min(batch_size, @pair_count() - trials.size)
-    prove every done in 0..=count {
-      @can_finish_first(trials.size + done, max_histories)
-        == @can_finish_batch(trials.size, done, max_histories)
-    } by {
-      batch_follows_on(self, trials.size, done, max_histories)
+    match take attempt {
+      :finished(trial) => trials.push(trial)
+      :missing_chance(missing) => fail missing
+      :too_large(pair) => fail pair
+      :abandoned => panic("a pair is only abandoned if an earlier one is refused")
     }
-
-    trials.append(@run_batch(trials.size, count, max_histories))
   }
 
   trials
@@ -242,9 +237,7 @@ pub fn Study.assess(self, max_histories: HistoryLimit) -> List<Assessment> {
     }
   }
 
-  claim succeeds == every procedure in @procedures {
-    every listener in @listeners { can_finish(procedure, listener, max_histories) }
-  }
+  claim succeeds == @can_finish_all(max_histories)
 
   claim if succeeds {
     result.size == @procedures.size
@@ -271,7 +264,7 @@ pub fn Study.assess(self, max_histories: HistoryLimit) -> List<Assessment> {
 // Raising the limit never turns a study that finished into one that's refused.
 pub proof fn finishes_under_larger_limit(study: Study, limit: HistoryLimit, larger: HistoryLimit) {
   require limit <= larger
-  claim if study.assess(limit) returns _ { not (study.assess(larger) fails _) }
+  claim if study.can_finish_all(limit) { study.can_finish_all(larger) }
 }
 
 // Says again, without `decision` or `fault_of`, which outcomes make up each rate.

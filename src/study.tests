@@ -27,7 +27,7 @@ fn one_tone() -> Procedure {
 }
 
 fn rates(procedure: Procedure, listener: Listener) -> Text {
-  trial = run_trial(procedure, listener, odds.default_max_histories)
+  trial = assessed([procedure], [listener])[0].trials[0]
   Fault.all.map(fault => trial.rate(procedure, fault).exact_text()).join(" ")
 }
 
@@ -133,8 +133,8 @@ test "a missing chance names its procedure, listener and level" {
   }
 }
 
-// Enough listeners for a batch to end anywhere among one procedure's trials.
-type Crowd = Int where 1 <= it <= 2 * batch_size + 1
+// Up to many more listeners than there are cores.
+type Crowd = Int where 1 <= it <= 49
 
 test "each procedure gets every listener's trial, in order" (crowd: Crowd) {
   procedures = [standard(), quick(), one_tone()]
@@ -144,8 +144,8 @@ test "each procedure gets every listener's trial, in order" (crowd: Crowd) {
   for assessment in assessments {
     expect assessment.trials.map(trial => trial.listener) == listeners
     for trial in assessment.trials {
-      alone = run_trial(assessment.procedure, trial.listener, 1)
-      expect trial.odds.weights == alone.odds.weights and trial.odds.tones == alone.odds.tones
+      alone = odds.follow(assessment.procedure, Responder.new(trial.listener), 1)
+      expect trial.odds.weights == alone.weights and trial.odds.tones == alone.tones
     }
   }
 }
@@ -164,4 +164,41 @@ test "of a missing chance and a pair that's too large, the earlier is reported" 
   study = Study { limits: limits_of("0", "0", "0"), procedures: [standard()], listeners: [patchy] }
   expect Study { ..study, listeners: [patchy, restless] }.assess(9) fails MissingChance { .. }
   expect Study { ..study, listeners: [restless, patchy] }.assess(9) fails TooLarge { .. }
+}
+
+type Kind = sound | patchy | restless
+
+// A listener of this kind, whose fault comes to light a few tones after this one.
+data Turning { kind: Kind, tone: EarlyTone }
+type EarlyTone = Int where 2 <= it <= 6
+type Turnings = List<Turning> where 1 <= it.size <= 8
+
+fn Turning.listener(self, name: Str) -> Listener {
+  sound = Listener { ..child(25), name }
+  match @kind {
+    :sound => sound
+    :patchy => Listener {
+      ..sound,
+      lapse: changing("0", [(@tone, "1")]),
+      bands: [band(0, 20, "0"), band(25, 30, "1")],
+    }
+    :restless => Listener { ..sound, lapse: changing("0", [(@tone, "1/2")]) }
+  }
+}
+
+test "the first fault is named, whichever core meets one first" (turnings: Turnings) {
+  listeners = List.filled_by(turnings.size, at => turnings[at].listener("L{at}"))
+  study = Study { limits: limits_of("0", "0", "0"), procedures: [standard()], listeners }
+  simulate(only: [], () => {
+    first = turnings.find_where(turning => turning.kind != :sound) else {
+      expect study.assess(1)[0].trials.map(trial => trial.listener) == listeners
+      return
+    }
+
+    if turnings[first].kind is :patchy {
+      expect study.assess(1) fails MissingChance { listener, .. } and listener == "L{first}"
+    } else {
+      expect study.assess(1) fails TooLarge { listener, .. } and listener == "L{first}"
+    }
+  })
 }
