@@ -195,7 +195,7 @@ Proved about what's accepted and refused:
   found is the first that doesn't.
 - Once its file has been read without a mistake, a study is refused just when some procedure, with
   some listener, has more than N merged histories running, or can play a level with no `hears` line.
-  The pair that's blamed really has that fault. If it's too large, no earlier pair has either fault.
+  The pair that's blamed really has that fault, and no earlier pair has either.
 - N never changes a chance, and a study that finishes isn't refused under a larger N.
 - A refused study prints no results. For any other, exit code 0 or 1 means that the whole report was
   printed.

@@ -187,8 +187,9 @@ fn Study.attempt_pairs(self, max_histories: HistoryLimit) -> List<Attempt> {
 
 fn Study.run_pairs(self, max_histories: HistoryLimit) -> List<Trial> {
   claim if fails MissingChance(missing) {
-    any procedure in @procedures {
-      any listener in @listeners { missing.is_gap_of(procedure, listener) }
+    any at in 0..@pair_count() {
+      missing.is_gap_of(@procedure_of(at), @listener_of(at))
+        and @can_finish_first(at, max_histories)
     }
   }
 
@@ -223,13 +224,14 @@ fn Study.run_pairs(self, max_histories: HistoryLimit) -> List<Trial> {
 }
 
 pub fn Study.assess(self, max_histories: HistoryLimit) -> List<Assessment> {
+  // Either refusal names the first pair that can't finish.
   claim if fails MissingChance(missing) {
-    any procedure in @procedures {
-      any listener in @listeners { missing.is_gap_of(procedure, listener) }
+    any at in 0..@pair_count() {
+      missing.is_gap_of(@procedure_of(at), @listener_of(at))
+        and @can_finish_first(at, max_histories)
     }
   }
 
-  // It names the first pair that can't finish.
   claim if fails TooLarge(pair) {
     any at in 0..@pair_count() {
       pair.is_true_of(@procedure_of(at), @listener_of(at), max_histories)
