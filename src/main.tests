@@ -1626,3 +1626,133 @@ test "100%, 1/1, a plain number below one and a plain 1 on a hears line are all 
     expect run_command("-", input: limits + start_low + listener) == CommandResult { stdout }
   })
 }
+
+// Limits that were copied from a report.
+
+const normal_and_loss = """
+  [listener Normal]
+  should: pass
+  lapse: 5%
+  hears up to 10: 0%
+  hears 15: 50%
+  hears from 20: 100%
+  [listener Loss]
+  should: be referred
+  guess: 1%
+  hears up to 35: 0%
+  hears 40: 50%
+  hears from 45: 100%
+
+  """
+
+const normal_and_loss_tables = """
+  Start high, with Normal (should pass)
+    Threshold       Decision        Chance
+    15 dB           pass           40.725%
+    20 dB           pass           42.762%
+    25 dB           refer           6.425%
+    30 dB           refer           0.321%
+    35 dB           refer           4.529%
+    40 dB           refer           0.226%
+    45 dB           refer           4.761%
+    50 dB           refer           0.250%
+    above 50 dB     refer           0.001%
+    cap reached     inconclusive   <0.001%
+    total                         100.000%
+    wrong referral                 16.513%
+    expected tones                   5.191
+
+  Start high, with Loss (should be referred)
+    Threshold       Decision        Chance
+    10 dB           pass           <0.001%
+    15 dB           pass           <0.001%
+    20 dB           pass           <0.001%
+    25 dB           refer           0.005%
+    30 dB           refer           0.005%
+    35 dB           refer           0.505%
+    40 dB           refer          25.242%
+    45 dB           refer          74.240%
+    cap reached     inconclusive    0.002%
+    total                         100.000%
+    wrong pass                     <0.001%
+    expected tones                   3.267
+
+  Start low, with Normal (should pass)
+    Threshold       Decision        Chance
+    15 dB           pass           45.125%
+    20 dB           pass           47.381%
+    25 dB           refer           7.119%
+    30 dB           refer           0.356%
+    35 dB           refer           0.018%
+    40 dB           refer           0.001%
+    45 dB           refer          <0.001%
+    50 dB           refer          <0.001%
+    above 50 dB     refer          <0.001%
+    cap reached     inconclusive   <0.001%
+    total                         100.000%
+    wrong referral                  7.494%
+    expected tones                   3.478
+
+  Start low, with Loss (should be referred)
+    Threshold       Decision        Chance
+    10 dB           pass           <0.001%
+    15 dB           pass            0.010%
+    20 dB           pass            0.010%
+    25 dB           refer           1.000%
+    30 dB           refer           0.990%
+    35 dB           refer           0.980%
+    40 dB           refer          48.990%
+    45 dB           refer          48.020%
+    cap reached     inconclusive    0.000%
+    total                         100.000%
+    wrong pass                      0.020%
+    expected tones                   5.450
+
+
+  """
+
+test "a rate that's just under the limit that it's shown as meets it" with scenarios {
+  ending = """
+    Each rate below is that of the listener who fares worst.
+    Procedure   Average tones  Wrong referral  Wrong pass  Inconclusive  Meets limits
+    Start high          4.229         16.513%     <0.001%        0.002%  no
+    Start low           4.464          7.494%      0.020%       <0.001%  yes
+    (limits)                           7.494%     10.000%       10.000%
+
+    Start high is over the wrong referral limit for Normal: 16.513%
+
+    Recommended: Start low, with 4.464 tones on average.
+
+    """
+
+  input = both_starts.replace("referral: 20%", "referral: 7.494%") + normal_and_loss
+  with_tool(() => {
+    expect run_command("--rounded -", input)
+      == CommandResult { stdout: normal_and_loss_tables + ending }
+  })
+}
+
+test "a rate that's just over the limit that it's shown as says so" with scenarios {
+  ending = """
+    Each rate below is that of the listener who fares worst.
+    Procedure   Average tones  Wrong referral  Wrong pass  Inconclusive  Meets limits
+    Start high          4.229         16.513%     <0.001%        0.002%  no
+    Start low           4.464          7.494%      0.020%       <0.001%  yes
+    (limits)                          16.513%      0.020%       10.000%
+
+    Start high is over the wrong referral limit for Normal: 16.513%, over by less than 0.001%
+
+    Recommended: Start low, with 4.464 tones on average.
+
+    """
+
+  input = both_starts
+      .replace("referral: 20%", "referral: 16.513%")
+      .replace("pass: 10%", "pass: 0.020%")
+    + normal_and_loss
+  with_tool(() => {
+    expect run_command("--rounded -", input)
+      == CommandResult { stdout: normal_and_loss_tables + ending }
+    expect run_command("-", input).stdout.ends_with(ending)
+  })
+}
