@@ -50,9 +50,11 @@ fn SmallStudy.listener(self, at: Int) -> Listener {
   }
 }
 
-fn SmallStudy.printed_lines(self) -> List<Text> {
-  ninths = @limits.map(n => fraction.whole(u64(n)).divided_by(9))
-  limits = Limits { wrong_referral: ninths[0], wrong_pass: ninths[1], inconclusive: ninths[2] }
+fn SmallStudy.limit_ways(self) -> List<Int> { @limits.map(ninths => ninths * all_ways / 9) }
+
+fn SmallStudy.printed_lines(self, limit_ways: [Int]) -> List<Text> {
+  given = limit_ways.map(ways => fraction.whole(u64(ways)).divided_by(u64(all_ways)))
+  limits = Limits { wrong_referral: given[0], wrong_pass: given[1], inconclusive: given[2] }
   procedures = List.filled_by(@picks.size, at => @procedure(at))
   listeners = List.filled_by(@pupils.size, at => @listener(at))
   assessments = study.Study { limits, procedures, listeners }.assess(odds.default_max_histories)
@@ -146,7 +148,7 @@ fn SmallStudy.model_verdict(self, candidates: [Candidate]) -> List<Text> {
   lines
 }
 
-fn SmallStudy.model_lines(self) -> List<Text> {
+fn SmallStudy.model_lines(self, limits: [Int]) -> List<Text> {
   var lines = List<Text>(), breaches = List<Text>(), candidates = List<Candidate>()
   var comparison: List<Text> = [
     "Each rate below is that of the listener who fares worst.",
@@ -157,7 +159,6 @@ fn SmallStudy.model_lines(self) -> List<Text> {
     comparison.insert(0, "Average tones go by each listener's number of children.")
   }
 
-  limits = @limits.map(ninths => ninths * all_ways / 9)
   is_tried = [
     @pupils.any(pupil => pupil.should_pass),
     @pupils.any(pupil => not pupil.should_pass),
@@ -176,7 +177,9 @@ fn SmallStudy.model_lines(self) -> List<Text> {
       for fault, ways in trial.faults {
         worst[fault] = max(worst[fault], ways)
         if ways <= limits[fault] { continue }
-        breaches.push("P{p} is over the {fault_names[fault]} limit for L{l}: {percent(ways)}")
+        var line = "P{p} is over the {fault_names[fault]} limit for L{l}: {percent(ways)}"
+        if percent(ways) == percent(limits[fault]) { line.add(", over by less than 0.001%") }
+        breaches.push(line)
         meets = false
       }
     }
@@ -203,7 +206,20 @@ fn SmallStudy.model_lines(self) -> List<Text> {
 
 test "the whole report is the model's" (small: SmallStudy) {
   set_time_limit(120s)
-  expect small.printed_lines() == small.model_lines()
+  expect small.printed_lines(small.limit_ways()) == small.model_lines(small.limit_ways())
+}
+
+// Up to twice the last place that's shown, so that a rate and its limit may or may not look alike.
+type Hair = Int where 0 <= it <= all_ways / 50_000
+
+test "the report is the model's for limits a hair under some rates" (
+  small: SmallStudy,
+  hairs: [Hair; 3],
+) {
+  set_time_limit(120s)
+  rates = model_trial(small.procedure(0), small.pupils[0]).faults
+  limits = List.filled_by(3, fault => max(rates[fault] - hairs[fault], 0))
+  expect small.printed_lines(limits) == small.model_lines(limits)
 }
 
 test "doubling every listener's children changes nothing" (small: SmallStudy) {
@@ -212,5 +228,5 @@ test "doubling every listener's children changes nothing" (small: SmallStudy) {
   for edit pupil in single.pupils { pupil.children = min(pupil.children, i32.max_value() / 2) }
   var doubled = copy single
   for edit pupil in doubled.pupils { pupil.children *= 2 }
-  expect doubled.printed_lines() == single.printed_lines()
+  expect doubled.printed_lines(small.limit_ways()) == single.printed_lines(small.limit_ways())
 }
