@@ -24,8 +24,8 @@ None.
     each tone's chance of a lapse is exactly what I entered.
 12. A study with no `lapse from tone`, `spell`, `guess in lapse`, `gives up from tone` or `children`
     gets the report that it got before those settings existed. One with no `children` gets the
-    report that it got before that setting existed. The exception is the refusal of a plain `1` in a
-    listener.
+    report that it got before that setting existed. The exceptions are that a listener's plain `1`
+    is refused except on a `hears` line, and that a rate may be "over by less than 0.001%".
 13. A procedure's average is exact, and only the proportions of `children` matter. Doubling every
     listener's changes nothing in the report.
 14. Each worst rate is the highest among all my listeners. Neither `children` nor another procedure
@@ -50,8 +50,7 @@ None.
   no spell fits a `lapse: 100%` that goes on to tone 2.
 - A `spell` is a number of tones, so it can't be written with a `%`.
 - A child who doesn't respond at the loudest level has a threshold "above" it, and is always referred.
-- A rate that exactly equals its limit meets it. Limits and lengths are compared exactly, so a rate
-  can be over a limit that it equals once both are rounded.
+- A rate that exactly equals its limit meets it. Limits and lengths are compared exactly.
 - Of procedures that are exactly as short, the first in the file is recommended, and the others are
   named.
 - A percentage is rounded to three places, with a tie going up. A chance that isn't 0 or 1 is never

@@ -24,6 +24,11 @@ the chance of a wrong decision, and the expected number of tones. It ends like t
 
     Recommended: Raised floor, with 8.327 tones on average.
 
+Limits are compared exactly, so a rate can be over its limit though the two are shown alike. Its line
+then says so, as with `wrong pass: 0.420%`:
+
+    Raised floor is over the wrong pass limit for Eager, mild loss: 0.420%, over by less than 0.001%
+
 You can study one kind of child alone. If no listener should be referred, each wrong pass rate is
 shown as `untried`, and a last line says that its limit wasn't tried. So is the wrong referral rate,
 if no listener should pass. The recommendation then goes by the other two limits.
@@ -210,15 +215,15 @@ Only tested:
   count is compared with one from a list of every history, at caps up to 11, or 7 with spells or
   giving up.
 - That a study with no `children` gets the report that it used to, and so does one that also has none
-  of the settings for restless children.
+  of the settings for restless children. NOTES.md has the two exceptions.
 - That a study of 3,000 listeners takes about as long as its parts do, and that a refusal doesn't wait
   for the pairs that come later in the report's order.
 - That doubling every listener's `children` leaves the whole report as it was.
 - The report's text: asking for the right procedure's and listeners' numbers, putting each number
   and name in its place, rounding, reducing fractions, and adding up the printed rows for the total.
-  Also the lines which say that a limit wasn't tried, and that the average goes by children. Whole
-  reports of generated studies are compared with the model's, word for word, and one study's is
-  compared under several values of N.
+  Also the words which say that a limit wasn't tried, that a rate is over by less than 0.001%, and
+  that the average goes by children. Whole reports of generated studies are compared with the
+  model's, word for word, and one study's is compared under several values of N.
 - Reading the study file and `--max-histories`, refusing their other mistakes, such as a
   forgotten `%`, and a refusal's message and exit code.
 

@@ -101,7 +101,9 @@ fn breaches_text(assessment: Assessment, limits: Limits) -> Text {
   for breach in summary.breaches(assessment, limits) {
     child = assessment.trials[breach.trial].listener.name
     text.add("{assessment.procedure.name} is over the {breach.fault.label} limit for {child}: ")
-    text.add("{breach.rate.percent_text()}\n")
+    rate = breach.rate.percent_text()
+    looks_equal = rate == limits.on(breach.fault).percent_text()
+    text.add(if looks_equal { "{rate}, over by less than 0.001%\n" } else { "{rate}\n" })
   }
 
   text
