@@ -406,7 +406,6 @@ fn total_tones(trials: [Trial]) -> Fraction {
       total.stands_for(tones_over(trials, common), common.value())
     }
   } by {
-    prove is_common_denominator(first, common) and is_common_denominator(second, common)
     prove tones_over(trials, common) == tones_over(first, common) + tones_over(second, common)
     fraction.numerators_add(
       earlier,

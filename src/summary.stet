@@ -65,7 +65,12 @@ pub fn worst_rate(assessment: Assessment, fault: Fault) -> Fraction? {
   }
 
   var worst: Fraction? = none, is_tried = false
-  for trial in assessment.trials {
+  for at, trial in assessment.trials {
+    // Without this, the proof takes a long search.
+    invariant every i in 0..at {
+      worst is some(highest) and assessment.trials[i].stays_under(procedure, fault, highest)
+    }
+
     if trial.tries(assessment.procedure, fault) { is_tried = true }
     rate = trial.rate(assessment.procedure, fault)
     if worst is some(highest) and rate.is_at_most(highest) { continue }
