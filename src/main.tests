@@ -1,46 +1,9 @@
 // These tests run the real main on a simulated machine.
 import server/scenarios { CommandResult, run_command, start_command }
+import ./end_to_end/parts { screening }
 import ./samples
 
-// Small enough to work by hand. "Once" plays 20 dB once, and "Twice" plays it until two replies in
-// a row agree. Ann responds 9 times in 10, and Bob once in 10.
-const screening = """
-  [limits]
-  wrong referral: 5%
-  wrong pass: 5%
-  inconclusive: 10%
-
-  [procedure Once]
-  levels: 20 to 20
-  start: 20
-  down: 10
-  up: 5
-  stop: 9 ascending
-  edge: 1
-  cap: 3
-  pass: 20
-
-  [procedure Twice]
-  levels: 20 to 20
-  start: 20
-  down: 10
-  up: 5
-  stop: 9 ascending
-  cap: 3
-  pass: 20
-
-  [listener Ann]
-  should: pass
-  lapse: 10%
-  hears 20: 100%
-
-  [listener Bob]
-  should: be referred
-  guess: 10%
-  hears 20: 0%
-  """
-
-const screening_report = """
+pub const screening_report = """
   Once, with Ann (should pass)
     Threshold       Decision        Chance  Exactly
     20 dB           pass           90.000%  9/10
@@ -90,12 +53,8 @@ const screening_report = """
 
   """
 
-fn with_tool(scene: fn()) {
+pub fn with_tool(scene: fn()) {
   scenarios.run(main, autostart: false, files: [("study", screening)], scene)
-}
-
-fn refusal(message: Str) -> CommandResult {
-  CommandResult { exit_code: 2, stderr: "hearing-odds: {message}\n" }
 }
 
 test "a study that was worked by hand, from a file or standard input" with scenarios {
@@ -142,57 +101,6 @@ test "thresholds are listed from quiet to loud" with scenarios {
   })
 }
 
-test "bad input exits with 2, and prints no results" with scenarios {
-  with_tool(() => {
-    expect run_command("x") == refusal(`"x": no such file or folder`)
-    expect run_command("-", input: "") == refusal("there's no [limits] section")
-    expect run_command("-", input: screening.replace("lapse", "laps"))
-      == refusal(`line 27: "laps" isn't a setting of [listener]`)
-    expect run_command("-", input: screening.replace("hears 20: 0%", "hears 25: 0%")) == refusal(
-      `[procedure Once] can play 20 dB, but [listener Bob] has no "hears" line for that level`
-    )
-
-    scenarios.write_file("binary", [u8(0xff), 0xfe])
-    expect run_command("binary") == refusal("the study isn't UTF-8 text")
-    expect run_command("").exit_code == 2
-  })
-}
-
-fn too_large(procedure: Str, listener: Str, limit: Int) -> CommandResult {
-  message = "the study is too large: [procedure {procedure}] with [listener {listener}] has more "
-    + "than {limit} histories running at once, so lower the cap or raise --max-histories"
-  CommandResult { ..refusal(message), exit_code: 4 }
-}
-
-test "a study that's too large exits with 4, and prints no results" with scenarios {
-  with_tool(() => {
-    // "Twice" has two histories running after each tone: the last reply was a response, or a miss.
-    expect run_command("--max-histories 1 study") == too_large("Twice", "Ann", 1)
-    expect run_command("--max-histories 1 -", input: screening.replace("lapse: 10%", ""))
-      == too_large("Twice", "Bob", 1)
-  })
-}
-
-test "every limit that's enough gives the same report" with scenarios {
-  with_tool(() => {
-    limits: List<Text> = ["2", "3", "02", "4294967296", "9223372036854775808", "9".repeat(6000)]
-    for limit in limits {
-      expect run_command("--max-histories {limit} study")
-        == CommandResult { stdout: screening_report }
-    }
-  })
-}
-
-test "--max-histories has to be a whole number of at least 1" with scenarios {
-  with_tool(() => {
-    for limit in ["0", "00", "-1", "-99999999999999999999", "1.5", "1e6", "1,000", "many", ""] {
-      finished = run_command("study --max-histories={limit}")
-      expect finished.exit_code == 2 and finished.stdout == ""
-      expect finished.stderr.contains("--max-histories")
-    }
-  })
-}
-
 // Studies are put together from these parts.
 const quick = """
   [limits]
@@ -227,43 +135,6 @@ const loss = """
   hears from 30: 100%
 
   """
-
-test "one procedure that's too large stops the whole study" with scenarios {
-  standard = """
-    [procedure Standard]
-    levels: 0 to 70
-    start: 30
-    down: 10
-    up: 5
-    stop: 2 of 3 ascending
-    cap: 30
-    pass: 20
-    [listener Restless]
-    should: pass
-    guess: 5%
-    lapse: 15%
-    hears up to 5: 5%
-    hears 10: 50%
-    hears from 15: 100%
-
-    """
-
-  with_tool(() => {
-    expect run_command("--max-histories 10 -", input: quick + standard + loss)
-      == too_large("Standard", "Restless", 10)
-  })
-}
-
-test "a forgotten % doesn't switch a limit off" with scenarios {
-  message =
-    "has to be from 0% to 100% and needs its %, as in 5%, unless it's a fraction such as 1/20"
-  with_tool(() => {
-    expect run_command("-", input: quick.replace("pass: 2%", "pass: 1") + loss)
-      == refusal("line 3: \"wrong pass\" {message}")
-    expect run_command("-", input: quick.replace("referral: 20%", "referral: 0.5") + loss)
-      == refusal("line 2: \"wrong referral\" {message}")
-  })
-}
 
 const well_table = """
   Quick, with Well (should pass)
@@ -344,23 +215,6 @@ test "with both kinds of child, every limit is tried" with scenarios {
   with_tool(() => {
     expect run_command("--max-histories 1000 -", input: limited + well + loss)
       == CommandResult { stdout: well_table + loss_table + ending }
-  })
-}
-
-test "a mistyped pass level is refused" with scenarios {
-  with_tool(() => {
-    expect run_command("-", input: quick.replace("\npass: 20", "\npass: 200") + well + loss)
-      == refusal(`line 13: "pass" has to be from 20 to 30`)
-  })
-}
-
-test "a comment that ends in a lone carriage return doesn't swallow the next setting"
-    with scenarios {
-  with_tool(() => {
-    input = screening.replace("should: pass\n", "should: pass # restless\r")
-    expect run_command("-", input) == refusal(
-      "line 26: there's a line break here that only some editors show, so replace it with a plain one"
-    )
   })
 }
 
@@ -790,77 +644,6 @@ test "the four settings work together" with scenarios {
 
   with_tool(() => {
     expect run_command("--rounded -", input) == CommandResult { stdout }
-  })
-}
-
-const before_listener = """
-  [limits]
-  wrong referral: 50%
-  wrong pass: 50%
-  inconclusive: 50%
-  [procedure Quick]
-  levels: 20 to 40
-  stop: 1 ascending
-  start: 30
-  down: 10
-  up: 10
-  cap: 5
-  pass: 20
-
-  """
-
-fn misfit(line: Int, tone: Int) -> CommandResult {
-  refusal(
-    "line {line}: \"spell\" doesn't fit the lapses: no chance of drifting off from 0% to 100% "
-      + "gives tone {tone} its chance of a lapse"
-  )
-}
-
-test "a spell that doesn't fit is refused, even past every cap" with scenarios {
-  child = """
-    [listener Worn out]
-    should: pass
-    lapse: 10%
-    spell: 2
-    lapse from tone 40: 80%
-    hears from 0: 100%
-
-    """
-
-  with_tool(() => {
-    expect run_command("-", input: before_listener + child) == misfit(16, 41)
-  })
-}
-
-test "a spell is refused if lapses fall faster than it ends" with scenarios {
-  child = """
-    [listener Wakes]
-    should: pass
-    lapse: 40%
-    lapse from tone 3: 10%
-    spell: 4
-    hears from 0: 100%
-
-    """
-
-  with_tool(() => {
-    expect run_command("-", input: before_listener + child) == misfit(17, 3)
-  })
-}
-
-test "the same tone twice is refused" with scenarios {
-  child = """
-    [listener Twice]
-    should: pass
-    gives up from tone 4: 10%
-    gives up from tone 04: 20%
-    hears from 0: 100%
-
-    """
-
-  with_tool(() => {
-    expect run_command("-", input: before_listener + child)
-      == refusal(`line 16: "gives up from tone 04" has the same tone as an earlier line`)
   })
 }
 
@@ -1367,18 +1150,6 @@ test "numbers of children work with spells and giving up" with scenarios {
   })
 }
 
-test "children that are missing, total 0 or aren't whole are refused" with scenarios {
-  start = school_limits + start_low
-  with_tool(() => {
-    expect run_command("-", input: start + steady_pair("children: 40", ""))
-      == refusal(`[listener Loss] needs a line for "children", as another listener has one`)
-    expect run_command("-", input: start + steady_pair("children: 0", "children: 0"))
-      == refusal(`the listeners' "children" total 0, so there's no average`)
-    expect run_command("-", input: start + steady_pair("children: 40", "children: 2.5"))
-      == refusal(`line 21: "children" has to be a whole number from 0 to 2147483647`)
-  })
-}
-
 test "a limit is tried even if only a listener with no children could break it" with scenarios {
   listeners = """
     [listener Normal]
@@ -1546,84 +1317,6 @@ test "a listener with no children can have the worst rates, and leave another li
   input = school_limits.replace("20%", "30%") + start_low + listeners
   with_tool(() => {
     expect run_command("--rounded -", input) == CommandResult { stdout }
-  })
-}
-
-// A forgotten % in a listener.
-
-test "a listener's chance of a plain 1 is refused, as it may have been meant as 1%" with scenarios {
-  normal = """
-    [listener Normal]
-    should: pass
-    lapse: 5%
-    hears up to 10: 0%
-    hears 15: 50%
-    hears from 20: 100%
-
-    """
-
-  eager = """
-    [listener Eager loss]
-    should: be referred
-    guess: 10%
-    lapse: 1
-    hears up to 35: 0%
-    hears 40: 50%
-    hears from 45: 100%
-
-    """
-
-  start = school_limits.replace("pass: 10%", "pass: 1%") + start_low
-  message = "is a plain 1, which may have lost its %, so write 1% or 100%"
-  with_tool(() => {
-    expect run_command("--rounded -", input: start + normal + eager)
-      == refusal("line 22: \"lapse\" {message}")
-    pressing = normal.replace("lapse: 5%", "lapse: 5%\nguess in lapse: 1.00")
-    expect run_command("--rounded -", input: start + pressing)
-      == refusal("line 16: \"guess in lapse\" {message}")
-  })
-}
-
-test "100%, 1/1, a plain number below one and a plain 1 on a hears line are all accepted"
-    with scenarios {
-  listener = """
-    [listener Tires]
-    should: pass
-    lapse: 0.5
-    guess: 0
-    guess in lapse: 100%
-    gives up from tone 5: 1/1
-    hears up to 10: 0
-    hears 15: 0.5
-    hears from 20: 1
-
-    """
-
-  stdout = """
-    Start low, with Tires (should pass)
-      Threshold       Decision        Chance  Exactly
-      10 dB           pass           25.000%  1/4
-      15 dB           pass           56.250%  9/16
-      20 dB           pass           12.500%  1/8
-      gave up         inconclusive    6.250%  1/16
-      cap reached     inconclusive    0.000%  0
-      total                         100.000%  1
-      wrong referral                  0.000%  0
-      expected tones                   3.375  27/8
-
-    Each rate below is that of the listener who fares worst.
-    Procedure  Average tones  Wrong referral  Wrong pass  Inconclusive  Meets limits
-    Start low          3.375          0.000%     untried        6.250%  yes
-    (limits)                         50.000%     10.000%       50.000%
-
-    Recommended: Start low, with 3.375 tones on average.
-    The wrong pass limit wasn't tried: no listener should be referred.
-
-    """
-
-  limits = "[limits]\nwrong referral: 50%\nwrong pass: 10%\ninconclusive: 50%\n"
-  with_tool(() => {
-    expect run_command("-", input: limits + start_low + listener) == CommandResult { stdout }
   })
 }
 
