@@ -101,123 +101,6 @@ test "thresholds are listed from quiet to loud" with scenarios {
   })
 }
 
-// Studies are put together from these parts.
-const quick = """
-  [limits]
-  wrong referral: 20%
-  wrong pass: 2%
-  inconclusive: 5%
-  [procedure Quick]
-  levels: 20 to 30
-  start: 30
-  down: 10
-  up: 10
-  stop: 1 ascending
-  edge: 1
-  cap: 4
-  pass: 20
-
-  """
-
-const well = """
-  [listener Well]
-  should: pass
-  lapse: 0.1
-  hears from 0: 1
-
-  """
-
-const loss = """
-  [listener Loss]
-  should: be referred
-  guess: 10%
-  hears up to 25: 0%
-  hears from 30: 100%
-
-  """
-
-const well_table = """
-  Quick, with Well (should pass)
-    Threshold       Decision        Chance  Exactly
-    20 dB           pass           81.000%  81/100
-    30 dB           refer           8.100%  81/1000
-    above 30 dB     refer          10.900%  109/1000
-    cap reached     inconclusive    0.000%  0
-    total                         100.000%  1
-    wrong referral                 19.000%  19/100
-    expected tones                   1.990  199/100
-
-
-  """
-
-const loss_table = """
-  Quick, with Loss (should be referred)
-    Threshold       Decision        Chance  Exactly
-    20 dB           pass           10.000%  1/10
-    30 dB           refer          90.000%  9/10
-    cap reached     inconclusive    0.000%  0
-    total                         100.000%  1
-    wrong pass                     10.000%  1/10
-    expected tones                   2.900  29/10
-
-
-  """
-
-test "with no child who should be referred, the wrong pass rate is untried" with scenarios {
-  ending = """
-    Each rate below is that of the listener who fares worst.
-    Procedure  Average tones  Wrong referral  Wrong pass  Inconclusive  Meets limits
-    Quick              1.990         19.000%     untried        0.000%  yes
-    (limits)                         20.000%      2.000%        5.000%
-
-    Recommended: Quick, with 1.990 tones on average.
-    The wrong pass limit wasn't tried: no listener should be referred.
-
-    """
-
-  with_tool(() => {
-    expect run_command("-", input: quick + well) == CommandResult { stdout: well_table + ending }
-  })
-}
-
-test "with no child who should pass, the wrong referral rate is untried" with scenarios {
-  ending = """
-    Each rate below is that of the listener who fares worst.
-    Procedure  Average tones  Wrong referral  Wrong pass  Inconclusive  Meets limits
-    Quick              2.900         untried     10.000%        0.000%  no
-    (limits)                         20.000%      2.000%        5.000%
-
-    Quick is over the wrong pass limit for Loss: 10.000%
-
-    No procedure meets the limits for every listener.
-    The wrong referral limit wasn't tried: no listener should pass.
-
-    """
-
-  with_tool(() => {
-    expect run_command("-", input: quick + loss)
-      == CommandResult { exit_code: 1, stdout: loss_table + ending }
-  })
-}
-
-test "with both kinds of child, every limit is tried" with scenarios {
-  ending = """
-    Each rate below is that of the listener who fares worst.
-    Procedure  Average tones  Wrong referral  Wrong pass  Inconclusive  Meets limits
-    Quick              2.445         19.000%     10.000%        0.000%  yes
-    (limits)                         20.000%    100.000%        0.000%
-
-    Recommended: Quick, with 2.445 tones on average.
-
-    """
-
-  limited = quick.replace("20%", "1/5").replace("2%", "100%").replace("5%", "0")
-  with_tool(() => {
-    expect run_command("--max-histories 1000 -", input: limited + well + loss)
-      == CommandResult { stdout: well_table + loss_table + ending }
-  })
-}
-
 test "a reader that goes away ends the tool with 141" with scenarios {
   with_tool(() => {
     process = start_command("study")
@@ -726,176 +609,6 @@ test "numbers of children work with spells and giving up" with scenarios {
   with_tool(() => {
     expect run_command("--rounded -", input: school_limits + start_low + listeners)
       == CommandResult { exit_code: 1, stdout }
-  })
-}
-
-test "a limit is tried even if only a listener with no children could break it" with scenarios {
-  listeners = """
-    [listener Normal]
-    should: pass
-    lapse: 5%
-    children: 95
-    hears up to 10: 0%
-    hears 15: 50%
-    hears from 20: 100%
-    [listener Eager loss]
-    should: be referred
-    guess: 10%
-    children: 0
-    hears up to 35: 0%
-    hears 40: 50%
-    hears from 45: 100%
-
-    """
-
-  stdout = """
-    Start high, with Normal (should pass)
-      Threshold       Decision        Chance
-      15 dB           pass           40.725%
-      20 dB           pass           42.762%
-      25 dB           refer           6.425%
-      30 dB           refer           0.321%
-      35 dB           refer           4.529%
-      40 dB           refer           0.226%
-      45 dB           refer           4.761%
-      50 dB           refer           0.250%
-      above 50 dB     refer           0.001%
-      cap reached     inconclusive   <0.001%
-      total                         100.000%
-      wrong referral                 16.513%
-      expected tones                   5.191
-
-    Start high, with Eager loss (should be referred)
-      Threshold       Decision        Chance
-      10 dB           pass            0.006%
-      15 dB           pass            0.054%
-      20 dB           pass            0.049%
-      25 dB           refer           0.539%
-      30 dB           refer           0.485%
-      35 dB           refer           5.387%
-      40 dB           refer          26.648%
-      45 dB           refer          66.671%
-      cap reached     inconclusive    0.161%
-      total                         100.000%
-      wrong pass                      0.109%
-      expected tones                   3.414
-
-    Start low, with Normal (should pass)
-      Threshold       Decision        Chance
-      15 dB           pass           45.125%
-      20 dB           pass           47.381%
-      25 dB           refer           7.119%
-      30 dB           refer           0.356%
-      35 dB           refer           0.018%
-      40 dB           refer           0.001%
-      45 dB           refer          <0.001%
-      50 dB           refer          <0.001%
-      above 50 dB     refer          <0.001%
-      cap reached     inconclusive   <0.001%
-      total                         100.000%
-      wrong referral                  7.494%
-      expected tones                   3.478
-
-    Start low, with Eager loss (should be referred)
-      Threshold       Decision        Chance
-      10 dB           pass            0.100%
-      15 dB           pass            0.990%
-      20 dB           pass            0.891%
-      25 dB           refer           9.802%
-      30 dB           refer           8.822%
-      35 dB           refer           7.940%
-      40 dB           refer          39.301%
-      45 dB           refer          32.155%
-      cap reached     inconclusive    0.000%
-      total                         100.000%
-      wrong pass                      1.981%
-      expected tones                   4.991
-
-    Average tones go by each listener's number of children.
-    Each rate below is that of the listener who fares worst.
-    Procedure   Average tones  Wrong referral  Wrong pass  Inconclusive  Meets limits
-    Start high          5.191         16.513%      0.109%        0.161%  yes
-    Start low           3.478          7.494%      1.981%       <0.001%  yes
-    (limits)                          20.000%     10.000%       10.000%
-
-    Recommended: Start low, with 3.478 tones on average.
-
-    """
-
-  with_tool(() => {
-    expect run_command("--rounded -", input: both_starts + listeners) == CommandResult { stdout }
-  })
-}
-
-test "a listener with no children can have the worst rates, and leave another limit untried"
-    with scenarios {
-  listeners = """
-    [listener Normal]
-    should: pass
-    lapse: 2%
-    children: 320
-    hears up to 10: 0%
-    hears 15: 50%
-    hears from 20: 100%
-    [listener Restless]
-    should: pass
-    lapse: 15%
-    gives up from tone 4: 5%
-    children: 0
-    hears up to 10: 0%
-    hears 15: 50%
-    hears from 20: 100%
-
-    """
-
-  stdout = """
-    Start low, with Normal (should pass)
-      Threshold       Decision        Chance
-      15 dB           pass           48.020%
-      20 dB           pass           48.980%
-      25 dB           refer           2.940%
-      30 dB           refer           0.059%
-      35 dB           refer           0.001%
-      40 dB           refer          <0.001%
-      45 dB           refer          <0.001%
-      50 dB           refer          <0.001%
-      above 50 dB     refer          <0.001%
-      cap reached     inconclusive   <0.001%
-      total                         100.000%
-      wrong referral                  3.000%
-      expected tones                   3.490
-
-    Start low, with Restless (should pass)
-      Threshold       Decision        Chance
-      15 dB           pass           36.125%
-      20 dB           pass           39.467%
-      25 dB           refer          18.374%
-      30 dB           refer           2.714%
-      35 dB           refer           0.387%
-      40 dB           refer           0.055%
-      45 dB           refer           0.008%
-      50 dB           refer           0.001%
-      above 50 dB     refer          <0.001%
-      gave up         inconclusive    2.870%
-      cap reached     inconclusive   <0.001%
-      total                         100.000%
-      wrong referral                 21.539%
-      expected tones                   3.418
-
-    Average tones go by each listener's number of children.
-    Each rate below is that of the listener who fares worst.
-    Procedure  Average tones  Wrong referral  Wrong pass  Inconclusive  Meets limits
-    Start low          3.490         21.539%     untried        2.870%  yes
-    (limits)                         30.000%     10.000%       10.000%
-
-    Recommended: Start low, with 3.490 tones on average.
-    The wrong pass limit wasn't tried: no listener should be referred.
-
-    """
-
-  input = school_limits.replace("20%", "30%") + start_low + listeners
-  with_tool(() => {
-    expect run_command("--rounded -", input) == CommandResult { stdout }
   })
 }
 

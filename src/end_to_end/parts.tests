@@ -47,6 +47,7 @@ pub fn quick(cap: Int, levels: Str = "20 to 40", start: Int = 30, optional: [Str
 
 pub const quick_on_two_levels: Text = quick(cap: 4, levels: "20 to 30", optional: ["edge: 1"])
 
+pub const start_high: Text = procedure("Start high", levels: "10 to 50", start: 40, cap: 10)
 pub const start_low: Text = procedure("Start low", levels: "10 to 50", start: 20, cap: 10)
 
 pub fn should_pass(name: Str, settings: [Str]) -> Text {
@@ -68,6 +69,9 @@ pub fn hearing_loss(name: Str, settings: [Str] = []) -> Text {
   should_be_referred(name, settings)
     + lines(["hears up to 35: 0%", "hears 40: 50%", "hears from 45: 100%"])
 }
+
+// A line to put after a listener.
+pub fn children(count: Int) -> Text { "children: {count}\n" }
 
 pub const hears_everything = "hears from 0: 100%"
 
