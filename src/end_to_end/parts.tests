@@ -76,6 +76,7 @@ pub fn children(count: Int) -> Text { "children: {count}\n" }
 pub const hears_everything = "hears from 0: 100%"
 
 pub const normal: Text = normal_hearing("Normal", ["lapse: 5%"])
+pub const loss: Text = hearing_loss("Loss", ["guess: 1%"])
 pub const well: Text = should_pass("Well", ["lapse: 0.1", "hears from 0: 1"])
 
 pub const mild_loss: Text =

@@ -1,6 +1,13 @@
 // The tables that come before the comparison in a report. They're kept here so that a test of the
 // comparison can check the whole report, and still show only the part that it's about.
 
+// Returns exact tables as --rounded prints them, which is without their last column.
+pub fn without_fractions(exact: Str) -> Text {
+  rounded = exact.lines()
+    .map(line => if line.starts_with(" ") { line.cut_last(' ').0.trim_end() } else { line })
+  rounded.join("\n") + "\n"
+}
+
 // With exact fractions.
 
 pub const quick_well = """
@@ -30,6 +37,58 @@ pub const quick_mild_loss = """
 
   """
 
+pub const high_steady_normal = """
+  Start high, with Steady normal (should pass)
+    Threshold       Decision        Chance  Exactly
+    15 dB           pass           50.000%  1/2
+    20 dB           pass           50.000%  1/2
+    cap reached     inconclusive    0.000%  0
+    total                         100.000%  1
+    wrong referral                  0.000%  0
+    expected tones                   5.500  11/2
+
+
+  """
+
+pub const high_steady_loss = """
+  Start high, with Steady loss (should be referred)
+    Threshold       Decision        Chance  Exactly
+    40 dB           refer          25.000%  1/4
+    45 dB           refer          75.000%  3/4
+    cap reached     inconclusive    0.000%  0
+    total                         100.000%  1
+    wrong pass                      0.000%  0
+    expected tones                   3.250  13/4
+
+
+  """
+
+pub const low_steady_normal = """
+  Start low, with Steady normal (should pass)
+    Threshold       Decision        Chance  Exactly
+    15 dB           pass           50.000%  1/2
+    20 dB           pass           50.000%  1/2
+    cap reached     inconclusive    0.000%  0
+    total                         100.000%  1
+    wrong referral                  0.000%  0
+    expected tones                   3.500  7/2
+
+
+  """
+
+pub const low_steady_loss = """
+  Start low, with Steady loss (should be referred)
+    Threshold       Decision        Chance  Exactly
+    40 dB           refer          50.000%  1/2
+    45 dB           refer          50.000%  1/2
+    cap reached     inconclusive    0.000%  0
+    total                         100.000%  1
+    wrong pass                      0.000%  0
+    expected tones                   5.500  11/2
+
+
+  """
+
 // With --rounded.
 
 pub const high_normal = """
@@ -48,6 +107,37 @@ pub const high_normal = """
     total                         100.000%
     wrong referral                 16.513%
     expected tones                   5.191
+
+
+  """
+
+pub const high_loss = """
+  Start high, with Loss (should be referred)
+    Threshold       Decision        Chance
+    10 dB           pass           <0.001%
+    15 dB           pass           <0.001%
+    20 dB           pass           <0.001%
+    25 dB           refer           0.005%
+    30 dB           refer           0.005%
+    35 dB           refer           0.505%
+    40 dB           refer          25.242%
+    45 dB           refer          74.240%
+    cap reached     inconclusive    0.002%
+    total                         100.000%
+    wrong pass                     <0.001%
+    expected tones                   3.267
+
+
+  """
+
+pub const high_severe = """
+  Start high, with Severe (should be referred)
+    Threshold       Decision        Chance
+    45 dB           refer         100.000%
+    cap reached     inconclusive    0.000%
+    total                         100.000%
+    wrong pass                      0.000%
+    expected tones                   2.000
 
 
   """
@@ -91,6 +181,37 @@ pub const low_normal = """
 
   """
 
+pub const low_loss = """
+  Start low, with Loss (should be referred)
+    Threshold       Decision        Chance
+    10 dB           pass           <0.001%
+    15 dB           pass            0.010%
+    20 dB           pass            0.010%
+    25 dB           refer           1.000%
+    30 dB           refer           0.990%
+    35 dB           refer           0.980%
+    40 dB           refer          48.990%
+    45 dB           refer          48.020%
+    cap reached     inconclusive    0.000%
+    total                         100.000%
+    wrong pass                      0.020%
+    expected tones                   5.450
+
+
+  """
+
+pub const low_severe = """
+  Start low, with Severe (should be referred)
+    Threshold       Decision        Chance
+    45 dB           refer         100.000%
+    cap reached     inconclusive    0.000%
+    total                         100.000%
+    wrong pass                      0.000%
+    expected tones                   6.000
+
+
+  """
+
 pub const low_eager_loss = """
   Start low, with Eager loss (should be referred)
     Threshold       Decision        Chance
@@ -126,6 +247,27 @@ pub const low_attentive = """
     total                         100.000%
     wrong referral                  3.000%
     expected tones                   3.490
+
+
+  """
+
+pub const low_fidget = """
+  Start low, with Fidget (should pass)
+    Threshold       Decision        Chance
+    15 dB           pass           31.042%
+    20 dB           pass           24.019%
+    25 dB           refer           6.247%
+    30 dB           refer           2.343%
+    35 dB           refer           0.878%
+    40 dB           refer           0.329%
+    45 dB           refer           0.124%
+    50 dB           refer           0.060%
+    above 50 dB     refer           0.014%
+    gave up         inconclusive   34.935%
+    cap reached     inconclusive    0.009%
+    total                         100.000%
+    wrong referral                  9.995%
+    expected tones                   3.048
 
 
   """
