@@ -53,6 +53,7 @@ pub const screening_report = """
 
   """
 
+// The machine has the screening in a file named "study".
 pub fn with_tool(scene: fn()) {
   scenarios.run(main, autostart: false, files: [("study", screening)], scene)
 }
@@ -61,6 +62,58 @@ test "a study that was worked by hand, from a file or standard input" with scena
   with_tool(() => {
     expect run_command("study") == CommandResult { stdout: screening_report }
     expect run_command("-", input: screening) == CommandResult { stdout: screening_report }
+  })
+}
+
+test "a file in a folder may have comments, capitals, extra spaces and Windows line endings"
+    with scenarios {
+  typed = """
+    # Autumn screening
+    [LIMITS]
+    Wrong Referral : 10 %   # the most that I accept
+    wrong  pass: 1/20
+    inconclusive: 50%
+
+    [Procedure Any two]
+    levels: 10 TO 40
+    start: 20
+    down: 10
+    up: 5
+    stop: 2 Ascending
+    cap: 8
+    pass: 20
+
+    [listener Ann LEE]
+    should: PASS
+    hears up to 10: 0
+    hears 15: .5
+    hears from 20: 1
+
+    """
+
+  stdout = """
+    Any two, with Ann LEE (should pass)
+      Threshold       Decision        Chance  Exactly
+      15 dB           pass           50.000%  1/2
+      20 dB           pass           25.000%  1/4
+      cap reached     inconclusive   25.000%  1/4
+      total                         100.000%  1
+      wrong referral                  0.000%  0
+      expected tones                   7.000  7
+
+    Each rate below is that of the listener who fares worst.
+    Procedure  Average tones  Wrong referral  Wrong pass  Inconclusive  Meets limits
+    Any two            7.000          0.000%     untried       25.000%  yes
+    (limits)                         10.000%      5.000%       50.000%
+
+    Recommended: Any two, with 7.000 tones on average.
+    The wrong pass limit wasn't tried: no listener should be referred.
+
+    """
+
+  with_tool(() => {
+    scenarios.write_file("studies/autumn.txt", typed.replace("\n", "\r\n"))
+    expect run_command("studies/autumn.txt") == CommandResult { stdout }
   })
 }
 

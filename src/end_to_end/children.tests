@@ -2,8 +2,8 @@
 import server/scenarios { CommandResult, run_command }
 import ../main { with_tool }
 import ./parts {
-  children, hearing_loss, limits, loss, normal, normal_hearing, screening, should_be_referred,
-  start_high, start_low,
+  children, hearing_loss, limits, loss, normal, normal_hearing, procedure, screening,
+  should_be_referred, should_pass, start_high, start_low,
 }
 import ./tables
 
@@ -180,4 +180,29 @@ test "a procedure that's over a limit for a listener with no children isn't reco
 
       """
   })
+}
+
+test "the only listener of its kind rules a procedure out, even with no children" with scenarios {
+  once =
+    procedure("Once", "20 to 20", start: 20, cap: 3, stop: "9 ascending", optional: ["edge: 1"])
+  twice = procedure("Twice", "20 to 20", start: 20, cap: 3, stop: "9 ascending")
+  eve = should_pass("Eve", ["guess: 0", "lapse: 1/20", "hears 20 to 20: 1"]) + children(30)
+  di = should_be_referred("Di", ["guess: 1/5", "lapse: 0", "hears 20 to 20: 0"]) + children(0)
+  input = limits("1/10", "1/10", "1/5") + once + twice + eve + di
+  ending = """
+    Average tones go by each listener's number of children.
+    Each rate below is that of the listener who fares worst.
+    Procedure  Average tones  Wrong referral  Wrong pass  Inconclusive  Meets limits
+    Once               1.000          5.000%     20.000%        0.000%  no
+    Twice              2.095          0.488%      7.200%       16.000%  yes
+    (limits)                         10.000%     10.000%       20.000%
+
+    Once is over the wrong pass limit for Di: 20.000%
+
+    Recommended: Twice, with 2.095 tones on average.
+
+    """
+
+  stdout = tables.once_eve + tables.once_di + tables.twice_eve + tables.twice_di + ending
+  with_tool(() => { expect run_command("-", input) == CommandResult { stdout } })
 }

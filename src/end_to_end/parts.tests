@@ -19,7 +19,7 @@ pub const loose_limits: Text = limits("50%", "50%", "50%")
 
 fn lines(settings: [Str]) -> Text { settings.map(setting => "{setting}\n").join("") }
 
-// It goes down by 10 dB, and passes a threshold of up to 20 dB.
+// Every procedure here goes down by 10 dB after a response.
 pub fn procedure(
   name: Str,
   levels: Str,
@@ -27,6 +27,7 @@ pub fn procedure(
   cap: Int,
   up: Int = 5,
   stop: Str = "1 ascending",
+  pass: Int = 20,
   optional: [Str] = [],
 ) -> Text {
   "[procedure {name}]\n" + lines(optional) + """
@@ -36,7 +37,7 @@ pub fn procedure(
     up: {up}
     stop: {stop}
     cap: {cap}
-    pass: 20
+    pass: {pass}
 
     """
 }

@@ -1,7 +1,7 @@
 // Which procedures meet the limits, and which of them is recommended.
 import server/scenarios { CommandResult, run_command }
 import ../main { with_tool }
-import ./parts { limits, loss, normal, screening, start_high, start_low }
+import ./parts { limits, loss, normal, procedure, screening, should_pass, start_high, start_low }
 import ./tables
 
 test "it exits with 1 if no procedure meets the limits" with scenarios {
@@ -21,6 +21,37 @@ test "a tie is pointed out" with scenarios {
       "Recommended: Once, with 2.180 tones on average.\n"
         + "Twice also meets the limits, and is exactly as short.\n"
     )
+  })
+}
+
+test "a rate that's too small to show is still over a limit of zero" with scenarios {
+  once = procedure("Once", levels: "20 to 20", start: 20, cap: 1, optional: ["edge: 1"])
+  child = should_pass("Nearly sure", ["guess: 0", "lapse: 1/1000000", "hears 20 to 20: 1"])
+  input = limits("0/1", "0/1", "0/1") + once + child
+  stdout = """
+    Once, with Nearly sure (should pass)
+      Threshold       Decision        Chance  Exactly
+      20 dB           pass          >99.999%  999999/1000000
+      above 20 dB     refer          <0.001%  1/1000000
+      cap reached     inconclusive    0.000%  0
+      total                         100.000%  1
+      wrong referral                 <0.001%  1/1000000
+      expected tones                   1.000  1
+
+    Each rate below is that of the listener who fares worst.
+    Procedure  Average tones  Wrong referral  Wrong pass  Inconclusive  Meets limits
+    Once               1.000         <0.001%     untried        0.000%  no
+    (limits)                          0.000%      0.000%        0.000%
+
+    Once is over the wrong referral limit for Nearly sure: <0.001%
+
+    No procedure meets the limits for every listener.
+    The wrong pass limit wasn't tried: no listener should be referred.
+
+    """
+
+  with_tool(() => {
+    expect run_command("-", input) == CommandResult { exit_code: 1, stdout }
   })
 }
 

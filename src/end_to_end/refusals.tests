@@ -10,6 +10,10 @@ fn refusal(message: Str) -> CommandResult {
   CommandResult { exit_code: 2, stderr: "hearing-odds: {message}\n" }
 }
 
+// A study that only lacks its listeners.
+const six_tones: Text =
+  limits("5%", "2%", "5%") + procedure("Six tones", levels: "10 to 40", start: 30, cap: 6)
+
 // Mistakes in the file.
 
 test "bad input exits with 2, and prints no results" with scenarios {
@@ -54,6 +58,23 @@ test "the same tone twice is refused" with scenarios {
   with_tool(() => {
     expect run_command("-", input: loose_limits + quick(cap: 5) + child)
       == refusal(`line 16: "gives up from tone 04" has the same tone as an earlier line`)
+  })
+}
+
+test "two hears lines can't share even one level" with scenarios {
+  child = should_pass("Ann", ["hears up to 20: 0%", "hears from 20: 100%"])
+  with_tool(() => {
+    expect run_command("-", input: six_tones + child)
+      == refusal(`line 16: "hears from 20" overlaps the levels of an earlier line`)
+  })
+}
+
+test "two names that only differ in how they were typed are refused" with scenarios {
+  first = should_pass("Zo\u{eb} B", [hears_everything])
+  second = should_pass("Zoe\u{308}  B", ["hears from 0: 50%"])
+  with_tool(() => {
+    expect run_command("-", input: six_tones + first + second)
+      == refusal("line 16: [listener Zoe\u{308}  B] appears twice")
   })
 }
 
@@ -197,6 +218,19 @@ test "one procedure that's too large stops the whole study" with scenarios {
   input = limits() + quick_on_two_levels + standard + unsteady + mild_loss
   with_tool(() => {
     expect run_command("--max-histories 10 -", input) == too_large("Standard", "Unsteady", 10)
+  })
+}
+
+test "of a listener that's too large and one that lacks a level, the earlier is named"
+    with scenarios {
+  coin = should_pass("Coin", ["hears from 0: 50%"])
+  forgot = should_pass("Forgot", ["hears from 25: 100%"])
+  with_tool(() => {
+    expect run_command("--max-histories 1 -", input: six_tones + coin + forgot)
+      == too_large("Six tones", "Coin", 1)
+    expect run_command("--max-histories 1 -", input: six_tones + forgot + coin) == refusal(
+      `[procedure Six tones] can play 20 dB, but [listener Forgot] has no "hears" line for that level`
+    )
   })
 }
 

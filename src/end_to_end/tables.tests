@@ -89,6 +89,58 @@ pub const low_steady_loss = """
 
   """
 
+pub const once_eve = """
+  Once, with Eve (should pass)
+    Threshold       Decision        Chance  Exactly
+    20 dB           pass           95.000%  19/20
+    above 20 dB     refer           5.000%  1/20
+    cap reached     inconclusive    0.000%  0
+    total                         100.000%  1
+    wrong referral                  5.000%  1/20
+    expected tones                   1.000  1
+
+
+  """
+
+pub const once_di = """
+  Once, with Di (should be referred)
+    Threshold       Decision        Chance  Exactly
+    20 dB           pass           20.000%  1/5
+    above 20 dB     refer          80.000%  4/5
+    cap reached     inconclusive    0.000%  0
+    total                         100.000%  1
+    wrong pass                     20.000%  1/5
+    expected tones                   1.000  1
+
+
+  """
+
+pub const twice_eve = """
+  Twice, with Eve (should pass)
+    Threshold       Decision        Chance  Exactly
+    20 dB           pass           94.763%  7581/8000
+    above 20 dB     refer           0.488%  39/8000
+    cap reached     inconclusive    4.750%  19/400
+    total                         100.000%  1
+    wrong referral                  0.488%  39/8000
+    expected tones                   2.095  419/200
+
+
+  """
+
+pub const twice_di = """
+  Twice, with Di (should be referred)
+    Threshold       Decision        Chance  Exactly
+    20 dB           pass            7.200%  9/125
+    above 20 dB     refer          76.800%  96/125
+    cap reached     inconclusive   16.000%  4/25
+    total                         100.000%  1
+    wrong pass                      7.200%  9/125
+    expected tones                   2.320  58/25
+
+
+  """
+
 // With --rounded.
 
 pub const high_normal = """
