@@ -21,12 +21,12 @@ test "a guess only matters for a tone that isn't heard" {
 }
 
 test "a lapse silences both hearing and guessing" {
-  restless = child(20, guess: "10%", lapse: "20%")
-  expect chances_at(restless, 15) == "2/25 23/25"
-  expect chances_at(restless, 25) == "4/5 1/5"
+  lapsing = child(20, guess: "10%", lapse: "20%")
+  expect chances_at(lapsing, 15) == "2/25 23/25"
+  expect chances_at(lapsing, 25) == "4/5 1/5"
 
   // 4/5 * (1/3 + 2/3 * 1/10)
-  expect chances_at(Listener { ..restless, bands: [band(0, 0, "1/3")] }, 0) == "8/25 17/25"
+  expect chances_at(Listener { ..lapsing, bands: [band(0, 0, "1/3")] }, 0) == "8/25 17/25"
 }
 
 test "a child in a lapse presses at random, whatever they could hear or would guess" {

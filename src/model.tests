@@ -255,12 +255,15 @@ fn Counts.record(edit self, outcome: Outcome, ways: Nat, tones: Int) {
   @tones = @tones.add(times(ways, tones))
 }
 
-// The model gives up at this many, which takes it about a second.
+// The model fails at this many, which takes it about a second.
 const max_histories = 500_000
 
 pub data TooManyHistories {}
 
-pub fn count_histories(procedure: Procedure, ways_to_respond: fn(Int, Int) -> Int) -> Counts {
+// Follows each history of replies on its own, for a child whose ways to respond, out of 27, depend
+// only on the tone's number and level. That leaves out spells and giving up, but reaches much
+// longer caps than `list_with_attention` can.
+pub fn count_by_replies(procedure: Procedure, ways_to_respond: fn(Int, Int) -> Int) -> Counts {
   powers = List.filled_by(procedure.cap + 1, tones => Nat.from_u64(27).pow(tones))
   var counts = Counts { all_ways: powers[procedure.cap] }
   var unexplored: List<(List<Tone>, Nat)> = [([], powers[0])], explored = 0
@@ -356,8 +359,10 @@ data Path { tones: List<Tone>, lapses: List<Bool>, ways: Nat }
 // last tone, and `played` has the levels of all the tones.
 pub data Listing { counts: Counts, running: List<List<Tone>> = [], played: Set<Int> = Set() }
 
-// Lists each history of replies and attention on its own.
-pub fn RestlessChild.list_histories(self, procedure: Procedure) -> Listing {
+// Follows each history of replies and attention on its own, since in a spell one tone's attention
+// bears on the next. Unlike `count_by_replies`, it covers spells and giving up. But each tone may
+// multiply the histories by four, so it only reaches short caps.
+pub fn RestlessChild.list_with_attention(self, procedure: Procedure) -> Listing {
   powers = List.filled_by(procedure.cap + 1, tones => Nat.from_u64(throws_per_tone).pow(tones))
   var listing = Listing { counts: Counts { all_ways: powers[procedure.cap] } }
   var unexplored: List<Path> = [Path { tones: [], lapses: [], ways: powers[0] }]

@@ -111,7 +111,7 @@ test "the odds are those of listing every history" (
 ) {
   procedure = small.with_cap(cap)
   expected =
-    model.count_histories(procedure, (tone, level) => small_child.ways_to_respond(tone, level))
+    model.count_by_replies(procedure, (tone, level) => small_child.ways_to_respond(tone, level))
   expect_counts(odds_for(procedure, small_child.listener()), expected)
 }
 
@@ -144,7 +144,7 @@ test "a limit refuses just when more histories are running, and never changes th
   procedure = small.with_cap(cap)
   responder = Responder.new(small_child.listener())
   expected =
-    model.count_histories(procedure, (tone, level) => small_child.ways_to_respond(tone, level))
+    model.count_by_replies(procedure, (tone, level) => small_child.ways_to_respond(tone, level))
   most = most_running(procedure, small_child)
   for limit in [1, max(most - 1, 1), most, most + 1, Int.max_value()] {
     if limit < most {
@@ -171,7 +171,7 @@ test "a steady child's odds are the model's, with real levels, steps and caps" (
   // A rule such as 3 of 3 can leave millions of histories, and is then compared at a lower cap.
   var procedure = real.with_cap(cap)
   loop {
-    expected = model.count_histories(
+    expected = model.count_by_replies(
       procedure,
       (_, level) => steady.ways_to_respond(level),
     ) catch _ {
@@ -184,11 +184,11 @@ test "a steady child's odds are the model's, with real levels, steps and caps" (
   }
 }
 
-test "a restless child's odds are the model's, over 15 levels and 20 tones" {
+test "a child who guesses and lapses has the model's odds, over 15 levels and 20 tones" {
   set_time_limit(120s)
   rule: StoppingRule = each(standard().rule, :reversals(ReversalRule { reversals: 4, averaged: 2 }))
   procedure = Procedure { ..standard(), loudest: 70, cap: 20, rule }
-  expected = model.count_histories(procedure, (_, level) => if level >= 25 { 18 } else { 6 })
+  expected = model.count_by_replies(procedure, (_, level) => if level >= 25 { 18 } else { 6 })
   expect_counts(odds_for(procedure, child(25, guess: "1/3", lapse: "1/3")), expected)
 }
 
@@ -225,7 +225,10 @@ test "a restless child's odds are those of listing every history of replies and 
 ) {
   restless = drawn.fitted()
   procedure = small.with_cap(cap)
-  expect_counts(odds_for(procedure, restless.listener()), restless.list_histories(procedure).counts)
+  expect_counts(
+    odds_for(procedure, restless.listener()),
+    restless.list_with_attention(procedure).counts,
+  )
 }
 
 test "a restless child needs a chance for just the levels that they can be played" (
@@ -235,7 +238,7 @@ test "a restless child needs a chance for just the levels that they can be playe
 ) {
   restless = drawn.fitted()
   procedure = small.with_cap(cap)
-  listing = restless.list_histories(procedure)
+  listing = restless.list_with_attention(procedure)
   var sparse = restless.listener()
   sparse.bands.retain(kept => listing.played.has(kept.levels.low))
   expect_counts(odds_for(procedure, sparse), listing.counts)
@@ -253,7 +256,7 @@ test "histories that differ only in attention count as one toward the limit" (
 ) {
   restless = drawn.fitted()
   procedure = small.with_cap(cap)
-  listing = restless.list_histories(procedure)
+  listing = restless.list_with_attention(procedure)
   var apart = Map<Int, Set<Progress>>()
   for history in listing.running {
     var progress = procedure.begin()

@@ -92,7 +92,7 @@ fn out_of_all_ways(count: Nat?, cap: Int) -> Int {
 }
 
 fn model_trial(procedure: Procedure, pupil: Pupil) -> ModelTrial {
-  counts = pupil.child.fitted().list_histories(procedure).counts
+  counts = pupil.child.fitted().list_with_attention(procedure).counts
   var lines: List<Text> = ["Threshold Decision Chance Exactly"], passed = 0
   for level in procedure.quietest..=procedure.loudest {
     ways = out_of_all_ways(counts.outcomes.get(:threshold(level)), procedure.cap)

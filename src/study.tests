@@ -115,7 +115,7 @@ test "a listener with no children still rules a procedure out" {
   expect recommend(assessed([one_tone(), standard()], listeners), limits_of("1", "5%", "1")) == 1
 }
 
-test "a procedure can't win by giving up early" {
+test "a procedure can't win by a cap that's too low to find a threshold" {
   assessments = assessed([Procedure { ..standard(), cap: 1 }, standard()], [child(10)])
   expect recommend(assessments, limits_of("0", "0", "99%")) == 1
 }
@@ -160,13 +160,14 @@ test "of the pairs that are too large, the first in the report's order is named"
 
 test "of a missing chance and a pair that's too large, the earlier is reported" {
   patchy = Listener { ..child(10), bands: [band(25, 60, "1")] }
-  restless = child(15, lapse: "1/2")
+  lapsing = child(15, lapse: "1/2")
   study = Study { limits: limits_of("0", "0", "0"), procedures: [standard()], listeners: [patchy] }
-  expect Study { ..study, listeners: [patchy, restless] }.assess(9) fails MissingChance { .. }
-  expect Study { ..study, listeners: [restless, patchy] }.assess(9) fails TooLarge { .. }
+  expect Study { ..study, listeners: [patchy, lapsing] }.assess(9) fails MissingChance { .. }
+  expect Study { ..study, listeners: [lapsing, patchy] }.assess(9) fails TooLarge { .. }
 }
 
-type Kind = sound | patchy | restless
+// A patchy listener lacks a chance for some level, and a branching one has too many histories.
+type Kind = sound | patchy | branching
 
 // A listener of this kind, whose fault comes to light a few tones after this one.
 data Turning { kind: Kind, tone: EarlyTone }
@@ -182,7 +183,7 @@ fn Turning.listener(self, name: Str) -> Listener {
       lapse: changing("0", [(@tone, "1")]),
       bands: [band(0, 20, "0"), band(25, 30, "1")],
     }
-    :restless => Listener { ..sound, lapse: changing("0", [(@tone, "1/2")]) }
+    :branching => Listener { ..sound, lapse: changing("0", [(@tone, "1/2")]) }
   }
 }
 

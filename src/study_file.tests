@@ -421,18 +421,13 @@ table Unseen       | text: Str {
 }
 
 // A way to type a name that doesn't change how it reads.
-data Typing {
-  splits_acfraction_digits: Bool,
-  spaces: [u8; 2],
-  doubles_spaces: Bool,
-  unseen: [Unseen; 3],
-}
+data Typing { splits_accents: Bool, spaces: [u8; 2], doubles_spaces: Bool, unseen: [Unseen; 3] }
 
 fn Typing.of_name(self, name: Str) -> Text {
   spaces = whitespace.filter(c => unicode.category(c) is :space_separator)
   var gap = "{spaces[Int(@spaces[0]) % spaces.size]}{@unseen[1].text}"
   if @doubles_spaces { gap.push_char(spaces[Int(@spaces[1]) % spaces.size]) }
-  letters = if @splits_acfraction_digits { unicode.nfd(name) } else { unicode.nfc(name) }
+  letters = if @splits_accents { unicode.nfd(name) } else { unicode.nfc(name) }
   "{@unseen[0].text}{letters.replace(" ", gap)}{@unseen[2].text}"
 }
 
