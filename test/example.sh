@@ -2,35 +2,34 @@
 # Runs the README's example, and then the same with the standard procedure's cap raised to 40 tones,
 # which is about as long as a real test gets.
 set -eu
+. "$(dirname "$0")/helpers.sh"
 
-example="$(dirname "$0")/../examples/school.txt"
+example="$examples/school.txt"
 
-"$PROGRAM" --rounded "$example" > out
+expect_exit 0 "$PROGRAM" --rounded "$example"
 grep -qx 'Recommended: Raised floor, with 8.327 tones on average.' out
 
 # Most of a school's children hear normally.
 awk 'BEGIN { split("320 60 12 8", children) } 1; /^should:/ { print "children: " children[++n] }' \
   "$example" > school
-"$PROGRAM" --rounded school > out
+expect_exit 0 "$PROGRAM" --rounded school
 grep -qx 'Recommended: Raised floor, with 4.899 tones on average.' out
 
 sed 's/^cap: 30$/cap: 40/' "$example" > long
 grep -qx 'cap: 40' long
-"$PROGRAM" long > out
+expect_exit 0 "$PROGRAM" long
 test "$(grep -c '^  total  *100.000%  1$' out)" = 16
 
 # The same lapses in spells of three tones nearly triple a wrong referral rate.
 awk '1; /^lapse: 15%$/ { print "spell: 3" }' "$example" > spells
-"$PROGRAM" --rounded spells > out
+expect_exit 0 "$PROGRAM" --rounded spells
 grep -q '^Raised floor  *[0-9.]*  *3.281% ' out
 
 # The long study still finishes if every child is restless, though no procedure then suits them all.
 awk '1; /^lapse:/ {
   print "lapse from tone 11: 30%\nspell: 3\nguess in lapse: 20%\ngives up from tone 16: 5%"
 }' long > restless
-code=0
-"$PROGRAM" restless > out || code=$?
-test "$code" = 1
+expect_exit 1 "$PROGRAM" restless
 test "$(grep -c '^  total  *100.000%  1$' out)" = 16
 
 # Only First response is always over before tone 16.

@@ -1,6 +1,7 @@
 #!/bin/sh
 # A study of many listeners, whose chances have 15 places, takes about as long as its parts do.
 set -eu
+. "$(dirname "$0")/helpers.sh"
 
 # Prints a study of the listeners from $2 up to $3. $1 is its kind:
 #   plain     their denominators have the same prime factors
@@ -29,25 +30,26 @@ study() {
   }'
 }
 
+# seconds_for CODE FILE...
 # Prints the processor time that these studies take on one core, which other work barely affects.
-seconds_for() {
-  for file in "$@"; do
-    code=0
-    STET_CORES=1 "$PROGRAM" --rounded "$file" > out || code=$?
-    test "$code" = "$expected_code" || exit
-  done
+# Each has to exit with CODE. The body is a subshell, so that `times` counts only these runs.
+seconds_for() (
+  study_code=$1
+  shift
+  export STET_CORES=1
+  for file in "$@"; do expect_exit "$study_code" "$PROGRAM" --rounded "$file"; done
 
   times > spent
   awk -F '[ms ]' 'NR == 2 { print 60 * $1 + $2 }' spent
-}
+)
 
 for kind in plain children spells tie over; do
-  if [ $kind = over ]; then expected_code=1; else expected_code=0; fi
+  if [ $kind = over ]; then exit_code=1; else exit_code=0; fi
   study $kind 0 3000 > whole
   for first in $(seq 0 100 2900); do study $kind "$first" $((first + 100)) > "part$first"; done
 
-  parts=$(seconds_for part*)
-  whole=$(seconds_for whole)
+  parts=$(seconds_for $exit_code part*)
+  whole=$(seconds_for $exit_code whole)
   echo "$kind: the whole took $whole s, and its parts $parts s"
   awk -v whole="$whole" -v parts="$parts" 'BEGIN { exit !(whole < 3 * parts) }'
 done

@@ -1,18 +1,7 @@
 #!/bin/sh
 # A refusal doesn't wait for the procedures and listeners that come later in the report's order.
 set -eu
-
-# Runs the program on the file `study`, and expects exit code $1 and the message $2 without delay.
-# Any other arguments are options.
-expect_refusal() {
-  expected_code=$1 message=$2 code=0
-  shift 2
-  timeout 30 "$PROGRAM" "$@" study > out 2> err || code=$?
-  if [ "$code" != "$expected_code" ] || [ -s out ] || ! grep -qF -- "$message" err; then
-    echo "expected exit code $expected_code and '$message', but got $code: $(cat err)"
-    exit 1
-  fi
-}
+. "$(dirname "$0")/helpers.sh"
 
 limits='[limits]\nwrong referral: 5%%\nwrong pass: 2%%\ninconclusive: 5%%\n'
 
@@ -29,7 +18,20 @@ limits='[limits]\nwrong referral: 5%%\nwrong pass: 2%%\ninconclusive: 5%%\n'
   done
 } > study
 
-expect_refusal 2 '[procedure Long] can play 50 dB, but [listener Forgot] has no "hears" line'
+expect_exit 2 timeout 30 "$PROGRAM" study
+expect_only_error '[procedure Long] can play 50 dB, but [listener Forgot] has no "hears" line'
+
+# The first listener takes some seconds to pass the default limit, and all of the others would take
+# many minutes.
+{
+  too_large_study
+  for n in $(seq 2000); do
+    printf '[listener Extra %s]\nshould: pass\nguess: 5%%\nhears from 0: 50%%\n' "$n"
+  done
+} > study
+
+expect_exit 4 timeout 120 "$PROGRAM" study
+expect_only_error 'too large: [procedure Standard] with [listener Attentive]'
 
 # Under these procedures, a child who hears just from 5 dB goes up and down for two billion tones.
 endless_procedure() {
@@ -56,10 +58,12 @@ for STET_CORES in 1 2 6; do
   for earlier in 0 1 5 23 24 100; do
     for tone in 2 100000; do
       study_with $earlier "lapse from tone $tone: 100%" > study
-      expect_refusal 2 '[procedure First] can play 10 dB, but [listener Faulty] has no'
+      expect_exit 2 timeout 30 "$PROGRAM" study
+      expect_only_error '[procedure First] can play 10 dB, but [listener Faulty] has no'
 
       study_with $earlier "lapse from tone $tone: 50%\nhears 10: 100%" > study
-      expect_refusal 4 'too large: [procedure First] with [listener Faulty]' --max-histories=1
+      expect_exit 4 timeout 30 "$PROGRAM" --max-histories=1 study
+      expect_only_error 'too large: [procedure First] with [listener Faulty]'
     done
   done
 done
