@@ -260,14 +260,12 @@ pub spec fn peak_histories(procedure: Procedure, responder: Responder) -> Int {
   Histories.at_start(procedure).peak(Stage { procedure, responder, tones_left: procedure.cap })
 }
 
-pub fn always_needed() -> Bool { true }
-
 // Before each tone, it asks whether the odds are still needed.
 pub fn follow(
   procedure: Procedure,
   responder: Responder,
   max_histories: HistoryLimit,
-  is_needed: fn() -> Bool = always_needed,
+  is_needed: fn() -> Bool,
 ) -> Odds {
   claim if succeeds { peak_histories(procedure, responder) <= max_histories }
   claim if fails TooManyHistories {} { peak_histories(procedure, responder) > max_histories }

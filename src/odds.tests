@@ -3,8 +3,12 @@ import ./model { Counts, RealProcedure, RestlessChild, SmallChild, SmallProcedur
 import ./procedure { AscendingRule, ReversalRule, StoppingRule }
 import ./samples { band, changing, child, standard }
 
+pub fn follow_to_end(procedure: Procedure, responder: Responder, limit: HistoryLimit) -> Odds {
+  follow(procedure, responder, limit, () => true)
+}
+
 fn odds_for(procedure: Procedure, listener: Listener) -> Odds {
-  follow(procedure, Responder.new(listener), default_max_histories)
+  follow_to_end(procedure, Responder.new(listener), default_max_histories)
 }
 
 fn Odds.exact(self, wanted: Outcome) -> Text {
@@ -148,17 +152,17 @@ test "a limit refuses just when more histories are running, and never changes th
   most = most_running(procedure, small_child)
   for limit in [1, max(most - 1, 1), most, most + 1, Int.max_value()] {
     if limit < most {
-      expect follow(procedure, responder, limit) fails TooManyHistories {}
+      expect follow_to_end(procedure, responder, limit) fails TooManyHistories {}
     } else {
-      expect_counts(follow(procedure, responder, limit), expected)
+      expect_counts(follow_to_end(procedure, responder, limit), expected)
     }
   }
 }
 
 test "the histories that are still running after the last tone count toward the limit" {
   coin = Responder.new(child(99, guess: "1/2"))
-  expect follow(Procedure { ..standard(), cap: 1 }, coin, 1) fails TooManyHistories {}
-  expect follow(Procedure { ..standard(), cap: 1 }, coin, 2) succeeds
+  expect follow_to_end(Procedure { ..standard(), cap: 1 }, coin, 1) fails TooManyHistories {}
+  expect follow_to_end(Procedure { ..standard(), cap: 1 }, coin, 2) succeeds
 }
 
 test "a steady child's odds are the model's, with real levels, steps and caps" (
@@ -271,9 +275,9 @@ test "histories that differ only in attention count as one toward the limit" (
 
   most = apart.map((_, running) => running.size).max() else panic("there's the empty history")
   responder = Responder.new(restless.listener())
-  expect_counts(follow(procedure, responder, most), listing.counts)
+  expect_counts(follow_to_end(procedure, responder, most), listing.counts)
   if most > 1 {
-    expect follow(procedure, responder, most - 1) fails TooManyHistories {}
+    expect follow_to_end(procedure, responder, most - 1) fails TooManyHistories {}
   }
 }
 

@@ -144,7 +144,7 @@ test "each procedure gets every listener's trial, in order" (crowd: Crowd) {
   for assessment in assessments {
     expect assessment.trials.map(trial => trial.listener) == listeners
     for trial in assessment.trials {
-      alone = odds.follow(assessment.procedure, Responder.new(trial.listener), 1)
+      alone = odds.follow_to_end(assessment.procedure, Responder.new(trial.listener), 1)
       expect trial.odds.weights == alone.weights and trial.odds.tones == alone.tones
     }
   }
