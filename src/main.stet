@@ -6,6 +6,7 @@ import cores
 import io
 import system
 import ./odds { HistoryLimit }
+import ./recommendation
 import ./report { Detail }
 import ./sections { Mistake }
 import ./study { MissingChance, TooLarge }
@@ -61,12 +62,12 @@ fn run(options: Options) -> u8 {
       and max_histories == options.max_histories.limit
       and identical(assessed, entered)
       and identical(results, reported)
-      and chosen == study.recommend(reported, limits)
+      and chosen == recommendation.recommend(reported, limits)
   }
 
   // Exit codes 0 and 1 mean what README.md says.
-  claim if succeeds and result == 0 { study.recommend returned some(_) }
-  claim if succeeds and result == 1 { study.recommend returned none }
+  claim if succeeds and result == 0 { recommendation.recommend returned some(_) }
+  claim if succeeds and result == 1 { recommendation.recommend returned none }
 
   // Either of them means that the whole report was printed, and nothing else.
   claim if succeeds and result <= 1 {
@@ -80,7 +81,7 @@ fn run(options: Options) -> u8 {
   text = bytes.utf8() else fail Mistake { line: none, message: "the study isn't UTF-8 text" }
   given = study_file.read(text)
   assessments = given.assess(options.max_histories.limit)
-  recommended = study.recommend(assessments, given.limits)
+  recommended = recommendation.recommend(assessments, given.limits)
 
   detail: Detail = if options.rounded { :rounded } else { :exact }
   output = report.text(assessments, given.limits, recommended, detail)

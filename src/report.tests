@@ -3,6 +3,7 @@ import big { Nat }
 import ./listener { Children, Listener }
 import ./model { RestlessChild, SmallProcedure }
 import ./odds
+import ./recommendation
 
 // Every count here is out of this many ways, whatever the procedure's cap.
 const longest_cap = 6
@@ -58,7 +59,7 @@ fn SmallStudy.printed_lines(self, limit_ways: [Int]) -> List<Text> {
   procedures = List.filled_by(@picks.size, at => @procedure(at))
   listeners = List.filled_by(@pupils.size, at => @listener(at))
   assessments = study.Study { limits, procedures, listeners }.assess(odds.default_max_histories)
-  printed = text(assessments, limits, study.recommend(assessments, limits), :exact)
+  printed = text(assessments, limits, recommendation.recommend(assessments, limits), :exact)
   printed.lines().filter(line => not line.is_empty()).map(line => line.words().list().join(" "))
 }
 

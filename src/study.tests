@@ -2,7 +2,7 @@ import ./listener { Children }
 import ./procedure { AscendingRule }
 import ./samples { band, chance, changing, child, standard }
 
-fn limits_of(wrong_referral: Str, wrong_pass: Str, inconclusive: Str) -> Limits {
+pub fn limits_of(wrong_referral: Str, wrong_pass: Str, inconclusive: Str) -> Limits {
   Limits {
     wrong_referral: chance(wrong_referral),
     wrong_pass: chance(wrong_pass),
@@ -10,19 +10,19 @@ fn limits_of(wrong_referral: Str, wrong_pass: Str, inconclusive: Str) -> Limits 
   }
 }
 
-fn assessed(procedures: [Procedure], listeners: [Listener]) -> List<Assessment> {
+pub fn assessed(procedures: [Procedure], listeners: [Listener]) -> List<Assessment> {
   Study { limits: limits_of("0", "0", "0"), procedures, listeners }.assess(
     odds.default_max_histories
   )
 }
 
 // Stops at the first ascending response.
-fn quick() -> Procedure {
+pub fn quick() -> Procedure {
   Procedure { ..standard(), rule: :ascending(AscendingRule { responses: 1, window: none }) }
 }
 
 // Plays one tone at 20 dB, and passes a child who responds.
-fn one_tone() -> Procedure {
+pub fn one_tone() -> Procedure {
   Procedure { ..standard(), quietest: 20, start: 20, loudest: 20, edge_tones: 1 }
 }
 
@@ -50,7 +50,9 @@ test "with no children given, the average gives each listener the same weight" {
   expect assessed([quick()], [child(25), child(45)])[0].average_tones.exact_text() == "7/2"
 }
 
-fn group(children: Children, listener: Listener) -> Listener { Listener { ..listener, children } }
+pub fn group(children: Children, listener: Listener) -> Listener {
+  Listener { ..listener, children }
+}
 
 test "the average counts a listener once for each of its children" {
   listeners = [group(3, child(25)), group(0, child(55)), group(1, child(45))]
@@ -61,15 +63,6 @@ test "the children may total more than one listener can have" {
   most = i32.max_value()
   listeners = [group(most, child(25)), group(most, child(25)), group(most - 1, child(45))]
   expect assessed([quick()], listeners)[0].average_tones.exact_text() == "10737418233/3221225470"
-}
-
-test "the numbers of children decide which procedure is shortest" {
-  // The children take 3 and 4 tones, or 4 and 2 from the louder start.
-  procedures = [quick(), Procedure { ..quick(), start: 40 }]
-  for (mild, severe, shortest) in [(9, 1, 0), (1, 9, 1)] {
-    assessments = assessed(procedures, [group(i32(mild), child(25)), group(i32(severe), child(45))])
-    expect recommend(assessments, limits_of("0", "0", "0")) == shortest
-  }
 }
 
 test "lengths with different denominators are averaged exactly" {
@@ -91,37 +84,6 @@ test "no listener is lost from an average, however many there are" (crowd: Crowd
 
   expected = fraction.whole(tones).divided_by(children)
   expect assessed([quick()], listeners)[0].average_tones.is_equal_to(expected)
-}
-
-test "the shortest procedure is recommended, and the first of equals" {
-  assessments = assessed([standard(), quick(), quick(), standard()], [child(10), child(40)])
-  expect recommend(assessments, limits_of("0", "0", "0")) == 1
-}
-
-test "a rate may equal its limit, but not pass it by a hair" {
-  assessments = assessed([one_tone()], [child(10, lapse: "1/10"), child(40, guess: "1/20")])
-  expect recommend(assessments, limits_of("10%", "5%", "0")) == 0
-  expect recommend(assessments, limits_of("0.099999999999999999999999", "5%", "0")) is none
-  expect recommend(assessments, limits_of("10%", "0.049999999999999999999999", "0")) is none
-}
-
-test "one listener over a limit rules a procedure out, even if the mean is under it" {
-  listeners = [child(40), child(40, guess: "8%"), child(40)]
-  expect recommend(assessed([one_tone(), standard()], listeners), limits_of("1", "5%", "1")) == 1
-}
-
-test "a listener with no children still rules a procedure out" {
-  listeners = [group(9, child(40)), group(0, child(40, guess: "8%"))]
-  expect recommend(assessed([one_tone(), standard()], listeners), limits_of("1", "5%", "1")) == 1
-}
-
-test "a procedure can't win by a cap that's too low to find a threshold" {
-  assessments = assessed([Procedure { ..standard(), cap: 1 }, standard()], [child(10)])
-  expect recommend(assessments, limits_of("0", "0", "99%")) == 1
-}
-
-test "with no procedures, none is recommended" {
-  expect recommend(assessed([], [child(10)]), limits_of("1", "1", "1")) is none
 }
 
 test "a missing chance names its procedure, listener and level" {
