@@ -1,10 +1,11 @@
 // Words a study's results for the audiologist.
 import big { Nat }
 import unicode
+import ./assessment { Assessment }
 import ./fraction { Fraction }
 import ./listener { Truth }
 import ./procedure { Outcome, Procedure }
-import ./study { Assessment, Fault, Limits, Trial }
+import ./study { Fault, Limits, Trial }
 import ./summary
 
 // Exact fractions can have hundreds of digits, so they can be left out.

@@ -1,7 +1,7 @@
 // Tries each procedure on each listener, and holds the results to the limits.
-import big { Nat }
 import cores
 import parallel
+import ./assessment { Assessment }
 import ./cutoff { Cutoff, FirstFailure }
 import ./fraction { Chance, Fraction }
 import ./listener { Listener, Responder, Truth }
@@ -38,20 +38,6 @@ pub fn Limits.on(self, fault: Fault) -> Fraction {
 
 // How one listener fares under one procedure.
 pub data Trial { listener: Listener, odds: Odds }
-
-// A procedure, with a trial for each listener.
-pub type Assessment {
-  pub readonly procedure: Procedure,
-  pub readonly trials: List<Trial>,
-  // The mean of the expected numbers of tones, over all the listeners' children.
-  pub readonly average_tones: Fraction,
-}
-  claim @trials.size > 0 and children_in(@trials) > 0
-  claim every common: Nat {
-    if is_common_denominator(@trials, common) {
-      @average_tones.stands_for(tones_over(@trials, common), common.value() * children_in(@trials))
-    }
-  }
 
 // The procedure can play the listener a level that they have no chance for.
 pub data MissingChance { procedure: Text, listener: Text, level: Level }
@@ -131,10 +117,10 @@ fn run_trial(
 }
 
 // There's a trial of this procedure for every listener, and it has that listener's exact odds.
-spec fn Assessment.covers(self, procedure: Procedure, listeners: [Listener]) -> Bool {
-  identical(@procedure, procedure)
-    and @trials.size == listeners.size
-    and every at, trial in @trials { trial.is_exact(procedure, listeners[at]) }
+spec fn covers(assessment: Assessment, procedure: Procedure, listeners: [Listener]) -> Bool {
+  identical(assessment.procedure, procedure)
+    and assessment.trials.size == listeners.size
+    and every at, trial in assessment.trials { trial.is_exact(procedure, listeners[at]) }
 }
 
 // The pairs of a procedure and a listener are numbered in the report's order.
@@ -243,7 +229,7 @@ pub fn Study.assess(self, max_histories: HistoryLimit) -> List<Assessment> {
 
   claim if succeeds {
     result.size == @procedures.size
-      and every at, assessment in result { assessment.covers(@procedures[at], @listeners) }
+      and every at, assessment in result { covers(assessment, @procedures[at], @listeners) }
   }
 
   trials = @run_pairs(max_histories)
@@ -311,11 +297,6 @@ pub spec fn Trial.keeps_to(self, procedure: Procedure, limits: Limits) -> Bool {
     and @stays_under(procedure, :inconclusive, limits.inconclusive)
 }
 
-// The limits hold for every listener, even one with no children.
-pub spec fn Assessment.is_eligible(self, limits: Limits) -> Bool {
-  every trial in @trials { trial.keeps_to(@procedure, limits) }
-}
-
 pub fn Trial.rate(self, procedure: Procedure, fault: Fault) -> Fraction {
   claim result.numerator.value() == @fault_weight(procedure, fault)
   claim result.denominator == @odds.denominator
@@ -345,120 +326,4 @@ pub fn Trial.meets(self, procedure: Procedure, limits: Limits) -> Bool {
   claim result == @keeps_to(procedure, limits)
 
   Fault.all.all(fault => @is_within(procedure, limits, fault))
-}
-
-pub fn Assessment.meets(self, limits: Limits) -> Bool {
-  claim result == @is_eligible(limits)
-
-  @trials.all(trial => trial.meets(@procedure, limits))
-}
-
-// The trials' expected numbers of tones can all be written over this denominator.
-spec fn is_common_denominator(trials: [Trial], common: Nat) -> Bool {
-  every trial in trials { common.value() % trial.odds.denominator.value() == 0 }
-}
-
-// Says again, without `headcount`, how many children a trial stands for.
-pub spec fn Trial.children(self) -> Int {
-  if @listener.children is some(given) { given } else { 1 }
-}
-
-spec fn children_in(trials: [Trial]) -> Int { trials.sum(trial => trial.children()) }
-
-// The numerator of the tones that all its children are expected to take, when that's written over a
-// common denominator.
-spec fn Trial.tones_over(self, common: Nat) -> Int {
-  @children() * @odds.tones.value() * (common.value() / @odds.denominator.value())
-}
-
-spec fn tones_over(trials: [Trial], common: Nat) -> Int {
-  trials.sum(trial => trial.tones_over(common))
-}
-
-fn Trial.total_tones(self) -> Fraction {
-  claim every common: Nat {
-    if common.value() % @odds.denominator.value() == 0 {
-      result.stands_for(@tones_over(common), common.value())
-    }
-  }
-
-  @odds.expected_tones().mul(fraction.whole(u64(@listener.headcount())))
-}
-
-// The tones that all these trials' children are expected to take. A sum has the digits of all its
-// terms, so adding them one by one would take time that grows with the square of their number.
-fn total_tones(trials: [Trial]) -> Fraction {
-  require trials.size > 0
-  decreases trials.size
-  claim every common: Nat {
-    if is_common_denominator(trials, common) {
-      result.stands_for(tones_over(trials, common), common.value())
-    }
-  }
-
-  if trials is [trial] { return trial.total_tones() }
-  (first, second) = (trials[..trials.size / 2], trials[trials.size / 2..])
-  (earlier, later) = (total_tones(first), total_tones(second))
-  total = earlier.add(later)
-
-  prove every common: Nat {
-    if is_common_denominator(trials, common) {
-      total.stands_for(tones_over(trials, common), common.value())
-    }
-  } by {
-    prove tones_over(trials, common) == tones_over(first, common) + tones_over(second, common)
-    fraction.numerators_add(
-      earlier,
-      later,
-      tones_over(first, common),
-      tones_over(second, common),
-      common.value(),
-    )
-  }
-
-  total
-}
-
-fn Assessment.new(take procedure: Procedure, take trials: List<Trial>) -> Assessment {
-  require trials.any(trial => trial.listener.headcount() > 0)
-
-  children = trials.sum(trial => u64(trial.listener.headcount()))
-  average_tones = total_tones(trials).divided_by(children)
-  Assessment { procedure, trials, average_tones }
-}
-
-// The same trials, with every listener's children multiplied by `factor`.
-spec fn are_scaled(trials: [Trial], scaled: [Trial], factor: Int) -> Bool {
-  scaled.size == trials.size and every at, trial in trials {
-    identical(scaled[at].odds, trial.odds) and scaled[at].children() == factor * trial.children()
-  }
-}
-
-proof fn totals_scale(trials: [Trial], scaled: [Trial], factor: Int, common: Nat, count: Int) {
-  require are_scaled(trials, scaled, factor) and is_common_denominator(trials, common)
-  require 0 <= count <= trials.size
-  claim children_in(scaled[..count]) == factor * children_in(trials[..count])
-  claim tones_over(scaled[..count], common) == factor * tones_over(trials[..count], common)
-
-  if count > 0 {
-    totals_scale(trials, scaled, factor, common, count - 1)
-    prove scaled[count - 1].tones_over(common) == factor * trials[count - 1].tones_over(common)
-  }
-}
-
-// Only the proportions of the children matter. Any common denominator will do to show it.
-pub proof fn average_goes_by_proportions(a: Assessment, b: Assessment, factor: Int, common: Nat) {
-  require factor > 0 and are_scaled(a.trials, b.trials, factor)
-  require common.value() > 0 and is_common_denominator(a.trials, common)
-  claim fraction.are_equal(a.average_tones, b.average_tones) by {
-    totals_scale(a.trials, b.trials, factor, common, a.trials.size)
-    prove is_common_denominator(b.trials, common)
-    fraction.factor_cancels(
-      a.average_tones,
-      b.average_tones,
-      tones_over(a.trials, common),
-      common.value() * children_in(a.trials),
-      factor,
-    )
-  }
 }

@@ -1,9 +1,10 @@
 // Works out what the report says, so that all that's left to the report is the wording.
 import big { Nat }
+import ./assessment { Assessment }
 import ./fraction { Fraction, are_equal, at_most }
 import ./odds { Odds }
 import ./procedure { Outcome }
-import ./study { Assessment, Fault, Limits }
+import ./study { Fault, Limits }
 
 // An outcome, and its chance over the denominator of the Odds.
 pub data Row { outcome: Outcome, weight: Nat }
