@@ -3,7 +3,7 @@
 import big { Nat }
 import ./fraction { Fraction }
 import ./procedure { Procedure }
-import ./study { Limits, Trial }
+import ./trial { Limits, Trial }
 
 part proofs/assessment
 

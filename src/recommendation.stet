@@ -1,7 +1,7 @@
 // Chooses among the procedures that have been assessed.
 import ./assessment { Assessment }
 import ./fraction { at_most }
-import ./study { Limits }
+import ./trial { Limits }
 
 // Returns the position of the shortest procedure that meets the limits. A tie goes to the first.
 pub fn recommend(assessments: [Assessment], limits: Limits) -> Size? {

@@ -5,8 +5,8 @@ import ./assessment { Assessment }
 import ./fraction { Fraction }
 import ./listener { Truth }
 import ./procedure { Outcome, Procedure }
-import ./study { Fault, Limits, Trial }
 import ./summary
+import ./trial { Fault, Limits, Trial }
 
 // Exact fractions can have hundreds of digits, so they can be left out.
 pub type Detail = exact | rounded

@@ -4,6 +4,7 @@ import ./listener { Children, Listener }
 import ./model { RestlessChild, SmallProcedure }
 import ./odds
 import ./recommendation
+import ./study
 
 // Every count here is out of this many ways, whatever the procedure's cap.
 const longest_cap = 6

@@ -1,56 +1,21 @@
-// Tries each procedure on each listener, and holds the results to the limits.
+// Tries each procedure on each listener.
 import cores
 import parallel
 import ./assessment { Assessment }
 import ./cutoff { Cutoff, FirstFailure }
-import ./fraction { Chance, Fraction }
-import ./listener { Listener, Responder, Truth }
-import ./odds { Abandoned, HistoryLimit, Odds, Question, TooManyHistories, UncoveredLevel }
-import ./procedure { Decision, Level, Outcome, Procedure }
+import ./listener { Listener, Responder }
+import ./odds { Abandoned, HistoryLimit, TooManyHistories, UncoveredLevel }
+import ./procedure { Level, Procedure }
+import ./trial { Limits, Trial }
 
 pub data Study { limits: Limits, procedures: List<Procedure>, listeners: List<Listener> }
   where listeners.size > 0 and listeners.any(listener => listener.headcount() > 0)
-
-// The ways that a test can let a child down.
-pub table Fault  | label: Str {
-  wrong_referral | "wrong referral"
-  wrong_pass     | "wrong pass"
-  inconclusive   | "inconclusive"
-}
-
-pub table fault_of(truth: Truth, decision: Decision) -> Fault? {
-  _                   | :inconclusive => :inconclusive
-  :should_pass        | :refer        => :wrong_referral
-  :should_be_referred | :pass         => :wrong_pass
-  _                   | _             => none
-}
-
-// The highest chance of each fault that's acceptable for any one listener.
-pub data Limits { wrong_referral: Chance, wrong_pass: Chance, inconclusive: Chance }
-
-pub fn Limits.on(self, fault: Fault) -> Fraction {
-  match fault {
-    :wrong_referral => @wrong_referral
-    :wrong_pass => @wrong_pass
-    :inconclusive => @inconclusive
-  }
-}
-
-// How one listener fares under one procedure.
-pub data Trial { listener: Listener, odds: Odds }
 
 // The procedure can play the listener a level that they have no chance for.
 pub data MissingChance { procedure: Text, listener: Text, level: Level }
 
 // These two have more histories running after some tone than the limit allows.
 pub data TooLarge { procedure: Text, listener: Text }
-
-spec fn Trial.is_exact(self, procedure: Procedure, listener: Listener) -> Bool {
-  opaque
-
-  identical(@listener, listener)
-    and every question: Question { @odds.is_exact(procedure, Responder.new(listener), question) }
-}
 
 // It names these two, and a level at which their test can really get stuck.
 spec fn MissingChance.is_gap_of(self, procedure: Procedure, listener: Listener) -> Bool {
@@ -253,77 +218,4 @@ pub fn Study.assess(self, max_histories: HistoryLimit) -> List<Assessment> {
 pub proof fn finishes_under_larger_limit(study: Study, limit: HistoryLimit, larger: HistoryLimit) {
   require limit <= larger
   claim if study.can_finish_all(limit) { study.can_finish_all(larger) }
-}
-
-// Says again, without `decision` or `fault_of`, which outcomes make up each rate.
-spec fn counts_as(outcome: Outcome, truth: Truth, pass_level: Level, fault: Fault) -> Bool {
-  match fault {
-    :wrong_referral => truth == :should_pass
-      and (outcome == :no_response or (outcome is :threshold(level) and level > pass_level))
-    :wrong_pass =>
-      truth == :should_be_referred and outcome is :threshold(level) and level <= pass_level
-    :inconclusive => outcome == :gave_up or outcome == :cap_reached
-  }
-}
-
-// Some outcome would count toward this rate for this listener, however unlikely it is.
-pub spec fn Trial.could_have(self, procedure: Procedure, fault: Fault) -> Bool {
-  any outcome: Outcome {
-    counts_as(outcome, @listener.truth, procedure.pass_level, fault)
-  }
-}
-
-spec fn Trial.fault_weight(self, procedure: Procedure, fault: Fault) -> Int {
-  @odds.weights.entry_list()
-    .sum(entry => if counts_as(entry.key, @listener.truth, procedure.pass_level, fault) {
-      entry.value.value()
-    } else {
-      0
-    })
-}
-
-pub spec fn Trial.has_rate(self, procedure: Procedure, fault: Fault, rate: Fraction) -> Bool {
-  rate.stands_for(@fault_weight(procedure, fault), @odds.denominator.value())
-}
-
-pub spec fn Trial.stays_under(self, procedure: Procedure, fault: Fault, limit: Fraction) -> Bool {
-  @fault_weight(procedure, fault) * limit.denominator.value()
-    <= limit.numerator.value() * @odds.denominator.value()
-}
-
-pub spec fn Trial.keeps_to(self, procedure: Procedure, limits: Limits) -> Bool {
-  @stays_under(procedure, :wrong_referral, limits.wrong_referral)
-    and @stays_under(procedure, :wrong_pass, limits.wrong_pass)
-    and @stays_under(procedure, :inconclusive, limits.inconclusive)
-}
-
-pub fn Trial.rate(self, procedure: Procedure, fault: Fault) -> Fraction {
-  claim result.numerator.value() == @fault_weight(procedure, fault)
-  claim result.denominator == @odds.denominator
-
-  @odds.chance_of(outcome => fault_of(@listener.truth, procedure.decision(outcome)) == fault)
-}
-
-pub fn Trial.is_within(self, procedure: Procedure, limits: Limits, fault: Fault) -> Bool {
-  claim result == @stays_under(procedure, fault, limits.on(fault))
-
-  @rate(procedure, fault).is_at_most(limits.on(fault))
-}
-
-// Returns false if the listener isn't of the kind that this fault can happen to.
-pub fn Trial.tries(self, procedure: Procedure, fault: Fault) -> Bool {
-  claim result == @could_have(procedure, fault)
-
-  prove @could_have(procedure, fault)
-    == (counts_as(:no_response, @listener.truth, procedure.pass_level, fault)
-      or counts_as(:cap_reached, @listener.truth, procedure.pass_level, fault)
-      or counts_as(:threshold(procedure.pass_level), @listener.truth, procedure.pass_level, fault))
-
-  Decision.all.any(decision => fault_of(@listener.truth, decision) == fault)
-}
-
-pub fn Trial.meets(self, procedure: Procedure, limits: Limits) -> Bool {
-  claim result == @keeps_to(procedure, limits)
-
-  Fault.all.all(fault => @is_within(procedure, limits, fault))
 }

@@ -5,7 +5,8 @@ import ./procedure { AscendingRule, Count, Level, Procedure, ReversalRule, Stopp
 import ./schedule { LaterTone, Schedule }
 import ./sections { Mistake, Section, Setting }
 import ./spell { Spell }
-import ./study { Fault, Limits, Study }
+import ./study { Study }
+import ./trial { Fault, Limits }
 
 const default_edge_tones: Count = 2
 

@@ -4,7 +4,7 @@ import ./assessment { Assessment }
 import ./fraction { Fraction, are_equal, at_most }
 import ./odds { Odds }
 import ./procedure { Outcome }
-import ./study { Fault, Limits }
+import ./trial { Fault, Limits }
 
 // An outcome, and its chance over the denominator of the Odds.
 pub data Row { outcome: Outcome, weight: Nat }
