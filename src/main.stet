@@ -106,11 +106,11 @@ fn main() -> u8 {
       }
       MissingChance(missing) => "[procedure {missing.procedure}] can play {missing.level} dB, but "
         + "[listener {missing.listener}] has no \"hears\" line for that level"
-      TooLarge(pair) => return report_error(
+      TooLarge(too_large) => return report_error(
         :too_large,
-        "the study is too large: [procedure {pair.procedure}] with [listener {pair.listener}] has "
-          + "more than {options.max_histories} histories running at once, so lower the cap or "
-          + "raise --max-histories",
+        "the study is too large: [procedure {too_large.procedure}] with "
+          + "[listener {too_large.listener}] has more than {options.max_histories} histories "
+          + "running at once, so lower the cap or raise --max-histories",
       )
     }
 

@@ -1,12 +1,14 @@
-// Tries each procedure on each listener.
+// Runs a study's trials, on all the cores. A *trial* tries one procedure on one listener.
 import cores
 import parallel
 import ./assessment { Assessment }
-import ./cutoff { Cutoff, FirstFailure }
+import ./cutoff { Cutoff, FirstRefusal }
 import ./listener { Listener, Responder }
 import ./odds { Abandoned, HistoryLimit, TooManyHistories, UncoveredLevel }
 import ./procedure { Level, Procedure }
 import ./trial { Limits, Trial }
+
+part proofs/study
 
 pub data Study { limits: Limits, procedures: List<Procedure>, listeners: List<Listener> }
   where listeners.size > 0 and listeners.any(listener => listener.headcount() > 0)
@@ -44,17 +46,17 @@ spec fn can_finish(procedure: Procedure, listener: Listener, limit: Int) -> Bool
   }
 }
 
-// How one pair's run ended. It's only abandoned if an earlier pair is refused.
-type Attempt = finished(Trial) | missing_chance(MissingChance) | too_large(TooLarge) | abandoned
+// A trial is only abandoned if an earlier one is refused.
+type Ending = finished(Trial) | missing_chance(MissingChance) | too_large(TooLarge) | abandoned
 
-spec fn Attempt.is_true_of(self, procedure: Procedure, listener: Listener, limit: Int) -> Bool {
+spec fn Ending.is_true_of(self, procedure: Procedure, listener: Listener, limit: Int) -> Bool {
   match self {
     :finished(trial) =>
       can_finish(procedure, listener, limit) and trial.is_exact(procedure, listener)
     :missing_chance(missing) =>
       not can_finish(procedure, listener, limit) and missing.is_gap_of(procedure, listener)
-    :too_large(pair) =>
-      not can_finish(procedure, listener, limit) and pair.is_true_of(procedure, listener, limit)
+    :too_large(too_large) => not can_finish(procedure, listener, limit)
+      and too_large.is_true_of(procedure, listener, limit)
     :abandoned => true
   }
 }
@@ -64,7 +66,7 @@ fn run_trial(
   listener: Listener,
   max_histories: HistoryLimit,
   is_needed: fn() -> Bool,
-) -> Attempt {
+) -> Ending {
   claim result.is_true_of(procedure, listener, max_histories)
 
   if not is_needed() { return :abandoned }
@@ -81,22 +83,30 @@ fn run_trial(
   :finished(Trial { listener, odds: found })
 }
 
-// There's a trial of this procedure for every listener, and it has that listener's exact odds.
-spec fn covers(assessment: Assessment, procedure: Procedure, listeners: [Listener]) -> Bool {
-  identical(assessment.procedure, procedure)
-    and assessment.trials.size == listeners.size
-    and every at, trial in assessment.trials { trial.is_exact(procedure, listeners[at]) }
+// The trials are numbered from 0, in the report's order.
+fn Study.trial_count(self) -> Int { @procedures.size * @listeners.size }
+
+fn Study.procedure_of(self, number: Int) -> read Procedure { @procedures[number / @listeners.size] }
+
+fn Study.listener_of(self, number: Int) -> read Listener { @listeners[number % @listeners.size] }
+
+spec fn Study.can_finish_first(self, count: Int, limit: Int) -> Bool {
+  every at in 0..count { can_finish(@procedure_of(at), @listener_of(at), limit) }
 }
 
-// The pairs of a procedure and a listener are numbered in the report's order.
-fn Study.pair_count(self) -> Int { @procedures.size * @listeners.size }
+// Of the trials that can't finish, the first is the one that lacks this chance.
+spec fn Study.first_has_gap(self, missing: MissingChance, limit: Int) -> Bool {
+  any at in 0..@trial_count() {
+    missing.is_gap_of(@procedure_of(at), @listener_of(at)) and @can_finish_first(at, limit)
+  }
+}
 
-fn Study.procedure_of(self, pair: Int) -> read Procedure { @procedures[pair / @listeners.size] }
-
-fn Study.listener_of(self, pair: Int) -> read Listener { @listeners[pair % @listeners.size] }
-
-spec fn Study.can_finish_first(self, pairs: Int, limit: Int) -> Bool {
-  every at in 0..pairs { can_finish(@procedure_of(at), @listener_of(at), limit) }
+// Of the trials that can't finish, the first is the one that's named as too large.
+spec fn Study.first_is_too_large(self, too_large: TooLarge, limit: Int) -> Bool {
+  any at in 0..@trial_count() {
+    too_large.is_true_of(@procedure_of(at), @listener_of(at), limit)
+      and @can_finish_first(at, limit)
+  }
 }
 
 spec fn Study.can_finish_all(self, limit: Int) -> Bool {
@@ -105,91 +115,65 @@ spec fn Study.can_finish_all(self, limit: Int) -> Bool {
   }
 }
 
-proof fn pair_has_number(study: Study, p: Int, l: Int) {
-  spec pair = p * study.listeners.size + l
-
-  require 0 <= p < study.procedures.size and 0 <= l < study.listeners.size
-
-  claim 0 <= pair < study.procedures.size * study.listeners.size
-  claim pair / study.listeners.size == p and pair % study.listeners.size == l
-}
-
-// Each core takes the next pair as soon as it's free. Once a pair is refused, the later ones are
-// abandoned, but the earlier ones go on, since one of them may be refused too.
-fn Study.attempt_pairs(self, max_histories: HistoryLimit) -> List<Attempt> {
-  claim result.size == @pair_count() and every at, attempt in result {
-    attempt.is_true_of(@procedure_of(at), @listener_of(at), max_histories)
+// Each core takes the next trial as soon as it's free. Once one is refused, the later ones are
+// abandoned.
+fn Study.run_on_cores(self, max_histories: HistoryLimit) -> List<Ending> {
+  claim result.size == @trial_count() and every at, ending in result {
+    ending.is_true_of(@procedure_of(at), @listener_of(at), max_histories)
   }
 
-  pairs = List.filled_by(@pair_count(), at => at)
-  with Cutoff = FirstFailure.new() {
-    cores.map(pairs, pair => {
-      attempt = run_trial(
-        @procedure_of(pair),
-        @listener_of(pair),
+  numbers = List.filled_by(@trial_count(), at => at)
+  with Cutoff = FirstRefusal.new() {
+    cores.map(numbers, number => {
+      ending = run_trial(
+        @procedure_of(number),
+        @listener_of(number),
         max_histories,
-        () => Cutoff.is_needed(pair),
+        () => Cutoff.is_needed(number),
       )
-      if attempt is :missing_chance(_) | :too_large(_) { Cutoff.record_failure(pair) }
-      attempt
+      if ending is :missing_chance(_) | :too_large(_) { Cutoff.record_refusal(number) }
+      ending
     })
   }
 }
 
-fn Study.run_pairs(self, max_histories: HistoryLimit) -> List<Trial> {
-  claim if fails MissingChance(missing) {
-    any at in 0..@pair_count() {
-      missing.is_gap_of(@procedure_of(at), @listener_of(at))
-        and @can_finish_first(at, max_histories)
-    }
-  }
-
-  claim if fails TooLarge(pair) {
-    any at in 0..@pair_count() {
-      pair.is_true_of(@procedure_of(at), @listener_of(at), max_histories)
-        and @can_finish_first(at, max_histories)
-    }
-  }
-
-  claim succeeds == @can_finish_first(@pair_count(), max_histories)
+fn Study.finished_trials(self, max_histories: HistoryLimit) -> List<Trial> {
+  claim if fails MissingChance(missing) { @first_has_gap(missing, max_histories) }
+  claim if fails TooLarge(too_large) { @first_is_too_large(too_large, max_histories) }
+  claim succeeds == @can_finish_first(@trial_count(), max_histories)
   claim if succeeds {
-    result.size == @pair_count()
+    result.size == @trial_count()
       and every at, trial in result { trial.is_exact(@procedure_of(at), @listener_of(at)) }
   }
 
   var trials = List<Trial>()
-  for attempt in take @attempt_pairs(max_histories) {
-    // Every pair so far has finished, so one that fails next is the first.
+  for ending in take @run_on_cores(max_histories) {
+    // Every trial so far has finished, so one that fails next is the first.
     invariant @can_finish_first(trials.size, max_histories)
     invariant every at, trial in trials { trial.is_exact(@procedure_of(at), @listener_of(at)) }
 
-    match take attempt {
+    match take ending {
       :finished(trial) => trials.push(trial)
       :missing_chance(missing) => fail missing
-      :too_large(pair) => fail pair
-      :abandoned => panic("a pair is only abandoned if an earlier one is refused")
+      :too_large(too_large) => fail too_large
+      :abandoned => panic("a trial is only abandoned if an earlier one is refused")
     }
   }
 
   trials
 }
 
+// There's a trial of this procedure for every listener, and it has that listener's exact odds.
+spec fn covers(assessment: Assessment, procedure: Procedure, listeners: [Listener]) -> Bool {
+  identical(assessment.procedure, procedure)
+    and assessment.trials.size == listeners.size
+    and every at, trial in assessment.trials { trial.is_exact(procedure, listeners[at]) }
+}
+
 pub fn Study.assess(self, max_histories: HistoryLimit) -> List<Assessment> {
-  // Either refusal names the first pair that can't finish.
-  claim if fails MissingChance(missing) {
-    any at in 0..@pair_count() {
-      missing.is_gap_of(@procedure_of(at), @listener_of(at))
-        and @can_finish_first(at, max_histories)
-    }
-  }
-
-  claim if fails TooLarge(pair) {
-    any at in 0..@pair_count() {
-      pair.is_true_of(@procedure_of(at), @listener_of(at), max_histories)
-        and @can_finish_first(at, max_histories)
-    }
-  }
-
+  // Either refusal names the first trial that can't finish.
+  claim if fails MissingChance(missing) { @first_has_gap(missing, max_histories) }
+  claim if fails TooLarge(too_large) { @first_is_too_large(too_large, max_histories) }
   claim succeeds == @can_finish_all(max_histories)
 
   claim if succeeds {
@@ -197,14 +181,14 @@ pub fn Study.assess(self, max_histories: HistoryLimit) -> List<Assessment> {
       and every at, assessment in result { covers(assessment, @procedures[at], @listeners) }
   }
 
-  trials = @run_pairs(max_histories)
+  trials = @finished_trials(max_histories)
   prove every p, procedure in @procedures {
     every l, listener in @listeners {
       can_finish(procedure, listener, max_histories)
         and trials[p * @listeners.size + l].is_exact(procedure, listener)
     }
   } by {
-    pair_has_number(self, p, l)
+    trial_has_number(self, p, l)
     prove identical(@procedure_of(p * @listeners.size + l), procedure)
     prove identical(@listener_of(p * @listeners.size + l), listener)
   }

@@ -56,7 +56,7 @@ test "each procedure gets every listener's trial, in order" (crowd: Crowd) {
   }
 }
 
-test "of the pairs that are too large, the first in the report's order is named" (steady: Crowd) {
+test "of the trials that are too large, the first in the report's order is named" (steady: Crowd) {
   // A child who may lapse soon has a second history, unless there's only one tone.
   procedures = [one_tone(), Procedure { ..quick(), name: "Quick" }, standard()]
   listeners = List.filled(steady, child(10)) + [child(15, lapse: "1/2"), child(20, lapse: "1/2")]
@@ -64,7 +64,7 @@ test "of the pairs that are too large, the first in the report's order is named"
   expect study.assess(1) fails TooLarge { procedure: "Quick", listener: "Hears 15" }
 }
 
-test "of a missing chance and a pair that's too large, the earlier is reported" {
+test "of a missing chance and a trial that's too large, the earlier is reported" {
   patchy = Listener { ..child(10), bands: [band(25, 60, "1")] }
   lapsing = child(15, lapse: "1/2")
   study = Study { limits: limits_of("0", "0", "0"), procedures: [standard()], listeners: [patchy] }

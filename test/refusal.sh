@@ -52,7 +52,7 @@ study_with() {
   listener 'Also faulty' 'hears 0: 0%'
 }
 
-# Either fault, wherever it is, and whether it's met at once or after the later pairs have begun.
+# Either fault, wherever it is, and whether it's met at once or after the later trials have begun.
 for STET_CORES in 1 2 6; do
   export STET_CORES
   for earlier in 0 1 5 23 24 100; do
