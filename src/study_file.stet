@@ -110,34 +110,46 @@ fn read_rule(setting: Setting) -> StoppingRule {
   )
 }
 
-fn read_any_chance(setting: Setting) -> Chance {
-  parse_chance(setting.value)
-    else fail setting.mistake("has to be a chance from 0% to 100%, such as 5%, 0.05 or 1/20")
+// A `hears` line, any other chance of a listener's, or a limit.
+type ChanceKind = hearing | behavior | limit
+
+fn ChanceKind.how_to_write(self) -> Str {
+  match self {
+    :hearing | :behavior => "has to be a chance from 0% to 100%, such as 5%, 0.05 or 1/20"
+    :limit =>
+      "has to be from 0% to 100% and needs its %, as in 5%, unless it's a fraction such as 1/20"
+  }
 }
 
-// A plain number may be a percentage with its sign forgotten.
+// A plain number, such as 0.5 or 1, may be a percentage whose % was forgotten. It would then be
+// read as 100 times what was meant.
 fn is_plain(number: Str) -> Bool { not number.ends_with("%") and not number.contains("/") }
 
-// A child may be certain to hear a tone, but is seldom meant to be certain of anything else.
-fn read_chance(setting: Setting) -> Chance {
-  chance = read_any_chance(setting)
-  if is_plain(setting.value) and chance.is_equal_to(fraction.whole(1)) {
-    fail setting.mistake("is a plain 1, which may have lost its %, so write 1% or 100%")
+// Returns why this chance can't be written as a plain number, or none if it can.
+fn ChanceKind.objection_to_plain(self, chance: Chance) -> Str? {
+  match self {
+    // Any from 0 to 1 is accepted, since a child is often certain to hear a loud tone.
+    :hearing => none
+
+    // Any below 1 is accepted. A child is seldom certain to guess, lapse or give up, so a 1 more
+    // likely means 1%.
+    :behavior if not chance.is_equal_to(fraction.whole(1)) => none
+    :behavior => "is a plain 1, which may have lost its %, so write 1% or 100%"
+
+    // Only 0 is accepted, since 0% is the same. Any other might loosen the limit 100 times, and let
+    // a bad procedure be recommended.
+    :limit if chance.is_zero() => none
+    :limit => @how_to_write()
+  }
+}
+
+fn read_chance(setting: Setting, kind: ChanceKind) -> Chance {
+  chance = parse_chance(setting.value) else fail setting.mistake(kind.how_to_write())
+  if is_plain(setting.value) and kind.objection_to_plain(chance) is some(objection) {
+    fail setting.mistake(objection)
   }
 
   chance
-}
-
-// Only 0 is the same with and without its sign.
-fn read_limit(setting: Setting) -> Chance {
-  if parse_chance(setting.value) is some(limit)
-      and (limit.is_zero() or not is_plain(setting.value)) {
-    return limit
-  }
-
-  fail setting.mistake(
-    "has to be from 0% to 100% and needs its %, as in 5%, unless it's a fraction such as 1/20"
-  )
 }
 
 fn read_truth(setting: Setting) -> Truth {
@@ -152,9 +164,9 @@ fn read_limits(section: Section) -> Limits {
   if not section.name.is_empty() { fail section.mistake("can't have a name") }
   section.check_keys(key => Fault.all.any(fault => fault.label == key))
   Limits {
-    wrong_referral: read_limit(section.required(Fault.wrong_referral.label)),
-    wrong_pass: read_limit(section.required(Fault.wrong_pass.label)),
-    inconclusive: read_limit(section.required(Fault.inconclusive.label)),
+    wrong_referral: read_chance(section.required(Fault.wrong_referral.label), :limit),
+    wrong_pass: read_chance(section.required(Fault.wrong_pass.label), :limit),
+    inconclusive: read_chance(section.required(Fault.inconclusive.label), :limit),
   }
 }
 
@@ -201,14 +213,18 @@ fn read_bands(section: Section) -> List<Band> {
       fail setting.mistake("overlaps the levels of an earlier line")
     }
 
-    bands.push(Band { levels, chance: read_any_chance(setting) })
+    bands.push(Band { levels, chance: read_chance(setting, :hearing) })
   }
 
   bands
 }
 
 fn read_chance_or_zero(section: Section, key: Str) -> Chance {
-  if section.optional(key) is some(setting) { read_chance(setting) } else { fraction.whole(0) }
+  if section.optional(key) is some(setting) {
+    read_chance(setting, :behavior)
+  } else {
+    fraction.whole(0)
+  }
 }
 
 // Reads the lines such as "lapse from tone 11", where `name` is "lapse".
@@ -221,7 +237,7 @@ fn read_changes(section: Section, name: Str) -> Map<LaterTone, Chance> {
     )
 
     if changes.has(tone) { fail setting.mistake("has the same tone as an earlier line") }
-    changes[tone] = read_chance(setting)
+    changes[tone] = read_chance(setting, :behavior)
   }
 
   changes
