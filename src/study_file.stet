@@ -10,9 +10,30 @@ import ./trial { Fault, Limits }
 
 const default_edge_tones: Count = 2
 
-const listener_keys: List<Text> = [
-  "should", "children", "guess", "lapse", "spell", "guess in lapse",
-]
+// What follows a key's own words: nothing, a tone as in "lapse from tone 11", or levels as in
+// "hears 20 to 30".
+type KeyEnding = nothing | tone | levels
+
+table ListenerKey | words: Str       | ending: KeyEnding {
+  should          | "should"         | :nothing
+  children        | "children"       | :nothing
+  guess           | "guess"          | :nothing
+  lapse           | "lapse"          | :nothing
+  lapse_from      | "lapse from"     | :tone
+  spell           | "spell"          | :nothing
+  guess_in_lapse  | "guess in lapse" | :nothing
+  gives_up_from   | "gives up from"  | :tone
+  hears           | "hears"          | :levels
+}
+
+// A key matches even if its tone or levels are mistyped, so that the message can show their form.
+fn ListenerKey.matches(self, key: Str) -> Bool {
+  match @ending {
+    :nothing => key == @words
+    :tone => key.starts_with(@words)
+    :levels => key.words().first() == @words
+  }
+}
 
 const procedure_keys: List<Text> = [
   "levels", "start", "down", "up", "search", "stop", "edge", "cap", "pass",
@@ -58,10 +79,8 @@ fn parse_reversals(count: Str, last: Str) -> StoppingRule? {
   :reversals(ReversalRule { reversals, averaged })
 }
 
-fn is_change_key(key: Str, name: Str) -> Bool { key.starts_with("{name} from") }
-
-fn parse_change_tone(key: Str, name: Str) -> LaterTone? {
-  LaterTone.of(try parse_count(try key.strip_prefix("{name} from tone ")))
+fn parse_change_tone(key: Str, words: Str) -> LaterTone? {
+  LaterTone.of(try parse_count(try key.strip_prefix("{words} tone ")))
 }
 
 // Reads a key such as "hears 20 to 30".
@@ -189,8 +208,6 @@ fn read_procedure(section: Section) -> Procedure {
   }
 }
 
-fn is_band_key(key: Str) -> Bool { key.words().first() == "hears" }
-
 spec fn are_apart(bands: [Band]) -> Bool {
   every j in 0..bands.size {
     every i in 0..j {
@@ -204,7 +221,7 @@ fn read_bands(section: Section) -> List<Band> {
 
   var bands = List<Band>()
   for setting in section.settings {
-    if not is_band_key(setting.key) { continue }
+    if not ListenerKey.hears.matches(setting.key) { continue }
     levels = parse_band_levels(setting.key) else fail setting.mistake(
       `has to be like "hears 20", "hears 20 to 30", "hears up to 20" or "hears from 20"`
     )
@@ -219,21 +236,21 @@ fn read_bands(section: Section) -> List<Band> {
   bands
 }
 
-fn read_chance_or_zero(section: Section, key: Str) -> Chance {
-  if section.optional(key) is some(setting) {
+fn read_chance_or_zero(section: Section, key: ListenerKey) -> Chance {
+  if section.optional(key.words) is some(setting) {
     read_chance(setting, :behavior)
   } else {
     fraction.whole(0)
   }
 }
 
-// Reads the lines such as "lapse from tone 11", where `name` is "lapse".
-fn read_changes(section: Section, name: Str) -> Map<LaterTone, Chance> {
+// Reads the lines such as "lapse from tone 11".
+fn read_changes(section: Section, key: ListenerKey) -> Map<LaterTone, Chance> {
   var changes = Map<LaterTone, Chance>()
   for setting in section.settings {
-    if not is_change_key(setting.key, name) { continue }
-    tone = parse_change_tone(setting.key, name) else fail setting.mistake(
-      "has to be like \"{name} from tone 11\", with a whole number from 2 to {i32.max_value()}"
+    if not key.matches(setting.key) { continue }
+    tone = parse_change_tone(setting.key, key.words) else fail setting.mistake(
+      "has to be like \"{key.words} tone 11\", with a whole number from 2 to {i32.max_value()}"
     )
 
     if changes.has(tone) { fail setting.mistake("has the same tone as an earlier line") }
@@ -258,29 +275,22 @@ fn read_spell(setting: Setting, lapse: Schedule<Chance>) -> Spell {
   length
 }
 
-fn is_listener_key(key: Str) -> Bool {
-  listener_keys.has(key)
-    or is_band_key(key)
-    or is_change_key(key, "lapse")
-    or is_change_key(key, "gives up")
-}
-
 fn read_listener(section: Section) -> Listener {
-  section.check_keys(is_listener_key)
+  section.check_keys(key => ListenerKey.all.any(known => known.matches(key)))
   lapse = Schedule {
-    first: read_chance_or_zero(section, "lapse"),
-    changes: read_changes(section, "lapse"),
+    first: read_chance_or_zero(section, :lapse),
+    changes: read_changes(section, :lapse_from),
   }
 
   Listener {
     name: section.name,
-    truth: read_truth(section.required("should")),
-    children: section.optional("children").map(setting => read_children(setting)),
-    guess: read_chance_or_zero(section, "guess"),
+    truth: read_truth(section.required(ListenerKey.should.words)),
+    children: section.optional(ListenerKey.children.words).map(setting => read_children(setting)),
+    guess: read_chance_or_zero(section, :guess),
     lapse,
-    spell: section.optional("spell").map(setting => read_spell(setting, lapse)),
-    guess_in_lapse: read_chance_or_zero(section, "guess in lapse"),
-    gives_up: Schedule { first: fraction.whole(0), changes: read_changes(section, "gives up") },
+    spell: section.optional(ListenerKey.spell.words).map(setting => read_spell(setting, lapse)),
+    guess_in_lapse: read_chance_or_zero(section, :guess_in_lapse),
+    gives_up: Schedule { first: fraction.whole(0), changes: read_changes(section, :gives_up_from) },
     bands: read_bands(section),
   }
 }
