@@ -54,15 +54,15 @@ fn report_error(exit: Exit, message: Str) -> u8 {
 }
 
 fn run(options: Options) -> u8 {
-  // The report gets the results of the study that was read, and the choice made under its limits.
-  claim before report.text(reported, limits, chosen, _) {
+  // The report gets the study that was read, its results, and the choice made under its limits.
+  claim before report.text(described, reported, chosen, _) {
     last study_file.read returned entered
-      and identical(entered.limits, limits)
+      and identical(described, entered)
       and last study.Study.assess(assessed, max_histories) returned results
       and max_histories == options.max_histories.limit
       and identical(assessed, entered)
       and identical(results, reported)
-      and chosen == recommendation.recommend(reported, limits)
+      and chosen == recommendation.recommend(reported, entered.limits)
   }
 
   // Exit codes 0 and 1 mean what README.md says.
@@ -84,7 +84,7 @@ fn run(options: Options) -> u8 {
   recommended = recommendation.recommend(assessments, given.limits)
 
   detail: Detail = if options.rounded { :rounded } else { :exact }
-  output = report.text(assessments, given.limits, recommended, detail)
+  output = report.text(given, assessments, recommended, detail)
   io.with_stdout(printer => printer(output)) catch e {
     return report_error(:output_lost, "the output is incomplete: {e.text()}")
   }

@@ -5,8 +5,9 @@ import ./assessment { Assessment }
 import ./fraction { Fraction }
 import ./listener { Truth }
 import ./procedure { Outcome, Procedure }
+import ./study { Study }
 import ./summary
-import ./trial { Fault, Limits, Trial }
+import ./trial { Fault, Limits, Trial, wrong_decision }
 
 // Exact fractions can have hundreds of digits, so they can be left out.
 pub type Detail = exact | rounded
@@ -25,11 +26,6 @@ fn outcome_text(procedure: Procedure, outcome: Outcome) -> Text {
 table truth_text(truth: Truth) -> Str {
   :should_pass        => "should pass"
   :should_be_referred => "should be referred"
-}
-
-table wrong_decision(truth: Truth) -> Fault {
-  :should_pass        => :wrong_referral
-  :should_be_referred => :wrong_pass
 }
 
 fn Detail.row(self, take cells: List<Text>, value: Fraction) -> List<Text> {
@@ -67,12 +63,12 @@ fn trial_text(procedure: Procedure, trial: Trial, detail: Detail) -> Text {
 }
 
 // Returns a line if the study gives numbers of children.
-fn averaging_text(assessments: [Assessment]) -> Text {
-  has_children = assessments.any(assessment => assessment.trials[0].listener.children is not none)
-  if has_children { "Average tones go by each listener's number of children.\n" } else { "" }
+fn averaging_text(study: Study) -> Text {
+  if not summary.has_children(study) { return "" }
+  "Average tones go by each listener's number of children.\n"
 }
 
-fn comparison_text(assessments: [Assessment], limits: Limits) -> Text {
+fn comparison_text(study: Study, assessments: [Assessment]) -> Text {
   var rows: List<List<Text>> = [
     ["Procedure", "Average tones", "Wrong referral", "Wrong pass", "Inconclusive", "Meets limits"],
   ]
@@ -83,15 +79,15 @@ fn comparison_text(assessments: [Assessment], limits: Limits) -> Text {
       row.push(summary.worst_rate(assessment, fault)?.percent_text() else "untried")
     }
 
-    row.push(if assessment.meets(limits) { "yes" } else { "no" })
+    row.push(if assessment.meets(study.limits) { "yes" } else { "no" })
     rows.push(row)
   }
 
   var limit_row: List<Text> = ["(limits)", ""]
-  for fault in Fault.all { limit_row.push(limits.on(fault).percent_text()) }
+  for fault in Fault.all { limit_row.push(study.limits.on(fault).percent_text()) }
   rows.push(limit_row)
 
-  averaging_text(assessments)
+  averaging_text(study)
     + "Each rate below is that of the listener who fares worst.\n"
     + unicode.format_table(rows, [:left, :right, :right, :right, :right])
 }
@@ -123,19 +119,17 @@ fn recommendation_text(assessments: [Assessment], limits: Limits, recommended: S
 }
 
 // Returns a line for each limit that none of the listeners could have broken.
-fn untried_text(assessments: [Assessment]) -> Text {
+fn untried_text(study: Study) -> Text {
   var text = ""
-  for truth in Truth.all {
+  for truth in summary.missing_kinds(study) {
     fault = wrong_decision(truth)
-    if assessments.any(assessment => summary.worst_rate(assessment, fault) is not none) { continue }
-
     text.add("The {fault.label} limit wasn't tried: no listener {truth_text(truth)}.\n")
   }
 
   text
 }
 
-pub fn text(assessments: [Assessment], limits: Limits, recommended: Size?, detail: Detail) -> Text {
+pub fn text(study: Study, assessments: [Assessment], recommended: Size?, detail: Detail) -> Text {
   var paragraphs = List<Text>()
   for assessment in assessments {
     for trial in assessment.trials {
@@ -143,9 +137,9 @@ pub fn text(assessments: [Assessment], limits: Limits, recommended: Size?, detai
     }
   }
 
-  paragraphs.push(comparison_text(assessments, limits))
-  breaches = assessments.map(assessment => breaches_text(assessment, limits)).join("")
+  paragraphs.push(comparison_text(study, assessments))
+  breaches = assessments.map(assessment => breaches_text(assessment, study.limits)).join("")
   if not breaches.is_empty() { paragraphs.push(breaches) }
-  paragraphs.push(recommendation_text(assessments, limits, recommended))
-  paragraphs.join("\n") + untried_text(assessments)
+  paragraphs.push(recommendation_text(assessments, study.limits, recommended))
+  paragraphs.join("\n") + untried_text(study)
 }

@@ -4,7 +4,6 @@ import ./listener { Children, Listener }
 import ./model { RestlessChild, SmallProcedure }
 import ./odds
 import ./recommendation
-import ./study
 
 // Every count here is out of this many ways, whatever the procedure's cap.
 const longest_cap = 6
@@ -59,8 +58,9 @@ fn SmallStudy.printed_lines(self, limit_ways: [Int]) -> List<Text> {
   limits = Limits { wrong_referral: given[0], wrong_pass: given[1], inconclusive: given[2] }
   procedures = List.filled_by(@picks.size, at => @procedure(at))
   listeners = List.filled_by(@pupils.size, at => @listener(at))
-  assessments = study.Study { limits, procedures, listeners }.assess(odds.default_max_histories)
-  printed = text(assessments, limits, recommendation.recommend(assessments, limits), :exact)
+  study = Study { limits, procedures, listeners }
+  assessments = study.assess(odds.default_max_histories)
+  printed = text(study, assessments, recommendation.recommend(assessments, limits), :exact)
   printed.lines().filter(line => not line.is_empty()).map(line => line.words().list().join(" "))
 }
 

@@ -2,8 +2,10 @@
 import big { Nat }
 import ./assessment { Assessment }
 import ./fraction { Fraction, are_equal, at_most }
+import ./listener { Truth }
 import ./odds { Odds }
 import ./procedure { Outcome }
+import ./study { Study }
 import ./trial { Fault, Limits }
 
 // An outcome, and its chance over the denominator of the Odds.
@@ -47,6 +49,20 @@ pub fn distribution(odds: Odds) -> List<Row> {
 
   rows.sort_by(row => rank(row.outcome))
   rows
+}
+
+// The averages go by numbers of children.
+pub fn has_children(study: Study) -> Bool {
+  study.listeners.any(listener => listener.children is not none)
+}
+
+// The kinds of listener that the study has none of. Each leaves a limit untried.
+pub fn missing_kinds(study: Study) -> List<Truth> {
+  claim every truth: Truth {
+    result.has(truth) == every listener in study.listeners { listener.truth != truth }
+  }
+
+  Truth.all.filter(truth => not study.listeners.any(listener => listener.truth == truth))
 }
 
 // The highest rate of this fault among all the listeners, however many children they stand for.

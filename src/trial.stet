@@ -11,11 +11,17 @@ pub table Fault  | label: Str {
   inconclusive   | "inconclusive"
 }
 
-pub table fault_of(truth: Truth, decision: Decision) -> Fault? {
+// The fault of a test that decides wrongly about this kind of listener.
+pub table wrong_decision(truth: Truth) -> Fault {
+  :should_pass        => :wrong_referral
+  :should_be_referred => :wrong_pass
+}
+
+table fault_of(truth: Truth, decision: Decision) -> Fault? {
   _                   | :inconclusive => :inconclusive
-  :should_pass        | :refer        => :wrong_referral
-  :should_be_referred | :pass         => :wrong_pass
-  _                   | _             => none
+  :should_pass        | :pass         => none
+  :should_be_referred | :refer        => none
+  _                   | _             => wrong_decision(truth)
 }
 
 // The highest chance of each fault that's acceptable for any one listener.
