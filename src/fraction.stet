@@ -196,10 +196,23 @@ pub fn Fraction.rounded_text(self, places: Size) -> Text {
   "{digits[..point]}.{digits[point..]}"
 }
 
+// How many decimal places are shown of a percentage or a number of tones.
+pub const shown_places = 3
+
+const shown_zero: Text = "0." + "0".repeat(shown_places)
+const shown_hundred: Text = "100." + "0".repeat(shown_places)
+const nearly_hundred: Text = "99." + "9".repeat(shown_places)
+
+// One in the last place that's shown.
+pub const least_percent: Text = "0." + "0".repeat(shown_places - 1) + "1%"
+
 // Returns a rounded percentage, which is only 0 or 100 if the fraction is exactly that.
 pub fn Fraction.percent_text(self) -> Text {
-  percent = @mul(whole(100)).rounded_text(3)
-  if percent == "0.000" and not @is_zero() { return "<0.001%" }
-  if percent == "100.000" and @numerator.compare(@denominator) < 0 { return ">99.999%" }
+  percent = @mul(whole(100)).rounded_text(shown_places)
+  if percent == shown_zero and not @is_zero() { return "<{least_percent}" }
+  if percent == shown_hundred and @numerator.compare(@denominator) < 0 {
+    return ">{nearly_hundred}%"
+  }
+
   "{percent}%"
 }

@@ -2,7 +2,7 @@
 import big { Nat }
 import unicode
 import ./assessment { Assessment }
-import ./fraction { Fraction }
+import ./fraction { Fraction, least_percent, shown_places }
 import ./listener { Truth }
 import ./procedure { Outcome, Procedure }
 import ./study { Study }
@@ -12,7 +12,7 @@ import ./trial { Fault, Limits, Trial, wrong_decision }
 // Exact fractions can have hundreds of digits, so they can be left out.
 pub type Detail = exact | rounded
 
-fn tones_text(tones: Fraction) -> Text { tones.rounded_text(3) }
+fn tones_text(tones: Fraction) -> Text { tones.rounded_text(shown_places) }
 
 fn outcome_text(procedure: Procedure, outcome: Outcome) -> Text {
   match outcome {
@@ -100,7 +100,7 @@ fn breaches_text(assessment: Assessment, limits: Limits) -> Text {
     text.add("{assessment.procedure.name} is over the {breach.fault.label} limit for {child}: ")
     rate = breach.rate.percent_text()
     looks_equal = rate == limits.on(breach.fault).percent_text()
-    text.add(if looks_equal { "{rate}, over by less than 0.001%\n" } else { "{rate}\n" })
+    text.add(if looks_equal { "{rate}, over by less than {least_percent}\n" } else { "{rate}\n" })
   }
 
   text
