@@ -1,52 +1,93 @@
 # hearing-odds
 
-Works out exactly how often a stepwise hearing test lands on each threshold, for model children who
-sometimes guess, drift off, tire or give up. It follows every response history, merging those that are
-equivalent, and then recommends the shortest of your procedures that meets your limits.
+hearing-odds helps a school audiologist choose a short hearing test that's still reliable. Such a test
+lowers a tone after each response and raises it after each miss, until it can record a threshold.
+
+You describe some procedures, and some invented listeners, who may guess, drift off, tire or give up.
+The program follows every history of responses, and works out exactly how often each procedure lands
+on each threshold. It then recommends the shortest procedure that meets your limits for every
+listener.
+
+## A first study
+
+A *study* is a text file with your limits, procedures and listeners. This one is examples/first.txt.
+It asks whether a test can stop at the first response on the way up, or needs two at one level. Dreamy
+hears well, but doesn't attend to one tone in ten. Eager has a hearing loss, and sometimes guesses.
+
+    [limits]
+    wrong referral: 5%
+    wrong pass: 5%
+    inconclusive: 5%
+
+    [procedure One response]
+    levels: 15 to 30
+    start: 25
+    down: 10
+    up: 5
+    stop: 1 ascending
+    cap: 12
+    pass: 20
+
+    [procedure Two responses]
+    levels: 15 to 30
+    start: 25
+    down: 10
+    up: 5
+    stop: 2 ascending
+    cap: 12
+    pass: 20
+
+    [listener Dreamy]
+    should: pass
+    lapse: 10%
+    hears from 15: 100%
+
+    [listener Eager]
+    should: be referred
+    guess: 5%
+    hears up to 25: 0%
+    hears from 30: 100%
+
+To build the program and run that study, type this in the project's folder:
 
     stet build -o tmp/hearing-odds
-    tmp/hearing-odds examples/school.txt              # with exact fractions, which can be long
-    tmp/hearing-odds --rounded examples/school.txt    # without them
+    tmp/hearing-odds --rounded examples/first.txt
 
-For each procedure and listener, it prints the chance of each threshold and of an inconclusive test,
-the chance of a wrong decision, and the expected number of tones. It ends like this:
+The report begins with a table for each *trial*, which is one procedure with one listener. This is
+the first of the four. Without `--rounded`, each row also has its exact fraction, which can be long.
+
+    One response, with Dreamy (should pass)
+      Threshold       Decision        Chance
+      15 dB           pass           72.900%
+      20 dB           pass           15.390%
+      25 dB           refer           1.539%
+      30 dB           refer          10.069%
+      above 30 dB     refer           0.102%
+      cap reached     inconclusive    0.000%
+      total                         100.000%
+      wrong referral                 11.710%
+      expected tones                   3.010
+
+It ends by comparing the procedures. The shorter one refers Dreamy too often, so the other is
+recommended.
 
     Each rate below is that of the listener who fares worst.
-    Procedure       Average tones  Wrong referral  Wrong pass  Inconclusive  Meets limits
-    Standard               10.805          1.359%      0.299%        0.074%  yes
-    Raised floor            8.327          1.199%      0.420%        0.514%  yes
-    Four reversals          8.377          0.916%      3.707%        0.001%  no
-    First response          4.596         29.357%      0.335%        0.008%  no
-    (limits)                               5.000%      2.000%        5.000%
+    Procedure      Average tones  Wrong referral  Wrong pass  Inconclusive  Meets limits
+    One response           2.577         11.710%      0.262%        0.000%  no
+    Two responses          4.583          0.282%      0.080%        0.068%  yes
+    (limits)                              5.000%      5.000%        5.000%
 
-    Four reversals is over the wrong pass limit for Eager, mild loss: 3.707%
-    First response is over the wrong referral limit for Restless: 29.357%
+    One response is over the wrong referral limit for Dreamy: 11.710%
 
-    Recommended: Raised floor, with 8.327 tones on average.
+    Recommended: Two responses, with 4.583 tones on average.
 
-Limits are compared exactly, so a rate can be over its limit though the two are shown alike. Its line
-then says so, as with `wrong pass: 0.420%`:
-
-    Raised floor is over the wrong pass limit for Eager, mild loss: 0.420%, over by less than 0.001%
-
-You can study one kind of child alone. If no listener should be referred, each wrong pass rate is
-shown as `untried`, and a last line says that its limit wasn't tried. So is the wrong referral rate,
-if no listener should pass. The recommendation then goes by the other two limits.
-
-A file named `-` is standard input. The exit code is 0 if a procedure is recommended, 1 if none meets
-the limits, 2 for a mistake in the input, 3 if the output couldn't be written, and 4 if the study is
-too large. If its reader goes away, as with `| head`, it's 141.
+examples/school.txt is a study of a more realistic size, with four procedures and four listeners.
 
 ## The study file
 
-It has one `[limits]` section, and one or more procedures and listeners. Levels and steps are whole
-numbers of dB. A `#` begins a comment, so a name can't have one.
-
-A listener's chance is written `5%`, `0.05` or `1/20`. A plain number that equals one, such as `1` or
-`1.00`, is refused except on a `hears` line, so write `1%` or `100%`. **A forgotten `%` can't be caught
-in a plain number below one, or in a plain `1` on a `hears` line:** `lapse: 0.5` means 50%, and
-`hears 20: 1` means 100%. A limit needs its `%` unless it's a fraction or zero, so that a forgotten
-sign can't switch it off.
+A study has one `[limits]` section, and one or more procedures and listeners. Every setting below is
+required unless it's marked as optional, and an optional chance is 0 if it's left out. Levels and
+steps are whole numbers of dB. A `#` begins a comment, so a name can't have one.
 
     [limits]                  # the most that's acceptable for any one listener
     wrong referral: 5%        # a child who should pass is referred
@@ -94,19 +135,34 @@ responds with the chance `guess in lapse`, at any level. Nothing is interpolated
 played a level that has no `hears` line, attending or not, the study is refused. NOTES.md has the
 finer points.
 
+## Writing a chance
+
+Any chance or limit can be a percentage, such as `5%`, or a fraction, such as `1/20`. A plain number,
+such as `0.05`, may be a percentage whose `%` was forgotten, so not every setting accepts one.
+
+| Setting | The plain numbers that it accepts |
+|-|-|
+| A `hears` line | Any from 0 to 1 |
+| A listener's other chances | Any from 0 that's below 1 |
+| A limit | Only 0 |
+
+**A forgotten `%` can't be caught in a number that's accepted.** `lapse: 0.5` means 50%, and
+`hears 20: 1` means 100%.
+
 ## How many of each child
 
 "Average tones" counts every listener equally, unless they have `children`. Then each listener's
 expected tones are multiplied by its `children`, and the sum is divided by the total of `children`.
 That average decides which procedure is shortest, and a line above the table says that it's in use.
-With 320, 60, 12 and 8 of the example's four children, Raised floor takes 4.899 tones.
+In examples/school.txt, giving the listeners 320, 60, 12 and 8 children takes Raised floor's average
+from 8.327 tones to 4.899.
 
-It's a whole number from 0 to 2147483647, and only the proportions matter. If one listener has it,
-they all need it, and they can't total 0.
+`children` is a whole number from 0 to 2147483647, and only the proportions matter. If one listener
+has it, they all need it, and they can't total 0.
 
-A listener with `children: 0` is left out of the averages, and of nothing else. It gets its own tables
-and counts in the worst rates, and **your limits still hold for it.** To waive them, put a `#` before
-each of its lines.
+A listener with `children: 0` is left out of the averages, and of nothing else. It needs its `hears`
+lines, can make a study too large, gets its own tables and counts in the worst rates. **Your limits
+still hold for it.** To waive them, put a `#` before each of its lines.
 
 ## Restless children
 
@@ -131,16 +187,40 @@ chance is 0 before the first. A test that has found its threshold or reached its
 up. One that's given up is inconclusive, and is as long as the tones that were played. It has a row,
 `gave up`, if it can happen.
 
+## Reading the result
+
+A procedure meets your limits if none of its rates is over its limit for any listener. A rate may
+equal its limit. If the shortest of those procedures are exactly tied, the first in the file is
+recommended, and the others are named.
+
+Rates are compared exactly, so one can be over its limit though the two are shown alike. Its line then
+ends with "over by less than 0.001%".
+
+You can study one kind of child alone. If no listener should be referred, each wrong pass rate is
+shown as `untried`, and a last line says that its limit wasn't tried. The same goes for the wrong
+referral rate if no listener should pass. The recommendation then goes by the other two limits.
+
+A script can give `-` as the file to send the study on standard input, and can go by the exit code.
+
+| Exit code | What it means |
+|-|-|
+| 0 | A procedure is recommended. |
+| 1 | No procedure meets the limits. |
+| 2 | There's a mistake in the input. |
+| 3 | The output couldn't be written. |
+| 4 | The study is too large. |
+| 141 | The output's reader went away, as with `\| head`. |
+
 ## How large a study can be
 
-A study is too large if any one procedure, with any one listener, has more than N merged histories
-still running after some tone. Those that differ only in the child's attention count as one. It then
-prints no results, and names the first such pair in the report's order. Lower that procedure's cap, or
-raise N with `--max-histories N`. **N is 500,000 by default.** It only decides whether a study
-finishes, and never changes an answer.
+The program merges histories that would go on in the same way. A study is too large if any one trial
+has more than N merged histories still running after some tone. Those that differ only in the child's
+attention count as one. The program then prints no results, and names the first such trial in the
+report's order. Lower that procedure's cap, or raise N with `--max-histories N`. **N is 500,000 by
+default.** It only decides whether a study finishes, and never changes an answer.
 
-An ascending rule has to remember every level, so its cost grows steeply with the cap. This is
-Standard in the example, with one listener:
+An ascending rule has to remember every level, so its cost grows steeply with the cap. These figures
+are for Standard in examples/school.txt, with one listener:
 
 | `stop` | `cap` | Histories | Time | Memory |
 |-|-|-|-|-|
@@ -149,15 +229,18 @@ Standard in the example, with one listener:
 | `3 of 5 ascending` | 30 | 442,295 | 3 s | 160 MB |
 | `2 of 3 ascending`, restless | 40 | 487,334 | 7 s | 240 MB |
 
-"Restless" has `lapse from tone 11: 30%`, `spell: 3`, `guess in lapse: 20%` and
-`gives up from tone 16: 5%`. With those on all four children, that whole study takes 0.9 GB.
+The restless listener there has `lapse from tone 11: 30%`, `spell: 3`, `guess in lapse: 20%` and
+`gives up from tone 16: 5%`.
 
-With the default N, the example's levels and listeners, and caps up to 100, the most that one pair
-was measured to take is 310 MB. No more than six pairs run at once, on any machine, so that's under
-2 GB. For a restless child it's 470 MB, so about 2.8 GB for six. It grows in step with N, and with the
-number of digits in the listeners' chances. The report is held until the end too, which adds about
-0.2 MB for each listener at a cap of 100. So the promise to stay under 3 GB only holds for up to 1,000
-listeners. A study with more isn't refused.
+**With the default N, memory stays under 3 GB only for up to 1,000 listeners with short chances.** A
+study that goes beyond that isn't refused. With the school's levels and listeners, and caps up to 100,
+the most that one trial was measured to take is 310 MB, or 470 MB for a restless child. No more than
+six trials run at once, on any machine. The report is held until the end too, which adds about 0.2 MB
+for each listener at a cap of 100.
+
+Memory grows in step with N, and with the number of digits in the listeners' chances. Standard at a
+cap of 40, with four restless listeners, took 1.3 GB with chances of 3 decimal places, and 3.1 GB
+with 15.
 
 ## What's proved, and what's only tested
 
@@ -169,7 +252,7 @@ The proofs go by short definitions: src/history.stet has a procedure's rules in 
 whole history, src/formulas.stet has a listener's chances, with the equations at the top of
 src/spell.stet, and src/unmerged.stet follows every history on its own.
 
-Proved about the chances, for any levels, steps, cap and listeners:
+This is proved about the chances, for any levels, steps, cap and listeners:
 - Merging changes nothing. Each chance and each expected length is exactly what you'd get by following
   every history of replies and attention on its own.
 - The chances of the thresholds, of giving up and of reaching the cap total exactly one.
@@ -181,7 +264,7 @@ Proved about the chances, for any levels, steps, cap and listeners:
 - A listener's outcomes are listed once each: the thresholds that can happen, from quiet to loud, then
   giving up if that can happen, and then the cap. Each has its exact chance.
 
-Proved about the comparison:
+This is proved about the comparison:
 - Every procedure is tried on every listener. The recommended one meets every limit for every
   listener, even one with `children: 0`. No other that does is shorter on average, and a tie goes to
   the first. If any procedure meets the limits, one is recommended.
@@ -193,42 +276,40 @@ Proved about the comparison:
 - Each worst rate is the highest among all the listeners, even those with `children: 0`.
 - A rate is `untried` just when no listener is of the kind that could have it.
 
-Proved about what's accepted and refused:
+This is proved about what's accepted and refused:
 - In an accepted study, each procedure's start and pass level are among its levels, and no level has
   two `hears` chances. Either no listener has `children`, or they all do and those don't total 0.
 - An accepted spell fits every tone, even past every cap. If a spell doesn't fit, the tone that's
   found is the first that doesn't.
-- Once its file has been read without a mistake, a study is refused just when some procedure, with
-  some listener, has more than N merged histories running, or can play a level with no `hears` line.
-  The pair that's blamed really has that fault, and no earlier pair has either.
+- Once its file has been read without a mistake, a study is refused just when some trial has more than
+  N merged histories running, or can play a level with no `hears` line. The trial that's blamed really
+  has that fault, and no earlier one has either.
 - N never changes a chance, and a study that finishes isn't refused under a larger N.
 - A refused study prints no results. For any other, exit code 0 or 1 means that the whole report was
   printed.
 
-Only tested:
-- That those definitions say what this page does. The program is compared with a separate model
+The rest is only tested:
+- Those definitions say what this page does. The program is compared with a separate model
   that lists every history: on small procedures with caps up to 11, on ones of real size with caps
   up to 40 for a child who only hesitates near their threshold, and on two with 15 levels and a cap
   of 20 for a child who guesses and lapses. For children who have spells or give up, the model lists
   attention too, with caps up to 7.
-- How many merged histories there are. The proofs about N go by the program's own merging, and that
-  count is compared with one from a list of every history, at caps up to 11, or 7 with spells or
+- The merged histories are counted correctly. The proofs about N go by the program's own merging, and
+  that count is compared with one from a list of every history, at caps up to 11, or 7 with spells or
   giving up.
-- That a study with no `children` gets the report that it used to, and so does one that also has none
-  of the settings for restless children. NOTES.md has the two exceptions.
-- That a study of 3,000 listeners takes about as long as its parts do, and that a refusal doesn't wait
-  for the pairs that come later in the report's order.
-- That doubling every listener's `children` leaves the whole report as it was.
-- The report's text: asking for the right procedure's and listeners' numbers, putting each number
-  and name in its place, rounding, reducing fractions, and adding up the printed rows for the total.
-  Also the words which say that a limit wasn't tried, that a rate is over by less than 0.001%, and
-  that the average goes by children. Whole reports of generated studies are compared with the
-  model's, word for word, and one study's is compared under several values of N.
-- Reading the study file and `--max-histories`, refusing their other mistakes, such as a
-  forgotten `%`, and a refusal's message and exit code.
+- Your file and `--max-histories` are read as this page says. Their other mistakes, such as a
+  forgotten `%`, are refused, and each refusal has the right message and exit code.
+- The report has each number and name in its place, rounds and reduces fractions correctly, and adds
+  up the printed rows for the total. It says that a limit wasn't tried, that a rate is over by less
+  than 0.001%, or that the average goes by children, just when that's so. Whole reports of generated
+  studies are compared with the model's, word for word, and one study's is compared under several
+  values of N.
+- Doubling every listener's `children` leaves the whole report as it was.
+- A study of 3,000 listeners takes about as long as its parts do, and a refusal doesn't wait for the
+  trials that come later in the report's order.
 
-Checked as it runs: that each division which should be exact leaves no remainder, that no chance is
-over one, and that a pair is only left unfinished if an earlier one is refused. If one of those
-failed, the program would stop with no results. The proofs take it on trust that work which is spread
-over several cores comes back in order. They don't say that a run finishes, or that it fits in memory.
-The memory above was measured by hand, on four cores.
+As it runs, the program checks that each division which should be exact leaves no remainder, that no
+chance is over one, and that a trial is only left unfinished if an earlier one is refused. If one of
+those checks failed, it would stop with no results. The proofs take it on trust that work which is
+spread over several cores comes back in order. They don't say that a run finishes, or that it fits in
+memory. The memory above was measured by hand, on four cores.

@@ -1,8 +1,23 @@
 #!/bin/sh
-# Runs the README's example, and then the same with the standard procedure's cap raised to 40 tones,
-# which is about as long as a real test gets.
+# Runs the README's examples, and then the school's with the standard procedure's cap raised to 40
+# tones, which is about as long as a real test gets.
 set -eu
 . "$(dirname "$0")/helpers.sh"
+
+# Checks that README.md has the whole of standard input as an indented block.
+expect_in_readme() {
+  block=$(sed 's/^./    &/')
+  test -n "$block"
+  case $(cat "$examples/../README.md") in
+    *"$block"*) ;;
+    *) fail "README.md doesn't show: $block" ;;
+  esac
+}
+
+expect_in_readme < "$examples/first.txt"
+expect_exit 0 "$PROGRAM" --rounded "$examples/first.txt"
+sed '/^$/,$d' out | expect_in_readme
+sed -n '/^Each rate below/,$p' out | expect_in_readme
 
 example="$examples/school.txt"
 
