@@ -289,9 +289,12 @@ pub fn follow(
   var stage = Stage { procedure, responder, tones_left: procedure.cap }
   var tones = Nat.zero(), denominator = Nat.from_u64(1)
   while stage.tones_left > 0 and not histories.running.is_empty() {
-    // After each tone, the weights share out the denominator, and still give the same answers.
     invariant identical(stage.procedure, procedure) and identical(stage.responder, responder)
+
+    // The tones that are left count down from the cap.
     invariant stage.tones_left <= procedure.cap
+
+    // After each tone, the weights share out the denominator, and still give the same answers.
     invariant histories.total() == denominator.value() and denominator.value() > 0
     invariant denominator.value() * stage.one() == stage.start().one()
     invariant is_on_course(histories, tones.value(), stage)
